@@ -1,0 +1,28 @@
+// Serves the chunks of an endless world over TCP. README.md has the protocol.
+
+import cli
+import net
+import tasks
+import server/listener
+import ./noise { Seed }
+import ./talk
+
+data Options is cli.Cli {
+  listen: net.Address,  // where games connect
+  seed: u64 = 1,        // which world to serve
+}
+
+// The exit code is 2 for a bad option, and 1 for any other failure.
+fn main() {
+  options = cli.read<Options>("chunks")
+  seed = Seed(options.seed)
+  has_listened = listener.serve(
+    options.listen.host,
+    options.listen.port,
+    talk.options,
+    port => Console.line("listening on {options.listen.line_with_port(port)}"),
+    connection => talk.handle_connection(edit connection, seed),
+    talk.send_goodbye,
+  )
+  if not has_listened { tasks.quit(1) }
+}
