@@ -5,11 +5,42 @@ pub const chunk_size = 32
 // The position of one tile.
 pub data Point { x: Int, y: Int }
 
+Point is Ordered
+
+// The four tiles that share a side with this one.
+pub fn Point.neighbors(self) -> [Point; 4] {
+  [
+    Point { x: @x, y: @y - 1 },
+    Point { x: @x + 1, y: @y },
+    Point { x: @x, y: @y + 1 },
+    Point { x: @x - 1, y: @y },
+  ]
+}
+
 // A rectangle of tiles.
 pub data Area { left: Int, top: Int, width: Size, height: Size }
 
 pub fn Area.has(self, point: Point) -> Bool {
   @left <= point.x < @left + @width and @top <= point.y < @top + @height
+}
+
+pub fn Area.grown(self, margin: Size) -> Area {
+  Area {
+    left: @left - margin,
+    top: @top - margin,
+    width: @width + 2 * margin,
+    height: @height + 2 * margin,
+  }
+}
+
+// Row by row, from the north-west corner.
+pub fn Area.points(self) -> List<Point> {
+  var points = List<Point>()
+  for y in @top..@top + @height {
+    for x in @left..@left + @width { points.push(Point { x, y }) }
+  }
+
+  points
 }
 
 // A square of tiles. Chunk 0 0 has the tiles from 0 0 to 31 31.
@@ -18,6 +49,22 @@ pub data Chunk { x: Int, y: Int }
 pub fn Chunk.area(self) -> Area {
   Area { left: @x * chunk_size, top: @y * chunk_size, width: chunk_size, height: chunk_size }
 }
+
+// The tiles of this chunk and its eight neighbors. Nothing that begins in a chunk goes further.
+pub fn Chunk.surroundings(self) -> Area { @area().grown(chunk_size) }
+
+// The chunks that are at most `radius` steps away, including diagonal steps and this chunk.
+pub fn Chunk.within(self, radius: Size) -> List<Chunk> {
+  var chunks = List<Chunk>()
+  for y in @y - radius..@y + radius + 1 {
+    for x in @x - radius..@x + radius + 1 { chunks.push(Chunk { x, y }) }
+  }
+
+  chunks
+}
+
+expect Chunk { x: 4, y: -2 }.within(0) == [Chunk { x: 4, y: -2 }]
+expect Chunk { x: 4, y: -2 }.within(2).size == 25
 
 test "chunks share no tile, on either side of zero" {
   west = Chunk { x: -1, y: 0 }.area()

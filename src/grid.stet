@@ -16,7 +16,26 @@ pub fn Grid.filled_by<T: Plain>(area: Area, value_at: fn(Point) -> T) -> Grid<T>
   Grid { area, cells }
 }
 
+pub fn Grid.filled<T: Plain>(area: Area, value: T) -> Grid<T> {
+  Grid { area, cells: List.filled(area.width * area.height, value) }
+}
+
+// Joins grids, in any order, that together cover `area`.
+pub fn Grid.joined<T: Plain>(area: Area, parts: [Grid<T>]) -> Grid<T> {
+  Grid.filled_by(area, point => {
+    part = parts.first_where(each => each.area.has(point)) else panic("the parts leave a gap")
+    part.at(point)
+  })
+}
+
 pub fn Grid.at(self, point: Point) -> T { @cells[@index_of(point)] }
+
+// Returns none outside the grid.
+pub fn Grid.get(self, point: Point) -> T? {
+  if @area.has(point) { @at(point) } else { none }
+}
+
+pub fn Grid.set(edit self, point: Point, value: T) { @cells[@index_of(point)] = value }
 
 fn Grid.index_of(self, point: Point) -> Int {
   require @area.has(point)
@@ -28,4 +47,13 @@ test "a grid is looked up by positions in the world" {
   grid = Grid.filled_by(Area { left: -2, top: 5, width: 3, height: 2 }, point => point.x * point.y)
   expect grid.cells == [-10, -5, 0, -12, -6, 0]
   expect grid.at(Point { x: -1, y: 6 }) == -6
+}
+
+test "joined grids keep each value at its position" {
+  west = Grid.filled(Area { left: -1, top: 0, width: 1, height: 2 }, 1)
+  var east = Grid.filled(Area { left: 0, top: 0, width: 1, height: 2 }, 2)
+  east.set(Point { x: 0, y: 1 }, 3)
+  whole = Grid.joined(Area { left: -1, top: 0, width: 2, height: 2 }, [east, west])
+  expect whole.cells == [1, 2, 1, 3]
+  expect whole.get(Point { x: 1, y: 0 }) is none
 }

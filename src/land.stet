@@ -3,8 +3,8 @@ import ./geometry { Chunk, Point }
 import ./grid { Grid }
 import ./noise { Seed }
 
-const tree_line = 1250
-const snow_line = 1750
+const tree_line = 1050
+const snow_line = 1600
 const forest_moisture = 300
 
 pub table Terrain | symbol: u8 {
@@ -12,6 +12,9 @@ pub table Terrain | symbol: u8 {
   forest          | 'T'
   rock            | '^'
   snow            | '*'
+  sand            | ':'
+  shallow_water   | '~'
+  deep_water      | '='
 }
 
 pub data Soil { height: i16, cover: Terrain }

@@ -1,7 +1,7 @@
 // The lines that a game and the server send each other. README.md describes them.
 import ./geometry { Chunk, chunk_size }
 import ./grid { Grid }
-import ./land { Soil }
+import ./land { Terrain }
 import ./noise { Seed }
 
 pub const max_line_size = 256
@@ -29,8 +29,8 @@ fn parse_coordinate(text: Str) -> Int? {
 
 pub fn greeting_line(seed: Seed) -> Text { "world seed={u64(seed)} size={chunk_size}\n" }
 
-pub fn chunk_line(chunk: Chunk, tiles: Grid<Soil>) -> List<u8> {
-  concat(["chunk {chunk.x} {chunk.y} ", tiles.cells.map(soil => soil.cover.symbol), "\n"])
+pub fn chunk_line(chunk: Chunk, tiles: Grid<Terrain>) -> List<u8> {
+  concat(["chunk {chunk.x} {chunk.y} ", tiles.cells.map(tile => tile.symbol), "\n"])
 }
 
 expect parse_command("get -3 4") == :get(Chunk { x: -3, y: 4 })

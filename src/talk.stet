@@ -3,9 +3,9 @@ import cores
 import net
 import tasks
 import server/listener
-import ./land
 import ./noise { Seed }
 import ./protocol
+import ./stages
 
 pub const options: listener.Options = listener.Options {
   shutdown_timeout: 4s,
@@ -23,7 +23,7 @@ pub fn handle_connection(edit connection: listener.Connection, seed: Seed) {
 
     // A bad line closes the connection, since the client may be speaking some other protocol.
     :get(chunk) = protocol.parse_command(line) else return connection.send("bye bad-command\n")
-    tiles = cores.compute(() => land.shape(seed, chunk)) else return
+    tiles = cores.compute(() => stages.build_alone(seed, chunk)) else return
     connection.send(protocol.chunk_line(chunk, tiles))
   }
 }

@@ -1,0 +1,92 @@
+// The stages that a chunk goes through, and what each needs from the chunks around it.
+//
+// No stage writes into another chunk. It makes a piece, which never changes, and the later stages
+// of the neighbors read that. So a piece depends on the seed and its job, and on nothing else.
+import ./geometry { Chunk }
+import ./grid { Grid }
+import ./lakes { Lake }
+import ./land { Soil, Terrain }
+import ./noise { Seed }
+
+pub type Stage = land | lakes | ground
+
+// An earlier stage of every chunk within `radius`.
+data Need { stage: Stage, radius: Size }
+
+fn needs(stage: Stage) -> List<Need> {
+  match stage {
+    :land => []
+    :lakes => [Need { stage: :land, radius: 1 }]
+    :ground => [Need { stage: :lakes, radius: 1 }, Need { stage: :land, radius: 0 }]
+  }
+}
+
+// One stage of one chunk.
+pub data Job { stage: Stage, chunk: Chunk }
+
+// The job whose piece is sent to a game.
+pub fn Job.last(chunk: Chunk) -> Job { Job { stage: :ground, chunk } }
+
+// The jobs whose pieces this one is built from.
+pub fn Job.inputs(self) -> List<Job> {
+  var jobs = List<Job>()
+  for need in needs(@stage) {
+    for chunk in @chunk.within(need.radius) { jobs.push(Job { stage: need.stage, chunk }) }
+  }
+
+  jobs
+}
+
+// What a job makes.
+pub type Piece = land(Grid<Soil>) | lakes(Lake?) | ground(Grid<Terrain>)
+
+// `pieces` are those of `job.inputs()`.
+pub fn build(seed: Seed, job: Job, pieces: [Frozen<Piece>]) -> Piece uses nothing {
+  chunk = job.chunk
+  inputs = Inputs.of(pieces)
+  match job.stage {
+    :land => :land(land.shape(seed, chunk))
+    :lakes => :lakes(lakes.fill(chunk, Grid.joined(chunk.surroundings(), inputs.land)))
+    :ground => :ground(lakes.ground(Grid.joined(chunk.area(), inputs.land), inputs.lakes))
+  }
+}
+
+// Pieces, sorted by their kind.
+data Inputs {
+  land: List<Grid<Soil>> = [],
+  lakes: List<Lake> = [],
+  ground: List<Grid<Terrain>> = [],
+}
+
+fn Inputs.of(pieces: [Frozen<Piece>]) -> Inputs {
+  var inputs = Inputs {}
+  for piece in pieces {
+    match piece {
+      :land(soil) => inputs.land.push(soil)
+      :lakes(some(lake)) => inputs.lakes.push(lake)
+      :ground(terrain) => inputs.ground.push(terrain)
+      :lakes(none) => {}
+    }
+  }
+
+  inputs
+}
+
+// Builds a chunk from nothing, and shares no work with other calls.
+pub fn build_alone(seed: Seed, chunk: Chunk) -> Grid<Terrain> {
+  var pieces = Map<Job, Frozen<Piece>>()
+  :ground(tiles) = piece_of(seed, Job.last(chunk), edit pieces) else panic("not the last stage")
+  tiles
+}
+
+fn piece_of(seed: Seed, job: Job, edit pieces: Map<Job, Frozen<Piece>>) -> Frozen<Piece> {
+  if pieces.get(job) is some(piece) { return piece }
+  piece = Frozen.of(build(seed, job, job.inputs().map(input => piece_of(seed, input, edit pieces))))
+  pieces[job] = piece
+  piece
+}
+
+test "a stage needs only earlier stages" {
+  stage = each(Stage.all)
+  expect needs(stage).all(need => Int(need.stage) < Int(stage))
+}
