@@ -1,0 +1,46 @@
+// The pieces that all calls share, and the search for what to build next.
+//
+// Supporting work is never put in a queue. It's found afresh from an open call each time a worker
+// is free, so there's nothing to clean up when a call is canceled or changes its priority.
+import shared_state { Table, Visitor }
+import ./stages { Job, Piece }
+
+pub type Workshop {
+  pieces: Table<Job, Frozen<Piece>> = Table(),
+  in_progress: Set<Job> = Set(),  // at most one for each worker
+}
+
+pub fn Workshop.new() -> Workshop { Workshop {} }
+
+pub fn Workshop.visit_tables(edit self, edit visitor: Visitor) { @pieces.visit(edit visitor) }
+
+pub fn Workshop.piece(self, job: Job) -> Frozen<Piece>? { @pieces.get(job) }
+
+// Finds a job that `goal` is waiting for and that can start now, which may be `goal` itself.
+// `blocked` collects the jobs that can only wait for work in progress, so that searches for several
+// goals visit each of those once.
+pub fn Workshop.find_job(self, goal: Job, edit blocked: Set<Job>) -> Job? {
+  if @pieces.has(goal) or @in_progress.has(goal) or blocked.has(goal) { return none }
+
+  var is_ready = true
+  for input in goal.inputs() {
+    if @pieces.has(input) { continue }
+    is_ready = false
+    if @find_job(input, edit blocked) is some(job) { return job }
+  }
+
+  if is_ready { return goal }
+  blocked.add(goal)
+  none
+}
+
+// Starts a job that `find_job` returned, and returns the pieces to build it from.
+pub fn Workshop.start(edit self, job: Job) -> List<Frozen<Piece>> {
+  @in_progress.add(job)
+  job.inputs().map(input => @pieces.at(input))
+}
+
+pub fn Workshop.finish(edit self, job: Job, take piece: Frozen<Piece>) {
+  @in_progress.swap_remove(job)
+  @pieces.put(job, piece)
+}
