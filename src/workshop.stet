@@ -44,3 +44,6 @@ pub fn Workshop.finish(edit self, job: Job, take piece: Frozen<Piece>) {
   @in_progress.swap_remove(job)
   @pieces.put(job, piece)
 }
+
+// Lets a job that didn't finish be started again.
+pub fn Workshop.abandon(edit self, job: Job) { @in_progress.swap_remove(job) }

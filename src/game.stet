@@ -1,0 +1,46 @@
+// One connected game: its open calls, and the answers that it has yet to be sent.
+import ./geometry { Chunk }
+import ./stages { Piece }
+
+pub const max_open_calls = 4096
+
+// A request for a chunk. A game has at most one open for each chunk.
+pub data Call { chunk: Chunk }
+
+pub type Outcome = built(Frozen<Piece>) | failed | already_open | too_many_calls
+
+// Every call gets exactly one.
+pub data Answer { chunk: Chunk, outcome: Outcome }
+
+pub type Game {
+  pub readonly calls: List<Call> = [],  // in the order to work on them
+  pub readonly answers: List<Answer> = [],
+}
+
+pub fn Game.new() -> Game { Game {} }
+
+pub fn Game.is_waiting_for(self, chunk: Chunk) -> Bool { @calls.any(call => call.chunk == chunk) }
+
+// Opens a call, or else answers it at once. `built` is the chunk, if it's finished already.
+pub fn Game.request(edit self, call: Call, built: Frozen<Piece>?) {
+  if @immediate_outcome(call.chunk, built) is some(outcome) {
+    @answers.push(Answer { chunk: call.chunk, outcome })
+  } else {
+    @calls.push(call)
+  }
+}
+
+fn Game.immediate_outcome(self, chunk: Chunk, built: Frozen<Piece>?) -> Outcome? {
+  if @is_waiting_for(chunk) { return :already_open }
+  if built is some(piece) { return :built(piece) }
+  if @calls.size >= max_open_calls { :too_many_calls } else { none }
+}
+
+// Answers the open call for `chunk`, if there is one.
+pub fn Game.close(edit self, chunk: Chunk, take outcome: Outcome) {
+  at = @calls.find_where(call => call.chunk == chunk) else return
+  _ = @calls.remove(at)
+  @answers.push(Answer { chunk, outcome })
+}
+
+pub fn Game.take_answers(edit self) -> List<Answer> { replace(edit @answers, []) }

@@ -1,0 +1,21 @@
+fn chunk(x: Int) -> Chunk { Chunk { x, y: 0 } }
+
+test "a call is answered once, and a second one for the same chunk is refused" {
+  var game = Game.new()
+  game.request(Call { chunk: chunk(1) }, none)
+  game.request(Call { chunk: chunk(1) }, none)
+  game.close(chunk(1), :failed)
+  game.close(chunk(1), :failed)
+  expect game.take_answers().map(answer => answer.outcome) == [:already_open, :failed]
+  expect game.calls == [] and game.answers == []
+}
+
+test "calls over the limit are refused until there's room" {
+  var game = Game.new()
+  for x in 0..=max_open_calls { game.request(Call { chunk: chunk(x) }, none) }
+  expect game.take_answers() == [Answer { chunk: chunk(max_open_calls), outcome: :too_many_calls }]
+
+  game.close(chunk(0), :failed)
+  game.request(Call { chunk: chunk(-1) }, none)
+  expect game.is_waiting_for(chunk(-1))
+}

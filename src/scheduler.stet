@@ -1,0 +1,103 @@
+// The state that connections and workers share: who is waiting for what, and what to build next.
+// A change runs on a draft, so if it panics, the state stays as it was.
+import shared_state { KeyQueue, SharedState, Table, Tx, Visitor }
+import tasks
+import ./game { Answer, Call, Game, Outcome }
+import ./geometry { Chunk }
+import ./stages { Job, Piece }
+import ./workshop { Workshop }
+
+pub shared port Shared = SharedState<Scheduler>
+
+pub const work_may_be_ready = tasks.Notify.new()
+const answer_added = tasks.Notify.new()
+
+pub type GameId = distinct Int
+
+pub fn answer_added_for(id: GameId) -> tasks.Notify { answer_added.derive(Int(id)) }
+
+pub type Scheduler {
+  workshop: Workshop,
+  games: Table<GameId, Game> = Table(),
+  waiting: KeyQueue<GameId> = KeyQueue(),  // the games that have open calls
+  next_id: Int = 0,
+}
+
+fn Scheduler.visit_tables(edit self, edit visitor: Visitor) {
+  @workshop.visit_tables(edit visitor)
+  @games.visit(edit visitor)
+  @waiting.visit(edit visitor)
+}
+
+pub fn new() -> SharedState<Scheduler> {
+  shared_state.new(Scheduler { workshop: Workshop.new() }, Scheduler.visit_tables)
+}
+
+pub fn Scheduler.join(edit self) -> GameId {
+  id = GameId(@next_id)
+  @next_id += 1
+  @games.put(id, Game.new())
+  id
+}
+
+// Forgets a game, along with its calls.
+pub fn Scheduler.leave(edit self, id: GameId) {
+  @games.remove(id)
+  @waiting.remove(id)
+}
+
+pub fn Scheduler.request(edit self, edit tx: Tx, id: GameId, call: Call) {
+  edit game = @games.at_to_edit(id)
+  game.request(call, @workshop.piece(Job.last(call.chunk)))
+  if game.is_waiting_for(call.chunk) {
+    @waiting.push_back(id)
+    tx.wake_all(work_may_be_ready)
+  }
+}
+
+pub fn Scheduler.has_answers(self, id: GameId) -> Bool { not @games.at(id).answers.is_empty() }
+
+pub fn Scheduler.take_answers(edit self, id: GameId) -> List<Answer> {
+  @games.at_to_edit(id).take_answers()
+}
+
+// A job that a worker has been given. It was found for the call of `game` for `chunk`, though
+// other calls may need it too.
+pub data Assignment { job: Job, inputs: List<Frozen<Piece>>, game: GameId, chunk: Chunk }
+
+// Returns none if every open call is waiting for work that's in progress.
+pub fn Scheduler.start_job(edit self) -> Assignment? {
+  var blocked = Set<Job>()
+  for id in @waiting.keys() {
+    for call in @games.at(id).calls {
+      job = @workshop.find_job(Job.last(call.chunk), edit blocked) else continue
+      return Assignment { job, inputs: @workshop.start(job), game: id, chunk: call.chunk }
+    }
+  }
+
+  none
+}
+
+pub fn Scheduler.finish_job(edit self, edit tx: Tx, job: Job, piece: Frozen<Piece>) {
+  @workshop.finish(job, piece)
+  tx.wake_all(work_may_be_ready)
+  if job != Job.last(job.chunk) { return }
+  for id in @waiting.keys() { @close_call(edit tx, id, job.chunk, :built(piece)) }
+}
+
+// Fails the call that the job was started for. Any other call that needs the job tries it again, so
+// a job that always panics costs one try for each call, and isn't retried for ever.
+pub fn Scheduler.fail_job(edit self, edit tx: Tx, assignment: Assignment) {
+  @workshop.abandon(assignment.job)
+  tx.wake_all(work_may_be_ready)
+  @close_call(edit tx, assignment.game, assignment.chunk, :failed)
+}
+
+// Does nothing if the game has left, or has no such call.
+fn Scheduler.close_call(edit self, edit tx: Tx, id: GameId, chunk: Chunk, take outcome: Outcome) {
+  if not (@games.get(id)?.is_waiting_for(chunk) else false) { return }
+  edit game = @games.at_to_edit(id)
+  game.close(chunk, outcome)
+  if game.calls.is_empty() { @waiting.remove(id) }
+  tx.wake_all(answer_added_for(id))
+}
