@@ -5,7 +5,9 @@ import net
 import tasks
 import server/listener
 import ./noise { Seed }
+import ./scheduler { Shared }
 import ./talk
+import ./workers
 
 data Options is cli.Cli {
   listen: net.Address,  // where games connect
@@ -16,13 +18,16 @@ data Options is cli.Cli {
 fn main() {
   options = cli.read<Options>("chunks")
   seed = Seed(options.seed)
-  has_listened = listener.serve(
-    options.listen.host,
-    options.listen.port,
-    talk.options,
-    port => Console.line("listening on {options.listen.line_with_port(port)}"),
-    connection => talk.handle_connection(edit connection, seed),
-    talk.send_goodbye,
-  )
-  if not has_listened { tasks.quit(1) }
+  with Shared = scheduler.new() {
+    has_listened = listener.serve(
+      options.listen.host,
+      options.listen.port,
+      talk.options,
+      port => Console.line("listening on {options.listen.line_with_port(port)}"),
+      connection => talk.handle_connection(edit connection, seed),
+      talk.send_goodbye,
+      background: () => workers.run(seed),
+    )
+    if not has_listened { tasks.quit(1) }
+  }
 }

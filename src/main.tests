@@ -1,5 +1,8 @@
 // These tests run the real main on a simulated network and clock.
+import tasks
 import server/scenarios { checkpoint, send_sigterm, write_bytes }
+import ./geometry { Chunk }
+import ./reference { World }
 
 fn with_server(scenario: fn()) {
   scenarios.run(main, settings: ["--listen", "127.0.0.1:8090", "--seed", "7"], scenario)
@@ -12,13 +15,27 @@ fn send(game: Str, text: Str) -> List<Text> {
 
 fn connect(game: Str) { expect send(game, "") == ["world seed=7 size=32"] }
 
-test "two games get the same tiles" with scenarios {
+// The line that a game should get for a chunk.
+fn World.line(edit self, x: Int, y: Int) -> Text { "chunk {x} {y} {@symbols(Chunk { x, y })}" }
+
+test "a game may have many calls open, and gets each chunk's tiles" with scenarios {
+  var world = World.new(7)
+  expected = [world.line(-1, 2), world.line(0, 2), world.line(1, 3)]
   with_server(() => {
     connect("ann")
-    connect("bob")
-    lines = send("ann", "get -1 2\n")
-    expect lines[0].strip_prefix("chunk -1 2 ")?.size == 1024
-    expect send("bob", "get -1 2\n") == lines
+    expect send("ann", "get -1 2\nget 0 2\nget 1 3\n").sorted() == expected
+    expect send("ann", "get 0 2\n") == [expected[1]]
+  })
+}
+
+test "games that ask at once get the same tiles, however the tasks interleave" with scenarios {
+  var world = World.new(7)
+  expected = [world.line(0, 0), world.line(1, 0)]
+  requests = ["get 0 0\nget 1 0\n", "get 1 0\nget 0 0\n", "get 0 0\nget 1 0\n"]
+  with_server(() => {
+    for i in 0..3 { connect("game-{i}") }
+    replies = simulate(only: [], () => tasks.map_index(3, i => send("game-{i}", requests[i])))
+    for lines in replies { expect lines.sorted() == expected }
   })
 }
 

@@ -1,7 +1,6 @@
 // The lines that a game and the server send each other. README.md describes them.
+import ./game { Answer }
 import ./geometry { Chunk, chunk_size }
-import ./grid { Grid }
-import ./land { Terrain }
 import ./noise { Seed }
 
 pub const max_line_size = 256
@@ -29,8 +28,14 @@ fn parse_coordinate(text: Str) -> Int? {
 
 pub fn greeting_line(seed: Seed) -> Text { "world seed={u64(seed)} size={chunk_size}\n" }
 
-pub fn chunk_line(chunk: Chunk, tiles: Grid<Terrain>) -> List<u8> {
-  concat(["chunk {chunk.x} {chunk.y} ", tiles.cells.map(tile => tile.symbol), "\n"])
+pub fn answer_line(answer: Answer) -> List<u8> {
+  place = "{answer.chunk.x} {answer.chunk.y}"
+  match answer.outcome {
+    :built(piece) => concat(["chunk {place} ", piece.tiles().cells.map(tile => tile.symbol), "\n"])
+    :failed => "failed {place}\n".bytes
+    :already_open => "refused {place} already-open\n".bytes
+    :too_many_calls => "refused {place} too-many-calls\n".bytes
+  }
 }
 
 expect parse_command("get -3 4") == :get(Chunk { x: -3, y: 4 })

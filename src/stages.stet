@@ -40,6 +40,12 @@ pub fn Job.inputs(self) -> List<Job> {
 // What a job makes.
 pub type Piece = land(Grid<Soil>) | lakes(Lake?) | ground(Grid<Terrain>)
 
+// The tiles in the piece of a `Job.last`.
+pub fn Piece.tiles(self) -> Grid<Terrain> {
+  :ground(tiles) = self else panic("only the last stage makes tiles")
+  tiles
+}
+
 // `pieces` are those of `job.inputs()`.
 pub fn build(seed: Seed, job: Job, pieces: [Frozen<Piece>]) -> Piece uses nothing {
   chunk = job.chunk
@@ -70,20 +76,6 @@ fn Inputs.of(pieces: [Frozen<Piece>]) -> Inputs {
   }
 
   inputs
-}
-
-// Builds a chunk from nothing, and shares no work with other calls.
-pub fn build_alone(seed: Seed, chunk: Chunk) -> Grid<Terrain> {
-  var pieces = Map<Job, Frozen<Piece>>()
-  :ground(tiles) = piece_of(seed, Job.last(chunk), edit pieces) else panic("not the last stage")
-  tiles
-}
-
-fn piece_of(seed: Seed, job: Job, edit pieces: Map<Job, Frozen<Piece>>) -> Frozen<Piece> {
-  if pieces.get(job) is some(piece) { return piece }
-  piece = Frozen.of(build(seed, job, job.inputs().map(input => piece_of(seed, input, edit pieces))))
-  pieces[job] = piece
-  piece
 }
 
 test "a stage needs only earlier stages" {

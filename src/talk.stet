@@ -1,30 +1,46 @@
-// Handles one game's connection: it reads each line, parses it, and sends the reply.
-import cores
+// Handles one game's connection: it reads commands, and sends answers as they become ready.
 import net
+import shared_state
 import tasks
 import server/listener
+import ./game { Call }
 import ./noise { Seed }
 import ./protocol
-import ./stages
+import ./scheduler { GameId, Shared }
 
 pub const options: listener.Options = listener.Options {
   shutdown_timeout: 4s,
   idle_timeout: forever,  // A student may stand still. TCP keepalive drops a laptop that has gone.
   read_timeout: 60s,
   files_per_connection: 0,
+  memory_per_connection: 1 << 20,
   limits: tasks.Limits { cpu: :per_slice(10s), memory: 16 << 20 },
 }
 
+// However a connection ends, this is dropped, and that cancels the game's calls.
+unique type Membership { id: GameId } cleanup leave(id)
+
+fn leave(id: GameId) { shared_state.change(Shared, (state, _) => state.leave(id)) }
+
 pub fn handle_connection(edit connection: listener.Connection, seed: Seed) {
+  member = Membership { id: shared_state.change(Shared, (state, _) => state.join()) }
   connection.send(protocol.greeting_line(seed))
   loop {
-    connection.mark_idle()  // A shutdown doesn't wait for a connection that is between requests.
-    line = connection.read_line(protocol.max_line_size)
+    // No command is read until the answers so far are sent, so they can't pile up without limit.
+    for answer in shared_state.change(Shared, (state, _) => state.take_answers(member.id)) {
+      connection.send(protocol.answer_line(answer))
+    }
+
+    connection.mark_idle()  // A shutdown doesn't wait for open calls.
+    line = connection.read_line_or(
+      protocol.max_line_size,
+      scheduler.answer_added_for(member.id),
+      () => shared_state.read(Shared, state => state.has_answers(member.id)),
+    ) else continue
 
     // A bad line closes the connection, since the client may be speaking some other protocol.
     :get(chunk) = protocol.parse_command(line) else return connection.send("bye bad-command\n")
-    tiles = cores.compute(() => stages.build_alone(seed, chunk)) else return
-    connection.send(protocol.chunk_line(chunk, tiles))
+    shared_state.change(Shared, (state, tx) => state.request(edit tx, member.id, Call { chunk }))
   }
 }
 
