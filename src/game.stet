@@ -4,16 +4,17 @@ import ./stages { Piece }
 
 pub const max_open_calls = 4096
 
-// A request for a chunk. A game has at most one open for each chunk.
-pub data Call { chunk: Chunk }
+// A request for a chunk. A game has at most one open for each chunk. A higher priority is more
+// urgent.
+pub data Call { chunk: Chunk, priority: Int = 0 }
 
-pub type Outcome = built(Frozen<Piece>) | failed | already_open | too_many_calls
+pub type Outcome = built(Frozen<Piece>) | canceled | failed | already_open | too_many_calls
 
 // Every call gets exactly one.
 pub data Answer { chunk: Chunk, outcome: Outcome }
 
 pub type Game {
-  pub readonly calls: List<Call> = [],  // in the order to work on them
+  pub readonly calls: List<Call> = [],  // the most urgent first, and then the oldest
   pub readonly answers: List<Answer> = [],
 }
 
@@ -26,8 +27,13 @@ pub fn Game.request(edit self, call: Call, built: Frozen<Piece>?) {
   if @immediate_outcome(call.chunk, built) is some(outcome) {
     @answers.push(Answer { chunk: call.chunk, outcome })
   } else {
-    @calls.push(call)
+    @insert(call)
   }
+}
+
+// Gives the open call for the same chunk, if there is one, the priority of `call`.
+pub fn Game.reprioritize(edit self, call: Call) {
+  if @remove(call.chunk) { @insert(call) }
 }
 
 fn Game.immediate_outcome(self, chunk: Chunk, built: Frozen<Piece>?) -> Outcome? {
@@ -38,9 +44,19 @@ fn Game.immediate_outcome(self, chunk: Chunk, built: Frozen<Piece>?) -> Outcome?
 
 // Answers the open call for `chunk`, if there is one.
 pub fn Game.close(edit self, chunk: Chunk, take outcome: Outcome) {
-  at = @calls.find_where(call => call.chunk == chunk) else return
-  _ = @calls.remove(at)
-  @answers.push(Answer { chunk, outcome })
+  if @remove(chunk) { @answers.push(Answer { chunk, outcome }) }
 }
 
 pub fn Game.take_answers(edit self) -> List<Answer> { replace(edit @answers, []) }
+
+fn Game.insert(edit self, call: Call) {
+  at = @calls.find_where(other => other.priority < call.priority) else @calls.size
+  @calls.insert(at, call)
+}
+
+// Returns whether there was such a call.
+fn Game.remove(edit self, chunk: Chunk) -> Bool {
+  at = @calls.find_where(call => call.chunk == chunk) else return false
+  _ = @calls.remove(at)
+  true
+}

@@ -19,3 +19,14 @@ test "calls over the limit are refused until there's room" {
   game.request(Call { chunk: chunk(-1) }, none)
   expect game.is_waiting_for(chunk(-1))
 }
+
+test "calls are in order of priority, and then of when they got it" {
+  var game = Game.new()
+  for x, priority in [0, 5, 0, -1, 5] { game.request(Call { chunk: chunk(x), priority }, none) }
+  expect game.calls.map(call => call.chunk.x) == [1, 4, 0, 2, 3]
+
+  game.reprioritize(Call { chunk: chunk(3), priority: 5 })
+  game.reprioritize(Call { chunk: chunk(1), priority: Int.min_value() })
+  game.reprioritize(Call { chunk: chunk(9), priority: 9 })
+  expect game.calls.map(call => call.chunk.x) == [4, 3, 0, 2, 1]
+}

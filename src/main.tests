@@ -1,6 +1,6 @@
 // These tests run the real main on a simulated network and clock.
 import tasks
-import server/scenarios { checkpoint, send_sigterm, write_bytes }
+import server/scenarios { checkpoint, send_sigterm, wait, write_bytes }
 import ./geometry { Chunk }
 import ./reference { World }
 
@@ -36,6 +36,43 @@ test "games that ask at once get the same tiles, however the tasks interleave" w
     for i in 0..3 { connect("game-{i}") }
     replies = simulate(only: [], () => tasks.map_index(3, i => send("game-{i}", requests[i])))
     for lines in replies { expect lines.sorted() == expected }
+  })
+}
+
+test "the most urgent chunk comes first" with scenarios {
+  var world = World.new(7)
+  expected = [world.line(100, 0), world.line(50, 0), world.line(0, 0)]
+  with_server(() => {
+    connect("ann")
+    expect send("ann", "get 0 0 1\nget 50 0 2\nget 100 0\npriority 100 0 3\n") == expected
+  })
+}
+
+// A few jobs start while a call is open, but fewer than the 25 pieces of land under a chunk's
+// lakes.
+fn expect_work_has_stopped(game: Str) {
+  wait(5s)
+  [line] = send(game, "status\n") else panic("no status")
+  expect List
+    .filled_by(25, n => "status games=1 calls=0 running=0 started={n} pieces={n}")
+    .has(line)
+}
+
+test "a canceled call is answered once, and its work stops" with scenarios {
+  with_server(() => {
+    connect("ann")
+    lines = send("ann", "get 0 0\nget 0 0\ncancel 0 0\ncancel 0 0\npriority 0 0 1\n")
+    expect lines == ["refused 0 0 already-open", "canceled 0 0"]
+    expect_work_has_stopped("ann")
+  })
+}
+
+test "a game that's disconnected leaves no calls behind" with scenarios {
+  with_server(() => {
+    connect("ann")
+    connect("bob")
+    expect send("ann", "get 0 0\nget 9 9\nquit\n") == ["bye bad-command"]
+    expect_work_has_stopped("bob")
   })
 }
 

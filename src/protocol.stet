@@ -1,20 +1,29 @@
 // The lines that a game and the server send each other. README.md describes them.
-import ./game { Answer }
+import ./game { Answer, Call }
 import ./geometry { Chunk, chunk_size }
 import ./noise { Seed }
+import ./scheduler { Status }
 
 pub const max_line_size = 256
 
 // The world has no edge, but a position has to fit in an Int, along with its surroundings.
 pub const max_coordinate = 1_000_000_000_000_000
 
-pub type Command = get(Chunk)
+pub type Command = get(Call) | priority(Call) | cancel(Chunk) | status
 
 pub fn parse_command(line: [u8]) -> Command? {
   match (try line.utf8()).words().list() {
-    ["get", x, y] => :get(try parse_chunk(x, y))
+    ["get", x, y] => :get(Call { chunk: try parse_chunk(x, y) })
+    ["get", x, y, priority] => :get(try parse_call(x, y, priority))
+    ["priority", x, y, priority] => :priority(try parse_call(x, y, priority))
+    ["cancel", x, y] => :cancel(try parse_chunk(x, y))
+    ["status"] => :status
     else => none
   }
+}
+
+fn parse_call(x: Str, y: Str, priority: Str) -> Call? {
+  Call { chunk: try parse_chunk(x, y), priority: try priority.to_int() }
 }
 
 fn parse_chunk(x: Str, y: Str) -> Chunk? {
@@ -32,15 +41,31 @@ pub fn answer_line(answer: Answer) -> List<u8> {
   place = "{answer.chunk.x} {answer.chunk.y}"
   match answer.outcome {
     :built(piece) => concat(["chunk {place} ", piece.tiles().cells.map(tile => tile.symbol), "\n"])
+    :canceled => "canceled {place}\n".bytes
     :failed => "failed {place}\n".bytes
     :already_open => "refused {place} already-open\n".bytes
     :too_many_calls => "refused {place} too-many-calls\n".bytes
   }
 }
 
-expect parse_command("get -3 4") == :get(Chunk { x: -3, y: 4 })
+pub fn status_line(status: Status) -> Text {
+  "status games={status.games} calls={status.open_calls} running={status.jobs_running}"
+    + " started={status.jobs_started} pieces={status.pieces}\n"
+}
+
+test "each command is read" {
+  chunk = Chunk { x: -3, y: 4 }
+  expect parse_command("get -3 4") == :get(Call { chunk, priority: 0 })
+  expect parse_command("get -3 4 -9") == :get(Call { chunk, priority: -9 })
+  expect parse_command("priority -3 4 2") == :priority(Call { chunk, priority: 2 })
+  expect parse_command("cancel -3 4") == :cancel(chunk)
+  expect parse_command("status") == :status
+}
 
 test "a line that isn't a command is rejected" {
   line = each("", "get", "get 1", "get 1 x", "GET 1 2", "get 1.5 2", "get 0 -1000000000000001")
   expect parse_command(line) is none
 }
+
+expect parse_command("priority 1 2") is none
+expect parse_command("get 1 2 9223372036854775808") is none

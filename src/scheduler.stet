@@ -21,6 +21,7 @@ pub type Scheduler {
   games: Table<GameId, Game> = Table(),
   waiting: KeyQueue<GameId> = KeyQueue(),  // the games that have open calls
   next_id: Int = 0,
+  jobs_started: Int = 0,
 }
 
 fn Scheduler.visit_tables(edit self, edit visitor: Visitor) {
@@ -55,10 +56,30 @@ pub fn Scheduler.request(edit self, edit tx: Tx, id: GameId, call: Call) {
   }
 }
 
+pub fn Scheduler.reprioritize(edit self, id: GameId, call: Call) {
+  @games.at_to_edit(id).reprioritize(call)
+}
+
+pub fn Scheduler.cancel(edit self, edit tx: Tx, id: GameId, chunk: Chunk) {
+  @close_call(edit tx, id, chunk, :canceled)
+}
+
 pub fn Scheduler.has_answers(self, id: GameId) -> Bool { not @games.at(id).answers.is_empty() }
 
 pub fn Scheduler.take_answers(edit self, id: GameId) -> List<Answer> {
   @games.at_to_edit(id).take_answers()
+}
+
+pub data Status { games: Int, open_calls: Int, jobs_running: Int, jobs_started: Int, pieces: Int }
+
+pub fn Scheduler.status(self) -> Status {
+  Status {
+    games: @games.size(),
+    open_calls: @waiting.keys().sum(id => @games.at(id).calls.size),
+    jobs_running: @workshop.running_count(),
+    jobs_started: @jobs_started,
+    pieces: @workshop.piece_count(),
+  }
 }
 
 // A job that a worker has been given. It was found for the call of `game` for `chunk`, though
@@ -71,6 +92,7 @@ pub fn Scheduler.start_job(edit self) -> Assignment? {
   for id in @waiting.keys() {
     for call in @games.at(id).calls {
       job = @workshop.find_job(Job.last(call.chunk), edit blocked) else continue
+      @jobs_started += 1
       return Assignment { job, inputs: @workshop.start(job), game: id, chunk: call.chunk }
     }
   }

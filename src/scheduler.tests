@@ -5,9 +5,14 @@ const far_away = Chunk { x: 100, y: 0 }
 
 fn empty_scheduler() -> Scheduler { Scheduler { workshop: Workshop.new() } }
 
-fn Scheduler.ask(edit self, id: GameId, chunk: Chunk) {
+fn Scheduler.ask(edit self, id: GameId, chunk: Chunk, priority: Int = 0) {
   var tx = Tx.for_test()
-  @request(edit tx, id, Call { chunk })
+  @request(edit tx, id, Call { chunk, priority })
+}
+
+fn Scheduler.withdraw(edit self, id: GameId, chunk: Chunk) {
+  var tx = Tx.for_test()
+  @cancel(edit tx, id, chunk)
 }
 
 fn Scheduler.finish(edit self, job: Job) {
@@ -68,4 +73,41 @@ test "a job that fails ends one call, and is tried again for the others" {
   expect scheduler.run() == jobs_for(origin)
   expect scheduler.take_answers(ann) == [Answer { chunk: origin, outcome: :failed }]
   expect scheduler.received(bob) == [origin]
+}
+
+test "a new priority redirects the very next job, and loses no work" {
+  var scheduler = empty_scheduler()
+  ann = scheduler.join()
+  scheduler.ask(ann, far_away, priority: 1)
+  scheduler.ask(ann, origin, priority: 2)
+  expect scheduler.run(5) == jobs_for(origin)[..5]
+
+  scheduler.reprioritize(ann, Call { chunk: far_away, priority: 3 })
+  expect scheduler.run() == jobs_for(far_away) + jobs_for(origin)[5..]
+  expect scheduler.received(ann) == [far_away, origin]
+}
+
+test "shared work goes on until the last call that needs it is canceled" {
+  var scheduler = empty_scheduler()
+  (ann, bob) = (scheduler.join(), scheduler.join())
+  scheduler.ask(ann, origin)
+  scheduler.ask(bob, origin)
+  _ = scheduler.run(5)
+  scheduler.withdraw(ann, origin)
+  expect scheduler.run(5) == jobs_for(origin)[5..10]
+
+  scheduler.withdraw(bob, origin)
+  expect scheduler.run() == []
+  expect scheduler.take_answers(bob) == [Answer { chunk: origin, outcome: :canceled }]
+}
+
+test "a job that outlives its call is kept for the next one" {
+  var scheduler = empty_scheduler()
+  ann = scheduler.join()
+  scheduler.ask(ann, origin)
+  assignment = scheduler.start_job() else panic("no job")
+  scheduler.withdraw(ann, origin)
+  scheduler.finish(assignment.job)
+  scheduler.ask(ann, origin)
+  expect scheduler.run() == jobs_for(origin)[1..]
 }

@@ -3,10 +3,9 @@ import net
 import shared_state
 import tasks
 import server/listener
-import ./game { Call }
 import ./noise { Seed }
-import ./protocol
-import ./scheduler { GameId, Shared }
+import ./protocol { Command }
+import ./scheduler { GameId, Scheduler, Shared }
 
 pub const options: listener.Options = listener.Options {
   shutdown_timeout: 4s,
@@ -39,8 +38,17 @@ pub fn handle_connection(edit connection: listener.Connection, seed: Seed) {
     ) else continue
 
     // A bad line closes the connection, since the client may be speaking some other protocol.
-    :get(chunk) = protocol.parse_command(line) else return connection.send("bye bad-command\n")
-    shared_state.change(Shared, (state, tx) => state.request(edit tx, member.id, Call { chunk }))
+    command = protocol.parse_command(line) else return connection.send("bye bad-command\n")
+    run_command(edit connection, member.id, command)
+  }
+}
+
+fn run_command(edit connection: listener.Connection, id: GameId, command: Command) {
+  match command {
+    :get(call) => shared_state.change(Shared, (state, tx) => state.request(edit tx, id, call))
+    :priority(call) => shared_state.change(Shared, (state, _) => state.reprioritize(id, call))
+    :cancel(chunk) => shared_state.change(Shared, (state, tx) => state.cancel(edit tx, id, chunk))
+    :status => connection.send(protocol.status_line(shared_state.read(Shared, Scheduler.status)))
   }
 }
 

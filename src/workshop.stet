@@ -16,6 +16,10 @@ pub fn Workshop.visit_tables(edit self, edit visitor: Visitor) { @pieces.visit(e
 
 pub fn Workshop.piece(self, job: Job) -> Frozen<Piece>? { @pieces.get(job) }
 
+pub fn Workshop.piece_count(self) -> Size { @pieces.size() }
+
+pub fn Workshop.running_count(self) -> Size { @in_progress.size }
+
 // Finds a job that `goal` is waiting for and that can start now, which may be `goal` itself.
 // `blocked` collects the jobs that can only wait for work in progress, so that searches for several
 // goals visit each of those once.
