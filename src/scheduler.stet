@@ -7,6 +7,11 @@ import ./geometry { Chunk }
 import ./stages { Job, Piece }
 import ./workshop { Workshop }
 
+// Games take turns at the workers. A turn ends with a chunk, or after this many jobs, so that a
+// game can't keep it by canceling just in time. It's enough to build a chunk from nothing: with
+// short turns, many games could push each other's pieces out of memory before any got a chunk.
+const max_jobs_per_turn = 1000
+
 pub shared port Shared = SharedState<Scheduler>
 
 pub const work_may_be_ready = tasks.Notify.new()
@@ -19,7 +24,8 @@ pub fn answer_added_for(id: GameId) -> tasks.Notify { answer_added.derive(Int(id
 pub type Scheduler {
   workshop: Workshop,
   games: Table<GameId, Game> = Table(),
-  waiting: KeyQueue<GameId> = KeyQueue(),  // the games that have open calls
+  waiting: KeyQueue<GameId> = KeyQueue(),  // the games with open calls. It's the first's turn.
+  jobs_this_turn: Int = 0,
   next_id: Int = 0,
   jobs_started: Int = 0,
 }
@@ -44,7 +50,7 @@ pub fn Scheduler.join(edit self) -> GameId {
 // Forgets a game, along with its calls.
 pub fn Scheduler.leave(edit self, id: GameId) {
   @games.remove(id)
-  @waiting.remove(id)
+  @stop_waiting(id)
 }
 
 pub fn Scheduler.request(edit self, edit tx: Tx, id: GameId, call: Call) {
@@ -86,18 +92,27 @@ pub fn Scheduler.status(self) -> Status {
 // other calls may need it too.
 pub data Assignment { job: Job, inputs: List<Frozen<Piece>>, game: GameId, chunk: Chunk }
 
+// Serves the most urgent call of the game whose turn it is. While that can only wait for work in
+// progress, spare workers go to its other calls, and then to the next games.
 // Returns none if every open call is waiting for work that's in progress.
 pub fn Scheduler.start_job(edit self) -> Assignment? {
   var blocked = Set<Job>()
   for id in @waiting.keys() {
     for call in @games.at(id).calls {
       job = @workshop.find_job(Job.last(call.chunk), edit blocked) else continue
-      @jobs_started += 1
+      @count_job(id)
       return Assignment { job, inputs: @workshop.start(job), game: id, chunk: call.chunk }
     }
   }
 
   none
+}
+
+fn Scheduler.count_job(edit self, id: GameId) {
+  @jobs_started += 1
+  if @waiting.first() != id { return }
+  @jobs_this_turn += 1
+  if @jobs_this_turn == max_jobs_per_turn { @end_turn(id) }
 }
 
 pub fn Scheduler.finish_job(edit self, edit tx: Tx, job: Job, piece: Frozen<Piece>) {
@@ -116,10 +131,24 @@ pub fn Scheduler.fail_job(edit self, edit tx: Tx, assignment: Assignment) {
 }
 
 // Does nothing if the game has left, or has no such call.
-fn Scheduler.close_call(edit self, edit tx: Tx, id: GameId, chunk: Chunk, take outcome: Outcome) {
+fn Scheduler.close_call(edit self, edit tx: Tx, id: GameId, chunk: Chunk, outcome: Outcome) {
   if not (@games.get(id)?.is_waiting_for(chunk) else false) { return }
   edit game = @games.at_to_edit(id)
   game.close(chunk, outcome)
-  if game.calls.is_empty() { @waiting.remove(id) }
   tx.wake_all(answer_added_for(id))
+  if game.calls.is_empty() {
+    @stop_waiting(id)
+  } else if outcome is :built(_) and @waiting.first() == id {
+    @end_turn(id)
+  }
+}
+
+fn Scheduler.end_turn(edit self, id: GameId) {
+  @stop_waiting(id)
+  @waiting.push_back(id)
+}
+
+fn Scheduler.stop_waiting(edit self, id: GameId) {
+  if @waiting.first() == id { @jobs_this_turn = 0 }
+  @waiting.remove(id)
 }

@@ -111,3 +111,40 @@ test "a job that outlives its call is kept for the next one" {
   scheduler.ask(ann, origin)
   expect scheduler.run() == jobs_for(origin)[1..]
 }
+
+test "games take turns, whatever their priorities" {
+  var scheduler = empty_scheduler()
+  (ann, bob) = (scheduler.join(), scheduler.join())
+  for x in 1..=3 { scheduler.ask(ann, Chunk { x: 100 * x, y: 0 }, priority: 99) }
+  scheduler.ask(bob, origin, priority: -99)
+  _ = scheduler.run(2 * jobs_for(origin).size)
+  expect scheduler.received(ann) == [far_away]
+  expect scheduler.received(bob) == [origin]
+}
+
+test "a game can't keep its turn by canceling each call before it's done" {
+  var scheduler = empty_scheduler()
+  (ann, bob) = (scheduler.join(), scheduler.join())
+  scheduler.ask(ann, far_away)
+  scheduler.ask(bob, origin)
+  for y in 1..=max_jobs_per_turn + jobs_for(origin).size {
+    scheduler.ask(ann, Chunk { x: 0, y: 100 * y }, priority: 1)
+    _ = scheduler.run(1)
+    scheduler.withdraw(ann, Chunk { x: 0, y: 100 * y })
+  }
+
+  expect scheduler.received(bob) == [origin]
+}
+
+test "a turn is long enough for a chunk" { expect 2 * jobs_for(origin).size <= max_jobs_per_turn }
+
+test "spare workers serve the next game" {
+  var scheduler = empty_scheduler(), served = List<GameId>()
+  (ann, bob) = (scheduler.join(), scheduler.join())
+  scheduler.ask(ann, origin)
+  scheduler.ask(bob, far_away)
+  while scheduler.start_job() is some(assignment) { served.push(assignment.game) }
+
+  land_count = jobs_for(origin).count(job => job.stage == :land)
+  expect served == List.filled(land_count, ann) + List.filled(land_count, bob)
+}
