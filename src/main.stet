@@ -5,20 +5,21 @@ import net
 import tasks
 import server/listener
 import ./noise { Seed }
-import ./scheduler { Shared }
+import ./scheduler { MaxPieces, Shared }
 import ./talk
 import ./workers
 
 data Options is cli.Cli {
-  listen: net.Address,  // where games connect
-  seed: u64 = 1,        // which world to serve
+  listen: net.Address,              // where games connect
+  seed: u64 = 1,                    // which world to serve
+  max_pieces: MaxPieces = 100_000,  // how many built stages of chunks to keep, at about 3 KB each
 }
 
 // The exit code is 2 for a bad option, and 1 for any other failure.
 fn main() {
   options = cli.read<Options>("chunks")
   seed = Seed(options.seed)
-  with Shared = scheduler.new() {
+  with Shared = scheduler.new(options.max_pieces) {
     has_listened = listener.serve(
       options.listen.host,
       options.listen.port,

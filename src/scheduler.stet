@@ -36,8 +36,12 @@ fn Scheduler.visit_tables(edit self, edit visitor: Visitor) {
   @waiting.visit(edit visitor)
 }
 
-pub fn new() -> SharedState<Scheduler> {
-  shared_state.new(Scheduler { workshop: Workshop.new() }, Scheduler.visit_tables)
+// How many pieces to keep. With too few, a turn would push out its own work and never end in a
+// chunk.
+pub type MaxPieces = Size where it >= 10 * max_jobs_per_turn, "has to be at least 10000"
+
+pub fn new(max_pieces: MaxPieces) -> SharedState<Scheduler> {
+  shared_state.new(Scheduler { workshop: Workshop.new(max_pieces) }, Scheduler.visit_tables)
 }
 
 pub fn Scheduler.join(edit self) -> GameId {

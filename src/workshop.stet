@@ -2,17 +2,22 @@
 //
 // Supporting work is never put in a queue. It's found afresh from an open call each time a worker
 // is free, so there's nothing to clean up when a call is canceled or changes its priority.
-import shared_state { Table, Visitor }
+import shared_state { Queue, Table, Visitor }
 import ./stages { Job, Piece }
 
 pub type Workshop {
   pieces: Table<Job, Frozen<Piece>> = Table(),
+  oldest_first: Queue<Job> = Queue(),  // the keys of `pieces`
+  max_pieces: Size,
   in_progress: Set<Job> = Set(),  // at most one for each worker
 }
 
-pub fn Workshop.new() -> Workshop { Workshop {} }
+pub fn Workshop.new(max_pieces: Size) -> Workshop { Workshop { max_pieces } }
 
-pub fn Workshop.visit_tables(edit self, edit visitor: Visitor) { @pieces.visit(edit visitor) }
+pub fn Workshop.visit_tables(edit self, edit visitor: Visitor) {
+  @pieces.visit(edit visitor)
+  @oldest_first.visit(edit visitor)
+}
 
 pub fn Workshop.piece(self, job: Job) -> Frozen<Piece>? { @pieces.get(job) }
 
@@ -44,9 +49,15 @@ pub fn Workshop.start(edit self, job: Job) -> List<Frozen<Piece>> {
   job.inputs().map(input => @pieces.at(input))
 }
 
+// Any piece may be dropped to make room. A job in progress holds its own inputs, and a search finds
+// whatever has to be built again.
 pub fn Workshop.finish(edit self, job: Job, take piece: Frozen<Piece>) {
   @in_progress.swap_remove(job)
   @pieces.put(job, piece)
+  @oldest_first.push_back(job)
+  if @pieces.size() > @max_pieces {
+    @pieces.remove(@oldest_first.pop_front() else panic("a job was just added"))
+  }
 }
 
 // Lets a job that didn't finish be started again.
