@@ -7,14 +7,27 @@ pub data Point { x: Int, y: Int }
 
 Point is Ordered
 
+pub table Side | dx: Int | dy: Int {
+  north        | 0       | -1
+  east         | 1       | 0
+  south        | 0       | 1
+  west         | -1      | 0
+}
+
+pub fn Side.opposite(self) -> Side {
+  match self {
+    :north => :south
+    :east => :west
+    :south => :north
+    :west => :east
+  }
+}
+
+pub fn Point.beside(self, side: Side) -> Point { Point { x: @x + side.dx, y: @y + side.dy } }
+
 // The four tiles that share a side with this one.
 pub fn Point.neighbors(self) -> [Point; 4] {
-  [
-    Point { x: @x, y: @y - 1 },
-    Point { x: @x + 1, y: @y },
-    Point { x: @x, y: @y + 1 },
-    Point { x: @x - 1, y: @y },
-  ]
+  [@beside(:north), @beside(:east), @beside(:south), @beside(:west)]
 }
 
 // A rectangle of tiles.

@@ -1,0 +1,42 @@
+// Finds the cheapest way across the ground, for lanes and roads.
+import ./geometry { Area, Point, Side }
+import ./grid { Grid }
+
+// Tiles in a row, each sharing a side with the one before it.
+pub type Route = List<Point>
+
+// The price of stepping onto a tile.
+pub type Cost = Int where it >= 1
+
+// Returns the cheapest route from `from` to `to` that stays in `area`, or none if there's no way.
+// `cost_at` returns none for a tile that can't be entered. Ties are broken by position.
+pub fn find(area: Area, from: Point, to: Point, cost_at: fn(Point) -> Cost?) -> Route? {
+  var came_from = Grid<Side?>.filled(area, none), frontier = Heap<(Int, Point)>()
+
+  // A step's price depends only on the tile that it enters, so the first way to a tile is cheapest.
+  frontier.push((0, from), is_cheaper)
+  while frontier.pop(is_cheaper) is some((spent, point)) {
+    if point == to { return retrace(came_from, from, to) }
+    for side in Side.all {
+      next = point.beside(side)
+      if not area.has(next) or next == from or came_from.at(next) is not none { continue }
+      cost = cost_at(next) else continue
+      came_from.set(next, side.opposite())
+      frontier.push((spent + cost, next), is_cheaper)
+    }
+  }
+
+  none
+}
+
+fn is_cheaper(a: (Int, Point), b: (Int, Point)) -> Bool { a < b }
+
+fn retrace(came_from: Grid<Side?>, from: Point, to: Point) -> Route {
+  var route: Route = [to], point = to
+  while point != from {
+    point = point.beside(came_from.at(point) else panic("the search reached this tile"))
+    route.push(point)
+  }
+
+  route.reversed()
+}
