@@ -37,6 +37,22 @@ pub fn Area.has(self, point: Point) -> Bool {
   @left <= point.x < @left + @width and @top <= point.y < @top + @height
 }
 
+pub fn Point.area(self) -> Area { Area { left: @x, top: @y, width: 1, height: 1 } }
+
+pub fn Area.center(self) -> Point { Point { x: @left + @width / 2, y: @top + @height / 2 } }
+
+pub fn Area.contains(self, other: Area) -> Bool {
+  @left <= other.left
+    and other.left + other.width <= @left + @width
+    and @top <= other.top
+    and other.top + other.height <= @top + @height
+}
+
+pub fn Area.overlaps(self, other: Area) -> Bool {
+  max(@left, other.left) < min(@left + @width, other.left + other.width)
+    and max(@top, other.top) < min(@top + @height, other.top + other.height)
+}
+
 pub fn Area.grown(self, margin: Size) -> Area {
   Area {
     left: @left - margin,

@@ -1,3 +1,5 @@
+import ./tiles { symbol }
+
 const home = Chunk { x: 0, y: 0 }
 
 fn land_of(height_at: fn(Point) -> Int) -> Grid<Soil> {
@@ -16,7 +18,9 @@ fn crater(x: Int) -> Grid<Soil> {
 }
 
 fn row(terrain: Grid<Terrain>, from: Int, to: Int) -> Text {
-  List.filled_by(to - from, i => terrain.at(Point { x: from + i, y: 10 }).symbol).utf8_lossy()
+  List
+    .filled_by(to - from, i => symbol(:bare(terrain.at(Point { x: from + i, y: 10 }))))
+    .utf8_lossy()
 }
 
 test "a lake fills its hollow to the rim, across the chunk's border" {

@@ -7,14 +7,14 @@ const tree_line = 1050
 const snow_line = 1600
 const forest_moisture = 300
 
-pub table Terrain | symbol: u8 {
-  grass           | '.'
-  forest          | 'T'
-  rock            | '^'
-  snow            | '*'
-  sand            | ':'
-  shallow_water   | '~'
-  deep_water      | '='
+pub table Terrain | is_water: Bool {
+  grass           | false
+  forest          | false
+  rock            | false
+  snow            | false
+  sand            | false
+  shallow_water   | true
+  deep_water      | true
 }
 
 pub data Soil { height: i16, cover: Terrain }

@@ -3,6 +3,7 @@ import ./game { Answer, Call }
 import ./geometry { Chunk, chunk_size }
 import ./noise { Seed }
 import ./scheduler { Status }
+import ./tiles
 
 pub const max_line_size = 256
 
@@ -40,7 +41,8 @@ pub fn greeting_line(seed: Seed) -> Text { "world seed={u64(seed)} size={chunk_s
 pub fn answer_line(answer: Answer) -> List<u8> {
   place = "{answer.chunk.x} {answer.chunk.y}"
   match answer.outcome {
-    :built(piece) => concat(["chunk {place} ", piece.tiles().cells.map(tile => tile.symbol), "\n"])
+    :built(piece) =>
+      concat(["chunk {place} ", piece.finished_tiles().cells.map(tiles.symbol), "\n"])
     :canceled => "canceled {place}\n".bytes
     :failed => "failed {place}\n".bytes
     :already_open => "refused {place} already-open\n".bytes

@@ -2,6 +2,7 @@
 import ./geometry { Chunk }
 import ./noise { Seed }
 import ./stages { Job, Piece }
+import ./tiles
 
 pub type World { seed: Seed, pieces: Map<Job, Frozen<Piece>> = Map() }
 
@@ -17,5 +18,5 @@ pub fn World.piece(edit self, job: Job) -> Frozen<Piece> {
 
 // A letter for each tile, row by row.
 pub fn World.symbols(edit self, chunk: Chunk) -> Text {
-  @piece(Job.last(chunk)).tiles().cells.map(tile => tile.symbol).utf8_lossy()
+  @piece(Job.last(chunk)).finished_tiles().cells.map(tiles.symbol).utf8_lossy()
 }

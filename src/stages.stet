@@ -7,8 +7,10 @@ import ./grid { Grid }
 import ./lakes { Lake }
 import ./land { Soil, Terrain }
 import ./noise { Seed }
+import ./tiles { Tile }
+import ./villages { Village }
 
-pub type Stage = land | lakes | ground
+pub type Stage = land | lakes | ground | villages | tiles
 
 // An earlier stage of every chunk within `radius`.
 data Need { stage: Stage, radius: Size }
@@ -18,6 +20,8 @@ fn needs(stage: Stage) -> List<Need> {
     :land => []
     :lakes => [Need { stage: :land, radius: 1 }]
     :ground => [Need { stage: :lakes, radius: 1 }, Need { stage: :land, radius: 0 }]
+    :villages => [Need { stage: :ground, radius: 1 }]
+    :tiles => [Need { stage: :villages, radius: 1 }, Need { stage: :ground, radius: 0 }]
   }
 }
 
@@ -25,7 +29,7 @@ fn needs(stage: Stage) -> List<Need> {
 pub data Job { stage: Stage, chunk: Chunk }
 
 // The job whose piece is sent to a game.
-pub fn Job.last(chunk: Chunk) -> Job { Job { stage: :ground, chunk } }
+pub fn Job.last(chunk: Chunk) -> Job { Job { stage: :tiles, chunk } }
 
 // The jobs whose pieces this one is built from.
 pub fn Job.inputs(self) -> List<Job> {
@@ -38,12 +42,17 @@ pub fn Job.inputs(self) -> List<Job> {
 }
 
 // What a job makes.
-pub type Piece = land(Grid<Soil>) | lakes(Lake?) | ground(Grid<Terrain>)
+pub type Piece =
+  | land(Grid<Soil>)
+  | lakes(Lake?)
+  | ground(Grid<Terrain>)
+  | villages(Village?)
+  | tiles(Grid<Tile>)
 
 // The tiles in the piece of a `Job.last`.
-pub fn Piece.tiles(self) -> Grid<Terrain> {
-  :ground(tiles) = self else panic("only the last stage makes tiles")
-  tiles
+pub fn Piece.finished_tiles(self) -> Grid<Tile> {
+  :tiles(drawn) = self else panic("only the last stage makes tiles")
+  drawn
 }
 
 // `pieces` are those of `job.inputs()`.
@@ -54,6 +63,9 @@ pub fn build(seed: Seed, job: Job, pieces: [Frozen<Piece>]) -> Piece uses nothin
     :land => :land(land.shape(seed, chunk))
     :lakes => :lakes(lakes.fill(chunk, Grid.joined(chunk.surroundings(), inputs.land)))
     :ground => :ground(lakes.ground(Grid.joined(chunk.area(), inputs.land), inputs.lakes))
+    :villages =>
+      :villages(villages.found(seed, chunk, Grid.joined(chunk.surroundings(), inputs.ground)))
+    :tiles => :tiles(tiles.draw(Grid.joined(chunk.area(), inputs.ground), inputs.villages))
   }
 }
 
@@ -62,6 +74,7 @@ data Inputs {
   land: List<Grid<Soil>> = [],
   lakes: List<Lake> = [],
   ground: List<Grid<Terrain>> = [],
+  villages: List<Village> = [],
 }
 
 fn Inputs.of(pieces: [Frozen<Piece>]) -> Inputs {
@@ -71,7 +84,9 @@ fn Inputs.of(pieces: [Frozen<Piece>]) -> Inputs {
       :land(soil) => inputs.land.push(soil)
       :lakes(some(lake)) => inputs.lakes.push(lake)
       :ground(terrain) => inputs.ground.push(terrain)
-      :lakes(none) => {}
+      :villages(some(village)) => inputs.villages.push(village)
+      :lakes(none) | :villages(none) => {}
+      :tiles(_) => panic("no stage comes after the tiles")
     }
   }
 

@@ -1,0 +1,51 @@
+// The shape of a house, and where one may stand.
+import random
+import ./geometry { Area, Point, Side }
+import ./grid { Grid }
+import ./land { Terrain }
+
+// `area` includes the walls. The door is in the middle of the `front` one.
+pub data House { area: Area, front: Side }
+
+// A house of random size, somewhere inside `plot`, that faces `well`.
+pub fn House.random(edit rng: random.Rng, plot: Area, well: Point) -> House {
+  (width, height) = (4 + rng.below(4), 4 + rng.below(3))
+  left = plot.left + rng.below(plot.width - width + 1)
+  top = plot.top + rng.below(plot.height - height + 1)
+  area = Area { left, top, width, height }
+  House { area, front: side_facing(area.center(), well) }
+}
+
+fn side_facing(from: Point, to: Point) -> Side {
+  (dx, dy) = (to.x - from.x, to.y - from.y)
+  if dx.abs() > dy.abs() {
+    return if dx > 0 { :east } else { :west }
+  }
+
+  if dy > 0 { :south } else { :north }
+}
+
+pub fn House.door(self) -> Point {
+  center = @area.center()
+  match @front {
+    :north => Point { ..center, y: @area.top }
+    :east => Point { ..center, x: @area.left + @area.width - 1 }
+    :south => Point { ..center, y: @area.top + @area.height - 1 }
+    :west => Point { ..center, x: @area.left }
+  }
+}
+
+pub fn House.doorstep(self) -> Point { @door().beside(@front) }
+
+// The house and one tile all round it. No other house stands there, so paths can always get by.
+pub fn House.yard(self) -> Area { @area.grown(1) }
+
+pub fn is_buildable(area: Area, ground: Grid<Terrain>) -> Bool {
+  area.points().all(point => ground.at(point) is :grass | :forest)
+}
+
+test "a doorstep is just outside its door" {
+  house = House { area: Area { left: -3, top: 2, width: 5, height: 4 }, front: each(Side.all) }
+  expect house.area.has(house.door())
+  expect house.yard().has(house.doorstep()) and not house.area.has(house.doorstep())
+}

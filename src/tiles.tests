@@ -1,0 +1,34 @@
+import ./geometry { Area }
+
+fn hamlet() -> Village {
+  Village {
+    well: Point { x: 5, y: 2 },
+    houses: [House { area: Area { left: -3, top: 0, width: 5, height: 4 }, front: :east }],
+    lanes: [List.filled_by(4, i => Point { x: 2 + i, y: 2 })],
+  }
+}
+
+// The hamlet, in the four rows from `left`. A stream runs down x = 3.
+fn picture(left: Int, width: Size) -> List<Text> {
+  ground = Grid<Terrain>.filled_by(
+    Area { left, top: 0, width, height: 4 },
+    point => if point.x == 3 { :shallow_water } else { :grass },
+  )
+
+  draw(ground, [hamlet()]).cells.map(symbol).chunks(width).map(row => row.utf8_lossy())
+}
+
+test "a village is drawn over the ground" {
+  expect picture(-4, 12).join("\n") == """
+    .#####.~....
+    .#___#.~+++.
+    .#___D+H+O+.
+    .#####.~+++.
+    """
+}
+
+test "the halves on either side of a border make the whole" {
+  width = each(1..12)
+  (west, east) = (picture(-4, width), picture(width - 4, 12 - width))
+  expect List.filled_by(4, y => west[y] + east[y]) == picture(-4, 12)
+}

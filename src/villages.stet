@@ -1,0 +1,95 @@
+// Villages. One belongs to the chunk that has its well, and most spread into that chunk's
+// neighbors.
+import random
+import ./geometry { Area, Chunk, Point, chunk_size }
+import ./grid { Grid }
+import ./houses { House, is_buildable }
+import ./land { Terrain }
+import ./noise { Seed }
+import ./routes { Cost, Route }
+
+// How far a village reaches from its well.
+const radius = 15
+const min_houses = 3
+const max_houses = 10
+const tries_per_house = 6
+
+pub data Village {
+  well: Point,
+  houses: List<House> = [],
+  lanes: List<Route> = [],  // one from each doorstep to the well
+}
+
+// The paved tiles around the well.
+pub fn Village.square(self) -> Area { @well.area().grown(1) }
+
+pub fn Village.paved_points(self) -> List<Point> { @square().points() + @lanes.flatten() }
+
+// All that a village with this well may build on.
+fn plot(well: Point) -> Area { well.area().grown(radius) }
+
+// Every chunk bids for a place for a well.
+data Bid { well: Point, rank: u64 }
+
+fn bid(seed: Seed, chunk: Chunk) -> Bid {
+  bits = noise.hash(seed, :wells, chunk.x, chunk.y)
+  area = chunk.area()
+  x = area.left + Int(bits % chunk_size)
+  y = area.top + Int(bits / chunk_size % chunk_size)
+  Bid { well: Point { x, y }, rank: bits }
+}
+
+// A bid wins if it outranks all whose plots would overlap its own. Neighbors work out each other's
+// bids from the seed, so it doesn't matter which is built first.
+fn well_site(seed: Seed, chunk: Chunk) -> Point? {
+  own = bid(seed, chunk)
+  for neighbor in chunk.within(1) {
+    rival = bid(seed, neighbor)
+    is_in_the_way = neighbor != chunk and plot(rival.well).overlaps(plot(own.well))
+    if is_in_the_way and rival.rank >= own.rank { return none }
+  }
+
+  own.well
+}
+
+// The chunk's village, if it has one. `ground` covers the chunk's surroundings.
+pub fn found(seed: Seed, chunk: Chunk, ground: Grid<Terrain>) -> Village? {
+  var village = Village { well: try well_site(seed, chunk) }
+  if not is_buildable(village.square(), ground) { return none }
+
+  var rng = random.new(noise.hash(seed, :houses, chunk.x, chunk.y))
+  wanted = min_houses + rng.below(max_houses - min_houses + 1)
+  for _ in 0..wanted * tries_per_house {
+    if village.houses.size == wanted { break }
+    house = House.random(edit rng, plot(village.well), village.well)
+    if not village.has_room_for(house, ground) { continue }
+    village.lanes.push(village.lane_from(house, ground) else continue)
+    village.houses.push(house)
+  }
+
+  if village.houses.size >= min_houses { village } else { none }
+}
+
+fn Village.has_room_for(self, house: House, ground: Grid<Terrain>) -> Bool {
+  plot(@well).contains(house.yard())
+    and is_buildable(house.area, ground)
+    and not house.yard().overlaps(@square())
+    and not @houses.any(other => other.area.overlaps(house.yard()))
+    and not @lanes.any(lane => lane.any(point => house.area.has(point)))
+}
+
+// A way from a new house to the well that stays on land, and joins the lanes that there are.
+fn Village.lane_from(self, house: House, ground: Grid<Terrain>) -> Route? {
+  var costs = Grid<Cost?>.filled_by(plot(@well), point => lane_cost(ground.at(point)))
+  for point in @paved_points() { costs.set(point, 1) }
+  for each in @houses + [house] {
+    for point in each.area.points() { costs.set(point, none) }
+  }
+
+  if costs.at(house.doorstep()) is none { return none }
+  routes.find(costs.area, house.doorstep(), @well, point => costs.at(point))
+}
+
+fn lane_cost(terrain: Terrain) -> Cost? {
+  if terrain.is_water { none } else { 3 }
+}
