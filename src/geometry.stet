@@ -75,6 +75,10 @@ pub fn Area.points(self) -> List<Point> {
 // A square of tiles. Chunk 0 0 has the tiles from 0 0 to 31 31.
 pub data Chunk { x: Int, y: Int }
 
+pub fn Point.chunk(self) -> Chunk {
+  Chunk { x: @x.floor_div(chunk_size), y: @y.floor_div(chunk_size) }
+}
+
 pub fn Chunk.area(self) -> Area {
   Area { left: @x * chunk_size, top: @y * chunk_size, width: chunk_size, height: chunk_size }
 }

@@ -7,7 +7,7 @@ pub type Seed = distinct u64
 
 // Each use of randomness has its own layer, so that they don't resemble each other. Add new ones at
 // the end, since a layer's position decides what every seed's world looks like.
-pub type Layer = height | moisture | wells | houses
+pub type Layer = height | moisture | wells | houses | roughness
 
 pub fn hash(seed: Seed, layer: Layer, x: Int, y: Int) -> u64 {
   hash_point(layer_key(seed, layer), x, y)

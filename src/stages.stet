@@ -7,10 +7,12 @@ import ./grid { Grid }
 import ./lakes { Lake }
 import ./land { Soil, Terrain }
 import ./noise { Seed }
+import ./roads
+import ./routes { Route }
 import ./tiles { Tile }
 import ./villages { Village }
 
-pub type Stage = land | lakes | ground | villages | tiles
+pub type Stage = land | lakes | ground | villages | roads | tiles
 
 // An earlier stage of every chunk within `radius`.
 data Need { stage: Stage, radius: Size }
@@ -21,7 +23,13 @@ fn needs(stage: Stage) -> List<Need> {
     :lakes => [Need { stage: :land, radius: 1 }]
     :ground => [Need { stage: :lakes, radius: 1 }, Need { stage: :land, radius: 0 }]
     :villages => [Need { stage: :ground, radius: 1 }]
-    :tiles => [Need { stage: :villages, radius: 1 }, Need { stage: :ground, radius: 0 }]
+    // A road may pass through a neighbor, where a village from the next chunk out may have houses.
+    :roads => [Need { stage: :villages, radius: 2 }, Need { stage: :ground, radius: 1 }]
+    :tiles => [
+      Need { stage: :roads, radius: 1 },
+      Need { stage: :villages, radius: 1 },
+      Need { stage: :ground, radius: 0 },
+    ]
   }
 }
 
@@ -47,6 +55,7 @@ pub type Piece =
   | lakes(Lake?)
   | ground(Grid<Terrain>)
   | villages(Village?)
+  | roads(List<Route>)
   | tiles(Grid<Tile>)
 
 // The tiles in the piece of a `Job.last`.
@@ -65,7 +74,11 @@ pub fn build(seed: Seed, job: Job, pieces: [Frozen<Piece>]) -> Piece uses nothin
     :ground => :ground(lakes.ground(Grid.joined(chunk.area(), inputs.land), inputs.lakes))
     :villages =>
       :villages(villages.found(seed, chunk, Grid.joined(chunk.surroundings(), inputs.ground)))
-    :tiles => :tiles(tiles.draw(Grid.joined(chunk.area(), inputs.ground), inputs.villages))
+    :roads => :roads(
+      roads.plan(seed, chunk, Grid.joined(chunk.surroundings(), inputs.ground), inputs.villages)
+    )
+    :tiles =>
+      :tiles(tiles.draw(Grid.joined(chunk.area(), inputs.ground), inputs.villages, inputs.roads))
   }
 }
 
@@ -75,6 +88,7 @@ data Inputs {
   lakes: List<Lake> = [],
   ground: List<Grid<Terrain>> = [],
   villages: List<Village> = [],
+  roads: List<Route> = [],
 }
 
 fn Inputs.of(pieces: [Frozen<Piece>]) -> Inputs {
@@ -85,6 +99,7 @@ fn Inputs.of(pieces: [Frozen<Piece>]) -> Inputs {
       :lakes(some(lake)) => inputs.lakes.push(lake)
       :ground(terrain) => inputs.ground.push(terrain)
       :villages(some(village)) => inputs.villages.push(village)
+      :roads(routes) => inputs.roads.extend(routes)
       :lakes(none) | :villages(none) => {}
       :tiles(_) => panic("no stage comes after the tiles")
     }

@@ -3,6 +3,7 @@ import ./geometry { Point }
 import ./grid { Grid }
 import ./houses { House }
 import ./land { Terrain }
+import ./routes { Route }
 import ./villages { Village }
 
 pub type Tile = bare(Terrain) | path | bridge | well | wall | door | floor
@@ -23,9 +24,10 @@ pub table symbol(tile: Tile) -> u8 {
   :floor                => '_'
 }
 
-// Draws whatever part of `villages` lies on `ground`.
-pub fn draw(ground: Grid<Terrain>, villages: [Village]) -> Grid<Tile> {
-  paved = Set.of(villages.flat_map(Village.paved_points).filter(point => ground.area.has(point)))
+// Draws whatever part of `villages` and `roads` lies on `ground`.
+pub fn draw(ground: Grid<Terrain>, villages: [Village], roads: [Route]) -> Grid<Tile> {
+  all_paved = villages.flat_map(Village.paved_points) + roads.flat_map(road => road)
+  paved = Set.of(all_paved.filter(point => ground.area.has(point)))
   houses = villages.flat_map(village => village.houses)
   wells = villages.map(village => village.well)
   Grid.filled_by(ground.area, point => tile_at(point, ground.at(point), houses, wells, paved))

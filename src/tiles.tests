@@ -15,14 +15,15 @@ fn picture(left: Int, width: Size) -> List<Text> {
     point => if point.x == 3 { :shallow_water } else { :grass },
   )
 
-  draw(ground, [hamlet()]).cells.map(symbol).chunks(width).map(row => row.utf8_lossy())
+  road = List.filled_by(7, i => Point { x: 5 + i, y: 2 })
+  draw(ground, [hamlet()], [road]).cells.map(symbol).chunks(width).map(row => row.utf8_lossy())
 }
 
-test "a village is drawn over the ground" {
+test "a village and its road are drawn over the ground" {
   expect picture(-4, 12).join("\n") == """
     .#####.~....
     .#___#.~+++.
-    .#___D+H+O+.
+    .#___D+H+O++
     .#####.~+++.
     """
 }
