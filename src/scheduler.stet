@@ -41,7 +41,11 @@ fn Scheduler.visit_tables(edit self, edit visitor: Visitor) {
 pub type MaxPieces = Size where it >= 10 * max_jobs_per_turn, "has to be at least 10000"
 
 pub fn new(max_pieces: MaxPieces) -> SharedState<Scheduler> {
-  shared_state.new(Scheduler { workshop: Workshop.new(max_pieces) }, Scheduler.visit_tables)
+  shared_state.new(Scheduler.new(max_pieces), Scheduler.visit_tables)
+}
+
+pub fn Scheduler.new(max_pieces: Size) -> Scheduler {
+  Scheduler { workshop: Workshop.new(max_pieces) }
 }
 
 pub fn Scheduler.join(edit self) -> GameId {

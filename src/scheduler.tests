@@ -3,7 +3,7 @@
 const origin = Chunk { x: 0, y: 0 }
 const far_away = Chunk { x: 100, y: 0 }
 
-fn empty_scheduler() -> Scheduler { Scheduler { workshop: Workshop.new(10_000) } }
+fn empty_scheduler() -> Scheduler { Scheduler.new(10_000) }
 
 fn Scheduler.ask(edit self, id: GameId, chunk: Chunk, priority: Int = 0) {
   var tx = Tx.for_test()

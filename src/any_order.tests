@@ -1,0 +1,205 @@
+// Runs the scheduler through generated orders of requests, cancels and finishing workers, beside a
+// plain model of what it may do.
+import graph
+import random
+import shared_state { Tx }
+import ./game { Answer, Call, Outcome }
+import ./geometry { Chunk, Point }
+import ./noise { Seed }
+import ./reference { World }
+import ./scheduler { Assignment, GameId, Scheduler }
+import ./stages { Job, Piece }
+
+// Less than the places below need together, so that pieces get dropped.
+const max_pieces = 600
+const max_workers = 4
+
+table Place | chunk: Chunk {
+  home      | Chunk { x: 0, y: 0 }
+  next_door | Chunk { x: -1, y: 0 }
+  nearby    | Chunk { x: 3, y: 2 }
+  far       | Chunk { x: -40, y: 9 }
+}
+
+type Student = ann | bob
+
+type Step =
+  | get(Student, Place, priority: i8)
+  | reprioritize(Student, Place, priority: i8)
+  | cancel(Student, Place)
+  | reconnect(Student)
+  | work(jobs: u8, order: u8)
+  | crash_job
+
+type Trial {
+  scheduler: Scheduler,
+  ids: List<GameId> = [],
+  running: List<Assignment> = [],
+
+  // The model.
+  calls: Map<(Student, Chunk), Int> = Map(),
+  answers: List<(Student, Answer)> = [],
+  built: Set<Job> = Set(),
+  build_order: Deque<Job> = Deque(),
+}
+
+fn Trial.new() -> Trial {
+  var trial = Trial { scheduler: Scheduler.new(max_pieces) }
+  for _ in Student.all { trial.ids.push(trial.scheduler.join()) }
+  trial
+}
+
+// A cheap piece that says which job made it.
+fn label(job: Job) -> Frozen<Piece> {
+  Frozen.of(Piece.roads([
+    [Point { x: job.chunk.x, y: job.chunk.y }, Point { x: Int(job.stage), y: 0 }],
+  ]))
+}
+
+fn Trial.take_step(edit self, step: Step) {
+  var tx = Tx.for_test()
+  match step {
+    :get(student, place, priority) => {
+      chunk = place.chunk
+      @scheduler.request(edit tx, @ids[Int(student)], Call { chunk, priority })
+      if @calls.has((student, chunk)) {
+        @answers.push((student, Answer { chunk, outcome: :already_open }))
+      } else {
+        @calls[(student, chunk)] = priority
+        if @built.has(Job.last(chunk)) { @close(student, chunk, :built(label(Job.last(chunk)))) }
+      }
+    }
+    :reprioritize(student, place, priority) => {
+      @scheduler.reprioritize(@ids[Int(student)], Call { chunk: place.chunk, priority })
+      if @calls.has((student, place.chunk)) { @calls[(student, place.chunk)] = priority }
+    }
+    :cancel(student, place) => {
+      @scheduler.cancel(edit tx, @ids[Int(student)], place.chunk)
+      @close(student, place.chunk, :canceled)
+    }
+    :reconnect(student) => {
+      @scheduler.leave(@ids[Int(student)])
+      @ids[Int(student)] = @scheduler.join()
+      @calls.retain(((owner, _), _) => owner != student)
+    }
+    :work(jobs, order) => {
+      var rng = random.new(order)
+      for _ in 0..jobs { @work(rng.below(max_workers)) }
+    }
+    :crash_job => {
+      assignment = @running.pop() else return
+      @scheduler.fail_job(edit tx, assignment)
+      if @ids.find(assignment.game) is some(at) {
+        @close(Student.all[at], assignment.chunk, :failed)
+      }
+    }
+  }
+
+  @expect_same_answers()
+}
+
+fn Trial.close(edit self, student: Student, chunk: Chunk, outcome: Outcome) {
+  if @calls.swap_remove((student, chunk)) is none { return }
+  @answers.push((student, Answer { chunk, outcome }))
+}
+
+fn Trial.expect_same_answers(edit self) {
+  for student in Student.all {
+    expected = @answers.filter(each => each.0 == student).map(each => each.1)
+    expect @scheduler.take_answers(@ids[Int(student)]) == expected
+  }
+
+  @answers.clear()
+  status = @scheduler.status()
+  expect (status.open_calls, status.pieces) == (@calls.size, @built.size)
+}
+
+// Keeps the workers busy, and then has one of them finish.
+fn Trial.work(edit self, worker: Size) {
+  while @running.size < max_workers and @start_job() {}
+  if @running.is_empty() { return }
+
+  var tx = Tx.for_test()
+  job = @running.remove(worker % @running.size).job
+  @scheduler.finish_job(edit tx, job, label(job))
+  @built.add(job)
+  @build_order.push_back(job)
+  if @built.size > max_pieces {
+    @built.swap_remove(@build_order.pop_front() else panic("empty"))
+  }
+
+  if job.stage != :tiles { return }
+  for student in Student.all { @close(student, job.chunk, :built(label(job))) }
+}
+
+fn Trial.start_job(edit self) -> Bool {
+  assignment = @scheduler.start_job() else {
+    for (_, chunk), _ in @calls { expect @startable_for(chunk).is_empty() }
+    return false
+  }
+
+  student = Student.all[@ids.find(assignment.game) else panic("its game has left")]
+  priority = @calls.get((student, assignment.chunk)) else panic("its call isn't open")
+  expect @startable_for(assignment.chunk).has(assignment.job)
+  expect assignment.inputs == assignment.job.inputs().map(label)
+  for (owner, chunk), other in @calls {
+    if owner == student and other > priority { expect @startable_for(chunk).is_empty() }
+  }
+
+  @running.push(assignment)
+  true
+}
+
+// The jobs that a chunk lacks, that nobody is doing, and that lack nothing themselves.
+fn Trial.startable_for(self, chunk: Chunk) -> List<Job> {
+  lacking = graph.reachable([Job.last(chunk)], job => @missing_inputs(job))
+  lacking.keys().filter(job => not @is_running(job) and @missing_inputs(job).is_empty())
+}
+
+fn Trial.missing_inputs(self, job: Job) -> List<Job> {
+  if @is_running(job) { [] } else { job.inputs().filter(input => not @built.has(input)) }
+}
+
+fn Trial.is_running(self, job: Job) -> Bool { @running.any(assignment => assignment.job == job) }
+
+type Steps = List<Step> where it.size <= 12
+
+test "only needed work starts, the most urgent first, and each call gets one answer" (
+  steps: Steps,
+) {
+  var trial = Trial.new()
+  for step in steps { trial.take_step(step) }
+  for _ in 0..10 { trial.take_step(:work(255, 0)) }
+  expect trial.calls.is_empty()
+}
+
+test "real tiles are the same in any order, even when pieces are dropped and rebuilt" {
+  var rng = random.new(each(0..4)), world = World.new(7), tx = Tx.for_test()
+  var scheduler = Scheduler.new(max_pieces), running = List<Assignment>(), received = 0
+  id = scheduler.join()
+  while received < 10 {
+    call = Call {
+      chunk: Chunk { x: rng.between(-3, 3), y: rng.between(-3, 3) },
+      priority: rng.below(3),
+    }
+
+    match rng.below(40) {
+      0 => scheduler.request(edit tx, id, call)
+      1..=5 => scheduler.reprioritize(id, call)
+      6..=10 => scheduler.cancel(edit tx, id, call.chunk)
+      else => {}
+    }
+
+    while running.size < max_workers and scheduler.start_job() is some(next) { running.push(next) }
+    if running.is_empty() { continue }
+    done = running.remove(rng.below(running.size))
+    scheduler.finish_job(edit tx, done.job, Frozen.of(stages.build(Seed(7), done.job, done.inputs)))
+    for answer in scheduler.take_answers(id) {
+      :built(piece) = answer.outcome else continue
+      expect piece == world.piece(Job.last(answer.chunk))
+      received += 1
+    }
+  }
+
+  expect scheduler.status().jobs_started > max_pieces + max_workers
+}
