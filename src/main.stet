@@ -20,15 +20,19 @@ fn main() {
   options = cli.read<Options>("chunks")
   seed = Seed(options.seed)
   with Shared = scheduler.new(options.max_pieces) {
-    has_listened = listener.serve(
-      options.listen.host,
-      options.listen.port,
-      talk.options,
-      port => Console.line("listening on {options.listen.line_with_port(port)}"),
-      connection => talk.handle_connection(edit connection, seed),
-      talk.send_goodbye,
-      background: () => workers.run(seed),
-    )
-    if not has_listened { tasks.quit(1) }
+    tasks.cancel_when(() => workers.run(seed), () => serve(options.listen, seed))
   }
+}
+
+// Returns once the server has shut down.
+fn serve(address: net.Address, seed: Seed) {
+  has_listened = listener.serve(
+    address.host,
+    address.port,
+    talk.options,
+    port => Console.line("listening on {address.line_with_port(port)}"),
+    connection => talk.handle_connection(edit connection, seed),
+    talk.send_goodbye,
+  )
+  if not has_listened { tasks.quit(1) }
 }

@@ -48,22 +48,28 @@ test "the most urgent chunk comes first" with scenarios {
   })
 }
 
-// A few jobs start while a call is open, but fewer than the 25 pieces of land under a chunk's
-// lakes.
-fn expect_work_has_stopped(game: Str) {
-  wait(5s)
-  [line] = send(game, "status\n") else panic("no status")
-  expect List
-    .filled_by(25, n => "status games=1 calls=0 running=0 started={n} pieces={n}")
-    .has(line)
+fn jobs_started(status: Str) -> Int {
+  count = status.words().filter_map(word => word.strip_prefix("started=")).first()
+  count?.to_int() else panic("not a status")
 }
 
-test "a canceled call is answered once, and its work stops" with scenarios {
+// Some jobs start while a call is open, but not even all of the 169 pieces of land that it needs.
+// Returns how many did.
+fn expect_work_has_stopped(game: Str) -> Int {
+  wait(5s)
+  [status] = send(game, "status\n") else panic("no status")
+  started = jobs_started(status)
+  expect status == "status games=1 calls=0 running=0 started={started} pieces={started}"
+  expect started < 169
+  started
+}
+
+test "a canceled call is answered once, and no job starts after that" with scenarios {
   with_server(() => {
     connect("ann")
-    lines = send("ann", "get 0 0\nget 0 0\ncancel 0 0\ncancel 0 0\npriority 0 0 1\n")
-    expect lines == ["refused 0 0 already-open", "canceled 0 0"]
-    expect_work_has_stopped("ann")
+    lines = send("ann", "get 0 0\nget 0 0\ncancel 0 0\nstatus\ncancel 0 0\npriority 0 0 1\n")
+    expect lines.size == 3 and lines[..2] == ["refused 0 0 already-open", "canceled 0 0"]
+    expect expect_work_has_stopped("ann") == jobs_started(lines[2])
   })
 }
 
@@ -72,7 +78,7 @@ test "a game that's disconnected leaves no calls behind" with scenarios {
     connect("ann")
     connect("bob")
     expect send("ann", "get 0 0\nget 9 9\nquit\n") == ["bye bad-command"]
-    expect_work_has_stopped("bob")
+    _ = expect_work_has_stopped("bob")
   })
 }
 

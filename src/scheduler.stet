@@ -12,7 +12,7 @@ import ./workshop { Workshop }
 // short turns, many games could push each other's pieces out of memory before any got a chunk.
 const max_jobs_per_turn = 1000
 
-pub shared port Shared = SharedState<Scheduler>
+pub locked port Shared = SharedState<Scheduler>
 
 pub const work_may_be_ready = tasks.Notify.new()
 const answer_added = tasks.Notify.new()

@@ -1,27 +1,32 @@
-// Runs the scheduler's jobs on helper threads, so that connections are served in the meantime.
+// Runs the scheduler's jobs, each worker on a thread of its own. Most jobs take well under a
+// millisecond, which is too short for `cores.compute` to move them off the connections' thread.
 import cores
 import shared_state
 import tasks
 import ./noise { Seed }
 import ./scheduler { Assignment, Shared }
-import ./stages { Piece }
+import ./stages
 
-// Returns when the server shuts down.
+// They all share one lock, so more than this would gain little.
+const max_threads = 16
+
+// Runs until it's canceled. Core 0 is the caller's, and is left free for the connections.
 pub fn run(seed: Seed) {
-  tasks.workers(
-    max_tasks: cores.count(),
-    () => scheduler.work_may_be_ready.wait_for_item(
-      () => shared_state.change(Shared, (state, _) => state.start_job())
-    ),
-    assignment => work(seed, assignment),
-  )
+  cores.each(min(cores.count() + 1, max_threads), core => if core > 0 { run_one(seed) })
 }
+
+fn run_one(seed: Seed) {
+  while scheduler.work_may_be_ready.wait_for_item(start_job) is :ok(assignment) {
+    work(seed, assignment)
+  }
+}
+
+fn start_job() -> Assignment? { shared_state.change(Shared, (state, _) => state.start_job()) }
 
 fn work(seed: Seed, assignment: Assignment) {
   job = assignment.job
   tasks.isolated(() => {
-    piece = cores.compute(() => Frozen.of(stages.build(seed, job, assignment.inputs)))
-      else return  // The server is shutting down.
+    piece = Frozen.of(stages.build(seed, job, assignment.inputs))
     shared_state.change(Shared, (state, tx) => state.finish_job(edit tx, job, piece))
   }) catch stop {
     Log.line("couldn't build the {job.stage} of chunk {job.chunk.x} {job.chunk.y}: {stop}")
