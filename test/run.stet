@@ -1,22 +1,86 @@
-// A short check of the built server, on real sockets.
+// Runs the built server on real sockets and threads, with a whole class and the largest request.
 import exec
 import net
 import settings
+import tasks
 import server/listener
+
+const max_open_calls = 4096
+
+type Place = (Int, Int)
+
+fn square(left: Int, side: Int) -> List<Place> {
+  List.filled_by(side * side, i => (left + i % side, i / side))
+}
+
+fn read_words(edit game: listener.Connection) -> List<Text> {
+  game.read_line(2000).utf8_lossy().words().map(word => copy word)
+}
+
+fn join(socket: net.Conn) -> listener.Connection {
+  var game = listener.wrap_outgoing(socket.id(), 120s)
+  if read_words(edit game) != ["world", "seed=1", "size=32"] { panic("no greeting") }
+  game
+}
+
+// Asks for all the places at once, shuffled but roughly from north to south, and returns their
+// tiles.
+fn fetch(port: net.Port, places: [Place]) -> Map<Place, Text> {
+  socket = net.connect("127.0.0.1", port)
+  var game = join(socket), chunks = Map<Place, Text>()
+  game.send(places.map(((x, y)) => "get {x} {y} {Random.below(4) - y}\n").join(""))
+  for _ in places {
+    ["chunk", x, y, tiles] = read_words(edit game) else panic("not a chunk")
+    chunks[(x.to_int() else panic("bad x"), y.to_int() else panic("bad y"))] = tiles
+  }
+
+  if not places.all(place => chunks.get(place)?.size == 1024) { panic("a chunk is missing") }
+  chunks
+}
+
+fn status(edit game: listener.Connection) -> List<Text> {
+  game.send("status\n")
+  read_words(edit game)
+}
+
+// Asks for about a minute of work, and hangs up.
+fn walk_away(port: net.Port) {
+  socket = net.connect("127.0.0.1", port)
+  var game = join(socket)
+  game.send(List.filled_by(max_open_calls, i => "get {100 * i} 5000\n").join(""))
+  if read_words(edit game).first() != "chunk" { panic("not a chunk") }
+}
+
+fn expect_work_to_stop(port: net.Port) {
+  socket = net.connect("127.0.0.1", port)
+  var game = join(socket), last = status(edit game)
+  for _ in 0..20 {
+    _ = tasks.sleep(250ms)
+    now = status(edit game)
+    if now == last and now[1..4] == ["games=1", "calls=0", "running=0"] { return }
+    last = now
+  }
+
+  panic("the work didn't stop")
+}
 
 fn main() {
   program = Env.get("PROGRAM") else panic("PROGRAM isn't set")
   port = settings.port("PORT") else panic("PORT isn't set")
-  command = exec.any_program(program, ["--listen", "127.0.0.1:{port}"])
+
+  // It keeps so few pieces that the class's chunks have to be built again, in another order.
+  command = exec.any_program(program, ["--listen", "127.0.0.1:{port}", "--max-pieces", "10000"])
   :started(server) = exec.start(command, exec.Start { output: :pipe, error: :inherit })
     else panic("the server didn't start")
   if Exec.stream(server, :output)?.next() is none { panic("the server didn't start") }
 
-  socket = net.connect("127.0.0.1", port)
-  var game = listener.wrap_outgoing(socket.id(), 60s)
-  if game.read_line(2000) != "world seed=1 size=32" { panic("no greeting") }
-  game.send("get 0 0\n")
-  if not game.read_line(2000).starts_with("chunk 0 0 ") { panic("no chunk") }
+  world = fetch(port, square(0, max_open_calls.isqrt()))
+  walk_away(port)
+  expect_work_to_stop(port)
+
+  for view in tasks.map_index(30, student => fetch(port, square(student, 12))) {
+    if not view.all((place, tiles) => world.get(place) == tiles) { panic("the tiles differ") }
+  }
 
   if exec.stop(server, :term, 10s) is not :exited(0) { panic("the server didn't stop cleanly") }
 }
