@@ -17,6 +17,17 @@ pub type Game {
   pub readonly calls: List<Call> = [],  // the most urgent first, and then the oldest
   pub readonly answers: List<Answer> = [],
 }
+  claim every i in 0..@calls.size {
+    every j in 0..i {
+      @calls[j].priority >= @calls[i].priority and @calls[j].chunk != @calls[i].chunk
+    }
+  }
+  claim @calls.size <= max_open_calls
+
+// How many calls for `chunk` are open, or have an answer that's yet to be sent.
+spec fn Game.owed(self, chunk: Chunk) -> Int {
+  @calls.count(call => call.chunk == chunk) + @answers.count(answer => answer.chunk == chunk)
+}
 
 pub fn Game.new() -> Game { Game {} }
 
@@ -24,6 +35,10 @@ pub fn Game.is_waiting_for(self, chunk: Chunk) -> Bool { @calls.any(call => call
 
 // Opens a call, or else answers it at once. `built` is the chunk, if it's finished already.
 pub fn Game.request(edit self, call: Call, built: Frozen<Piece>?) {
+  claim every chunk: Chunk {
+    @owed(chunk) == (old self).owed(chunk) + Int(chunk == call.chunk)
+  }
+
   if @immediate_outcome(call.chunk, built) is some(outcome) {
     @answers.push(Answer { chunk: call.chunk, outcome })
   } else {
@@ -33,6 +48,8 @@ pub fn Game.request(edit self, call: Call, built: Frozen<Piece>?) {
 
 // Gives the open call for the same chunk, if there is one, the priority of `call`.
 pub fn Game.reprioritize(edit self, call: Call) {
+  claim every chunk: Chunk { @owed(chunk) == (old self).owed(chunk) }
+
   if @remove(call.chunk) { @insert(call) }
 }
 
@@ -44,12 +61,19 @@ fn Game.immediate_outcome(self, chunk: Chunk, built: Frozen<Piece>?) -> Outcome?
 
 // Answers the open call for `chunk`, if there is one.
 pub fn Game.close(edit self, chunk: Chunk, take outcome: Outcome) {
+  claim every other: Chunk { @owed(other) == (old self).owed(other) }
+  claim every other: Chunk {
+    @is_waiting_for(other) == ((old self).is_waiting_for(other) and other != chunk)
+  }
+
   if @remove(chunk) { @answers.push(Answer { chunk, outcome }) }
 }
 
 pub fn Game.take_answers(edit self) -> List<Answer> { replace(edit @answers, []) }
 
 fn Game.insert(edit self, call: Call) {
+  proved require not @is_waiting_for(call.chunk) and @calls.size < max_open_calls
+
   at = @calls.find_where(other => other.priority < call.priority) else @calls.size
   @calls.insert(at, call)
 }

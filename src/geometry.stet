@@ -86,11 +86,28 @@ pub fn Chunk.area(self) -> Area {
 // The tiles of this chunk and its eight neighbors. Nothing that begins in a chunk goes further.
 pub fn Chunk.surroundings(self) -> Area { @area().grown(chunk_size) }
 
+pub spec fn Chunk.is_within(self, radius: Int, other: Chunk) -> Bool {
+  @x - radius <= other.x <= @x + radius and @y - radius <= other.y <= @y + radius
+}
+
 // The chunks that are at most `radius` steps away, including diagonal steps and this chunk.
 pub fn Chunk.within(self, radius: Size) -> List<Chunk> {
+  claim every chunk: Chunk { result.has(chunk) == @is_within(radius, chunk) }
+
   var chunks = List<Chunk>()
   for y in @y - radius..@y + radius + 1 {
-    for x in @x - radius..@x + radius + 1 { chunks.push(Chunk { x, y }) }
+    invariant every chunk: Chunk {
+      chunks.has(chunk) == (@is_within(radius, chunk) and chunk.y < y)
+    }
+
+    for x in @x - radius..@x + radius + 1 {
+      invariant every chunk: Chunk {
+        chunks.has(chunk)
+          == (@is_within(radius, chunk) and (chunk.y < y or chunk.y == y and chunk.x < x))
+      }
+
+      chunks.push(Chunk { x, y })
+    }
   }
 
   chunks

@@ -104,6 +104,13 @@ pub data Assignment { job: Job, inputs: List<Frozen<Piece>>, game: GameId, chunk
 // progress, spare workers go to its other calls, and then to the next games.
 // Returns none if every open call is waiting for work that's in progress.
 pub fn Scheduler.start_job(edit self) -> Assignment? {
+  // Work is only started for a call that's open and can't do without it.
+  claim if result is some(started) {
+    (old @games).get(started.game) is some(game)
+      and game.is_waiting_for(started.chunk)
+      and (old @workshop).lacks(Job.last(started.chunk), started.job)
+  }
+
   var blocked = Set<Job>()
   for id in @waiting.keys() {
     for call in @games.at(id).calls {

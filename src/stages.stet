@@ -39,8 +39,18 @@ pub data Job { stage: Stage, chunk: Chunk }
 // The job whose piece is sent to a game.
 pub fn Job.last(chunk: Chunk) -> Job { Job { stage: :tiles, chunk } }
 
+pub spec fn Job.is_input_of(self, job: Job) -> Bool {
+  claim if result { Int(@stage) < Int(job.stage) }
+
+  any need in needs(job.stage) {
+    need.stage == @stage and job.chunk.is_within(need.radius, @chunk)
+  }
+}
+
 // The jobs whose pieces this one is built from.
 pub fn Job.inputs(self) -> List<Job> {
+  claim every input: Job { result.has(input) == input.is_input_of(self) }
+
   var jobs = List<Job>()
   for need in needs(@stage) {
     for chunk in @chunk.within(need.radius) { jobs.push(Job { stage: need.stage, chunk }) }

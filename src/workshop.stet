@@ -25,10 +25,35 @@ pub fn Workshop.piece_count(self) -> Size { @pieces.size() }
 
 pub fn Workshop.running_count(self) -> Size { @in_progress.size }
 
+// Whether `goal` can't be had without doing `job`.
+pub spec fn Workshop.lacks(self, goal: Job, job: Job) -> Bool {
+  decreases Int(goal.stage)
+
+  not @pieces.has(goal)
+    and (goal == job or any input: Job { input.is_input_of(goal) and @lacks(input, job) })
+}
+
+pub spec fn Workshop.can_start(self, job: Job) -> Bool {
+  not @pieces.has(job) and not @in_progress.has(job) and every input: Job {
+    if input.is_input_of(job) { @pieces.has(input) }
+  }
+}
+
 // Finds a job that `goal` is waiting for and that can start now, which may be `goal` itself.
 // `blocked` collects the jobs that can only wait for work in progress, so that searches for several
 // goals visit each of those once.
+// allow(deep-input): each level is an earlier stage.
 pub fn Workshop.find_job(self, goal: Job, edit blocked: Set<Job>) -> Job? {
+  claim terminates
+  claim if result is some(job) { @lacks(goal, job) and @can_start(job) }
+
+  // With no work in progress, there's always a next step towards a goal that isn't built.
+  claim if @in_progress.is_empty() and (old blocked).is_empty() {
+    result is not none or @pieces.has(goal)
+  }
+
+  decreases Int(goal.stage)
+
   if @pieces.has(goal) or @in_progress.has(goal) or blocked.has(goal) { return none }
 
   var is_ready = true
@@ -45,6 +70,9 @@ pub fn Workshop.find_job(self, goal: Job, edit blocked: Set<Job>) -> Job? {
 
 // Starts a job that `find_job` returned, and returns the pieces to build it from.
 pub fn Workshop.start(edit self, job: Job) -> List<Frozen<Piece>> {
+  proved require @can_start(job)
+  claim not @can_start(job)
+
   @in_progress.add(job)
   job.inputs().map(input => @pieces.at(input))
 }
