@@ -64,6 +64,8 @@ pub fn Area.grown(self, margin: Size) -> Area {
 
 // Row by row, from the north-west corner.
 pub fn Area.points(self) -> List<Point> {
+  claim every point: Point { result.has(point) == @has(point) }
+
   var points = List<Point>()
   for y in @top..@top + @height {
     for x in @left..@left + @width { points.push(Point { x, y }) }

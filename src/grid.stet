@@ -28,7 +28,17 @@ pub fn Grid.joined<T: Plain>(area: Area, parts: [Grid<T>]) -> Grid<T> {
   })
 }
 
-pub fn Grid.at(self, point: Point) -> T { @cells[@index_of(point)] }
+// Like `get`, for claims.
+pub spec fn Grid.value_at(self, point: Point) -> T? {
+  (column, row) = (point.x - @area.left, point.y - @area.top)
+  if 0 <= column < @area.width { @cells.get(row * @area.width + column) } else { none }
+}
+
+pub fn Grid.at(self, point: Point) -> T {
+  claim identical(@value_at(point), some(result))
+
+  @cells[@index_of(point)]
+}
 
 // Returns none outside the grid.
 pub fn Grid.get(self, point: Point) -> T? {

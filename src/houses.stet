@@ -40,7 +40,17 @@ pub fn House.doorstep(self) -> Point { @door().beside(@front) }
 // The house and one tile all round it. No other house stands there, so paths can always get by.
 pub fn House.yard(self) -> Area { @area.grown(1) }
 
+pub spec fn is_dry(area: Area, ground: Grid<Terrain>) -> Bool {
+  every point: Point {
+    if area.has(point) {
+      ground.value_at(point) is some(terrain) and terrain is not :shallow_water | :deep_water
+    }
+  }
+}
+
 pub fn is_buildable(area: Area, ground: Grid<Terrain>) -> Bool {
+  claim if result { is_dry(area, ground) }
+
   area.points().all(point => ground.at(point) is :grass | :forest)
 }
 

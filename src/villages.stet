@@ -3,7 +3,7 @@
 import random
 import ./geometry { Area, Chunk, Point, chunk_size }
 import ./grid { Grid }
-import ./houses { House, is_buildable }
+import ./houses { House, is_buildable, is_dry }
 import ./land { Terrain }
 import ./noise { Seed }
 import ./routes { Cost, Route }
@@ -52,8 +52,32 @@ fn well_site(seed: Seed, chunk: Chunk) -> Point? {
   own.well
 }
 
+pub proof fn plots_never_overlap(seed: Seed, a: Chunk, b: Chunk) {
+  require a != b
+
+  claim if well_site(seed, a) is some(first) and well_site(seed, b) is some(second) {
+    not plot(first).overlaps(plot(second))
+  }
+}
+
 // The chunk's village, if it has one. `ground` covers the chunk's surroundings.
 pub fn found(seed: Seed, chunk: Chunk, ground: Grid<Terrain>) -> Village? {
+  // No house stands in water.
+  claim if result is some(made) {
+    every house in made.houses { is_dry(house.area, ground) }
+  }
+
+  // Only the chunk's eight neighbors have to draw its houses.
+  claim if result is some(made) {
+    every house in made.houses { chunk.surroundings().contains(house.area) }
+  }
+
+  // With `plots_never_overlap`, no house can collide with another village.
+  claim if result is some(made) {
+    well_site(seed, chunk) == made.well
+      and every house in made.houses { plot(made.well).contains(house.yard()) }
+  }
+
   var village = Village { well: try well_site(seed, chunk) }
   if not is_buildable(village.square(), ground) { return none }
 
