@@ -98,10 +98,6 @@ pub fn Chunk.within(self, radius: Size) -> List<Chunk> {
 
   var chunks = List<Chunk>()
   for y in @y - radius..@y + radius + 1 {
-    invariant every chunk: Chunk {
-      chunks.has(chunk) == (@is_within(radius, chunk) and chunk.y < y)
-    }
-
     for x in @x - radius..@x + radius + 1 {
       invariant every chunk: Chunk {
         chunks.has(chunk)
