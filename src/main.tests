@@ -82,6 +82,35 @@ test "a game that's disconnected leaves no calls behind" with scenarios {
   })
 }
 
+test "a game that stops reading holds up nobody, and loses nothing" with scenarios {
+  var world = World.new(7)
+  expected = [world.line(0, 0), world.line(1, 0)]
+  with_server(() => {
+    connect("ann")
+    connect("bob")
+
+    expect send("ann", "get 0 0\n") == [expected[0]]
+
+    // These answers are more than the connection can hold.
+    expect write_bytes("ann", "get 0 0\n".repeat(200), 0s).bytes().is_empty()
+    wait(10s)
+    expect send("bob", "get 1 0\n") == [expected[1]]
+    expect send("ann", "") == List.filled(200, expected[0])
+  })
+}
+
+test "one game's cancel leaves another's call for the same chunk" with scenarios {
+  var world = World.new(7)
+  expected = world.line(0, 0)
+  requests = ["get 0 0\ncancel 0 0\n", "get 0 0\n", "cancel 0 0\n"]
+  with_server(() => {
+    for i in 0..3 { connect("game-{i}") }
+    replies = simulate(only: [], () => tasks.map_index(3, i => send("game-{i}", requests[i])))
+    expect replies[0] == ["canceled 0 0"] or replies[0] == [expected]  // They may cross.
+    expect replies[1] == [expected] and replies[2] == []
+  })
+}
+
 test "a bad or overlong line closes the connection" with scenarios {
   line = each("dig 0 0", "get 0 {"0".repeat(300)}")
   with_server(() => {

@@ -12,7 +12,7 @@ pub const options: listener.Options = listener.Options {
   idle_timeout: forever,  // A student may stand still. TCP keepalive drops a laptop that has gone.
   read_timeout: 60s,
   files_per_connection: 0,
-  memory_per_connection: 1 << 20,
+  memory_per_connection: 8 << 20,  // the chunks that a game has asked for and not yet read
   limits: tasks.Limits { cpu: :per_slice(10s), memory: 16 << 20 },
 }
 
