@@ -38,13 +38,13 @@ fn Scheduler.visit_tables(edit self, edit visitor: Visitor) {
 
 // How many pieces to keep. With too few, a turn would push out its own work and never end in a
 // chunk.
-pub type MaxPieces = Size where it >= 10 * max_jobs_per_turn, "has to be at least 10000"
+pub type MaxPieces = Int where it >= 10_000
 
 pub fn new(max_pieces: MaxPieces) -> SharedState<Scheduler> {
   shared_state.new(Scheduler.new(max_pieces), Scheduler.visit_tables)
 }
 
-pub fn Scheduler.new(max_pieces: Size) -> Scheduler {
+pub fn Scheduler.new(max_pieces: Int) -> Scheduler {
   Scheduler { workshop: Workshop.new(max_pieces) }
 }
 

@@ -8,11 +8,11 @@ import ./stages { Job, Piece }
 pub type Workshop {
   pieces: Table<Job, Frozen<Piece>> = Table(),
   oldest_first: Queue<Job> = Queue(),  // the keys of `pieces`
-  max_pieces: Size,
+  max_pieces: Int,
   in_progress: Set<Job> = Set(),  // at most one for each worker
 }
 
-pub fn Workshop.new(max_pieces: Size) -> Workshop { Workshop { max_pieces } }
+pub fn Workshop.new(max_pieces: Int) -> Workshop { Workshop { max_pieces } }
 
 pub fn Workshop.visit_tables(edit self, edit visitor: Visitor) {
   @pieces.visit(edit visitor)
