@@ -13,3 +13,14 @@
 5. The server starts no work that no open call needs, and none that it already has or is doing.
 6. Each of my calls gets exactly one answer, and nobody else's calls or cancels can take it away or hold it up for ever.
 7. My most urgent chunk is worked on first.
+
+## Other rules
+- Among a game's calls of equal priority, the one that has had that priority longest goes first.
+- Priority decides what's worked on, and not the order of answers. A chunk that's in memory is sent at once, and spare workers may finish a less urgent one first.
+- A game's turn also ends after 1,000 jobs without a chunk.
+- When memory for pieces is full, the oldest is dropped, even if an open call still needs it. It's then built again, which costs time and never changes a tile.
+- A game that closes its sending side has left, and its calls are dropped.
+- A game may be silent for any length of time. It's disconnected if it stalls for a minute partway through a line, or reads nothing for a minute while the server waits to send. Its commands aren't read during that wait.
+- A line over 256 bytes, a blank line or a number out of range is a bad command.
+- A shutdown doesn't wait for open calls.
+- A village has 3 to 10 houses, on grass or in forest. A road joins two villages that are at most two chunks apart, unless a third is nearer to both, so a remote village may have none.
