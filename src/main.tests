@@ -111,6 +111,22 @@ test "one game's cancel leaves another's call for the same chunk" with scenarios
   })
 }
 
+// Most of these runs build no chunk, so more orders are tried. In some, a connection is held up
+// until its chunk is finished.
+test "games that ask, cancel and leave at once leave no calls behind" with scenarios {
+  requests = ["get 0 0\ncancel 0 0\n", "get 0 0 1\nquit\n", "get 1 0\nquit\n"]
+  with_server(() => {
+    for i in 0..3 { connect("game-{i}") }
+    replies = simulate(only: [], () => tasks.map_index(3, i => send("game-{i}", requests[i])))
+    expect replies[0] is [answer] and (answer == "canceled 0 0" or answer.starts_with("chunk 0 0 "))
+    expect replies[1..].all(lines => lines.last() == "bye bad-command")
+
+    [status] = send("game-0", "status\n") else panic("no status")
+    started = jobs_started(status)
+    expect status == "status games=1 calls=0 running=0 started={started} pieces={started}"
+  })
+}
+
 test "a bad or overlong line closes the connection" with scenarios {
   line = each("dig 0 0", "get 0 {"0".repeat(300)}")
   with_server(() => {
