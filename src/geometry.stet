@@ -42,6 +42,10 @@ pub fn Point.area(self) -> Area { Area { left: @x, top: @y, width: 1, height: 1 
 pub fn Area.center(self) -> Point { Point { x: @left + @width / 2, y: @top + @height / 2 } }
 
 pub fn Area.contains(self, other: Area) -> Bool {
+  claim every point: Point {
+    if result and other.has(point) { @has(point) }
+  }
+
   @left <= other.left
     and other.left + other.width <= @left + @width
     and @top <= other.top
@@ -49,6 +53,10 @@ pub fn Area.contains(self, other: Area) -> Bool {
 }
 
 pub fn Area.overlaps(self, other: Area) -> Bool {
+  claim every point: Point {
+    if @has(point) and other.has(point) { result }
+  }
+
   max(@left, other.left) < min(@left + @width, other.left + other.width)
     and max(@top, other.top) < min(@top + @height, other.top + other.height)
 }

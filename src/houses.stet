@@ -38,7 +38,11 @@ pub fn House.door(self) -> Point {
 pub fn House.doorstep(self) -> Point { @door().beside(@front) }
 
 // The house and one tile all round it. No other house stands there, so paths can always get by.
-pub fn House.yard(self) -> Area { @area.grown(1) }
+pub fn House.yard(self) -> Area {
+  claim result.contains(@area)
+
+  @area.grown(1)
+}
 
 pub spec fn is_dry(area: Area, ground: Grid<Terrain>) -> Bool {
   every point: Point {
