@@ -1,6 +1,6 @@
 // These tests run the real main on a simulated network and clock.
 import tasks
-import server/scenarios { checkpoint, send_sigterm, wait, write_bytes }
+import server/scenarios { checkpoint, day, send_sigterm, wait, write_bytes }
 import ./geometry { Chunk }
 import ./reference { World }
 
@@ -48,10 +48,12 @@ test "the most urgent chunk comes first" with scenarios {
   })
 }
 
-fn jobs_started(status: Str) -> Int {
-  count = status.words().filter_map(word => word.strip_prefix("started=")).first()
+fn count_in(status: Str, name: Str) -> Int {
+  count = status.words().filter_map(word => word.strip_prefix("{name}=")).first()
   count?.to_int() else panic("not a status")
 }
+
+fn jobs_started(status: Str) -> Int { count_in(status, "started") }
 
 // Some jobs start while a call is open, but not even all of the 169 pieces of land that it needs.
 // Returns how many did.
@@ -134,6 +136,43 @@ test "a bad or overlong line closes the connection" with scenarios {
     reply = write_bytes("ann", "{line}\nget 0 0\n", 1s)
     expect reply.bytes() == "bye bad-command\n"
     expect reply.is_closed()
+  })
+}
+
+test "a line may have 256 bytes, and no more" with scenarios {
+  with_server(() => {
+    connect("ann")
+    expect send("ann", "{"cancel 0 0".pad_end(256)}\n") == []
+    expect send("ann", "{"cancel 0 0".pad_end(257)}\n") == ["bye bad-command"]
+  })
+}
+
+fn game_count(asker: Str) -> Int {
+  [status] = send(asker, "status\n") else panic("no status")
+  count_in(status, "games")
+}
+
+test "a student who stands still stays connected" with scenarios {
+  with_server(() => {
+    connect("ann")
+    connect("bob")  // He has never sent anything.
+    expect game_count("ann") == 2
+    wait(30 * day)
+    expect game_count("ann") == 2 and game_count("bob") == 2
+  })
+}
+
+test "a game is dropped after a minute partway through a line, or of not reading" with scenarios {
+  text = each("get 1", "get 0 0\n".repeat(200))
+  with_server(() => {
+    connect("ann")
+    connect("bob")
+    expect send("ann", "get 0 0\n").size == 1
+    _ = write_bytes("ann", text, 0s)
+    wait(55s)
+    expect game_count("bob") == 2
+    wait(10s)
+    expect game_count("bob") == 1
   })
 }
 

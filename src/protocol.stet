@@ -1,5 +1,5 @@
 // The lines that a game and the server send each other. README.md describes them.
-import ./game { Answer, Call }
+import ./game { Answer, Call, Outcome }
 import ./geometry { Chunk, chunk_size }
 import ./noise { Seed }
 import ./scheduler { Status }
@@ -69,5 +69,23 @@ test "a line that isn't a command is rejected" {
   expect parse_command(line) is none
 }
 
+expect parse_command("get 1000000000000000 -1000000000000000") is not none
+expect parse_command("get 1000000000000001 0") is none
 expect parse_command("priority 1 2") is none
 expect parse_command("get 1 2 9223372036854775808") is none
+
+test "each answer without tiles has its own line" {
+  (outcome, line) = each(
+    (Outcome.canceled, "canceled -3 4\n"),
+    (Outcome.failed, "failed -3 4\n"),
+    (Outcome.already_open, "refused -3 4 already-open\n"),
+    (Outcome.too_many_calls, "refused -3 4 too-many-calls\n"),
+  )
+
+  expect answer_line(Answer { chunk: Chunk { x: -3, y: 4 }, outcome }) == line
+}
+
+test "a status names each of its counts" {
+  status = Status { games: 1, open_calls: 2, jobs_running: 3, jobs_started: 4, pieces: 5 }
+  expect status_line(status) == "status games=1 calls=2 running=3 started=4 pieces=5\n"
+}

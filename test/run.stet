@@ -51,13 +51,30 @@ fn walk_away(port: net.Port) {
   if read_words(edit game).first() != "chunk" { panic("not a chunk") }
 }
 
-fn expect_work_to_stop(port: net.Port) {
+// Asks for far more than can be built meanwhile, and hangs up at the first refusal.
+fn ask_for_too_much(port: net.Port) {
+  socket = net.connect("127.0.0.1", port)
+  var game = join(socket)
+  game.send(List.filled_by(max_open_calls + 1000, i => "get {i} {100 * i}\n").join(""))
+  for received in 0..1000 {
+    words = read_words(edit game)
+    if words.first() == "chunk" { continue }
+    ["refused", x, _, "too-many-calls"] = words else panic("not a refusal")
+    if x != "{max_open_calls + received}" { panic("the wrong call was refused") }
+    return
+  }
+
+  panic("no call was refused")
+}
+
+// Returns the status, once it has stopped changing.
+fn wait_for_work_to_stop(port: net.Port) -> List<Text> {
   socket = net.connect("127.0.0.1", port)
   var game = join(socket), last = status(edit game)
   for _ in 0..20 {
     _ = tasks.sleep(250ms)
     now = status(edit game)
-    if now == last and now[1..4] == ["games=1", "calls=0", "running=0"] { return }
+    if now == last and now[1..4] == ["games=1", "calls=0", "running=0"] { return now }
     last = now
   }
 
@@ -76,7 +93,8 @@ fn main() {
 
   world = fetch(port, square(0, max_open_calls.isqrt()))
   walk_away(port)
-  expect_work_to_stop(port)
+  ask_for_too_much(port)
+  if wait_for_work_to_stop(port).last() != "pieces=10000" { panic("--max-pieces was ignored") }
 
   for view in tasks.map_index(30, student => fetch(port, square(student, 12))) {
     if not view.all((place, tiles) => world.get(place) == tiles) { panic("the tiles differ") }
