@@ -136,6 +136,45 @@ test "a game can't keep its turn by canceling each call before it's done" {
   expect scheduler.received(bob) == [origin]
 }
 
+// A game with more calls than a turn could finish, none of which shares any work.
+fn Scheduler.join_with_calls(edit self, y: Int) -> GameId {
+  id = @join()
+  for x in 0..3 { @ask(id, Chunk { x: 100 * x, y }) }
+  id
+}
+
+// Whose each of the next jobs is. They're never finished, so no turn ends in a chunk.
+fn Scheduler.next_served(edit self, count: Size) -> List<GameId> {
+  List.filled_by(count, _ => {
+    assignment = @start_job() else panic("no job")
+    @workshop.abandon(assignment.job)
+    assignment.game
+  })
+}
+
+type TurnEnd = runs_out | cancels_all | leaves
+
+test "each turn has 1,000 jobs, however the one before it ended" {
+  var scheduler = empty_scheduler()
+  [ann, bob, cat] = [0, 100, 200].map(y => scheduler.join_with_calls(y)) else panic("three games")
+  expect scheduler.next_served(700) == List.filled(700, ann)
+  match each(TurnEnd.all) {
+    :runs_out => expect scheduler.next_served(300) == List.filled(300, ann)
+    :cancels_all => for x in 0..3 { scheduler.withdraw(ann, Chunk { x: 100 * x, y: 0 }) }
+    :leaves => scheduler.leave(ann)
+  }
+
+  expect scheduler.next_served(1001) == List.filled(1000, bob) + [cat]
+}
+
+test "a game that leaves doesn't lengthen another's turn" {
+  var scheduler = empty_scheduler()
+  [ann, bob, cat] = [0, 100, 200].map(y => scheduler.join_with_calls(y)) else panic("three games")
+  _ = scheduler.next_served(700)
+  scheduler.leave(cat)
+  expect scheduler.next_served(301) == List.filled(300, ann) + [bob]
+}
+
 test "a turn is long enough for a chunk" { expect 2 * jobs_for(origin).size <= max_jobs_per_turn }
 
 test "spare workers serve the next game" {

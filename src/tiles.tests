@@ -1,3 +1,5 @@
+import sim
+import tasks
 import ./geometry { Area }
 
 fn hamlet() -> Village {
@@ -32,4 +34,16 @@ test "the halves on either side of a border make the whole" {
   width = each(1..12)
   (west, east) = (picture(-4, width), picture(width - 4, 12 - width))
   expect List.filled_by(4, y => west[y] + east[y]) == picture(-4, 12)
+}
+
+test "a chunk with a house in water isn't drawn" {
+  sim.allow_panics(1)
+  water = each(Terrain.shallow_water, :deep_water)
+  puddle = Point { x: each(-3, -1, 1), y: 2 }  // under a wall, the floor and the door
+  ground = Grid.filled_by(
+    Area { left: -4, top: 0, width: 12, height: 4 },
+    point => if point == puddle { water } else { Terrain.grass },
+  )
+
+  expect tasks.isolated(() => draw(ground, [hamlet()], [])) fails _
 }

@@ -1,6 +1,7 @@
 import sim
 import ./game { Call }
 import ./geometry { Chunk }
+import ./scheduler { Scheduler, Status }
 
 test "a job that panics fails its call, and the worker carries on"
     with Shared = scheduler.new(10_000) {
@@ -14,4 +15,47 @@ test "a job that panics fails its call, and the worker carries on"
   _ = tasks.within(1s, () => run_one(Seed(7)))
   answers = shared_state.change(Shared, (state, _) => state.take_answers(id))
   expect answers.map(answer => answer.outcome) is [:failed, :built(_)]
+}
+
+// Has two games ask for one chunk, and takes all the jobs that can start, so that a worker is idle.
+fn take_all_work() -> List<Assignment> {
+  for _ in 0..2 {
+    shared_state.change(Shared, (state, tx) => {
+      state.request(edit tx, state.join(), Call { chunk: Chunk { x: 0, y: 0 } })
+    })
+  }
+
+  var taken = List<Assignment>()
+  while start_job() is some(assignment) { taken.push(assignment) }
+  taken
+}
+
+// Runs `action` once a worker has gone to sleep, and returns the status a while later.
+fn status_after(action: fn()) -> Status {
+  tasks.cancel_when(
+    () => {
+      _ = tasks.sleep(1s)
+      action()
+      _ = tasks.sleep(1s)
+      shared_state.read(Shared, Scheduler.status)
+    },
+    () => run_one(Seed(7)),
+  )
+}
+
+test "an idle worker wakes when another finishes what it was waiting for"
+    with Shared = scheduler.new(10_000) {
+  taken = take_all_work()
+  status = status_after(() => for assignment in taken { work(Seed(7), assignment) })
+  expect (status.open_calls, status.jobs_running) == (0, 0)
+}
+
+test "an idle worker wakes to try a failed job again for another game"
+    with Shared = scheduler.new(10_000) {
+  taken = take_all_work()
+  status = status_after(
+    () => shared_state.change(Shared, (state, tx) => state.fail_job(edit tx, taken[0]))
+  )
+
+  expect (status.open_calls, status.pieces) == (1, 1)
 }
