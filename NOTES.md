@@ -23,4 +23,5 @@
 - A game may be silent for any length of time. It's disconnected if it stalls for a minute partway through a line, or reads nothing for a minute while the server waits to send. Its commands aren't read during that wait.
 - A line over 256 bytes, a blank line or a number out of range is a bad command.
 - A shutdown doesn't wait for open calls.
-- A village has 3 to 10 houses, on grass or in forest. A road joins two villages that are at most two chunks apart, unless a third is nearer to both, so a remote village may have none.
+- A village has 3 to 10 houses, on grass or in forest.
+- A road joins two villages whose wells are at most two chunks apart, unless a third well within two chunks of the road's middle is nearer to each of them than they are to each other. The middle is the chunk halfway between theirs, rounded to the north-west. A well further out doesn't count, however near it is to both. A remote village may have no road.

@@ -39,7 +39,8 @@ fn halfway(from: Point, to: Point) -> Chunk {
   Chunk { x: (a.x + b.x).floor_div(2), y: (a.y + b.y).floor_div(2) }
 }
 
-// Two villages need no road of their own if a third is nearer to both.
+// Two villages need no road of their own if a third is nearer to both. `wells` only has those
+// within two chunks of the road's middle, and seeing further would change every seed's world.
 fn has_stop_between(from: Point, to: Point, wells: [Point]) -> Bool {
   direct = squared_distance(from, to)
   wells.any(stop => squared_distance(from, stop) < direct and squared_distance(stop, to) < direct)

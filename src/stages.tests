@@ -72,6 +72,47 @@ test "the same holds at the furthest coordinates" {
   expect_sound(7, Chunk { x, y }, 2)
 }
 
+// The rule in NOTES.md, for two of `wells`.
+fn should_have_road(from: Point, to: Point, wells: [Point]) -> Bool {
+  (a, b) = (from.chunk(), to.chunk())
+  if (a.x - b.x).abs() > 2 or (a.y - b.y).abs() > 2 { return false }
+  in_sight = region(Chunk { x: (a.x + b.x) >> 1, y: (a.y + b.y) >> 1 }, 2)
+  not wells.any(third => in_sight.has(third) and is_nearer_to_both(third, from, to))
+}
+
+fn is_nearer_to_both(third: Point, from: Point, to: Point) -> Bool {
+  [from, to].all(end => distance(end, third) < distance(from, to))
+}
+
+fn distance(a: Point, b: Point) -> F64 { F64((a.x - b.x).pow(2) + (a.y - b.y).pow(2)).sqrt() }
+
+fn World.wells(edit self, center: Chunk, radius: Size) -> List<Point> {
+  @around(center, :villages, radius).villages.map(village => village.well)
+}
+
+fn World.road_ends(edit self, center: Chunk, radius: Size) -> List<(Point, Point)> {
+  @around(center, :roads, radius).roads.map(road => (road[0], road[road.size - 1]))
+}
+
+test "neighboring villages have one road, unless a third that's in sight is nearer to both" {
+  var world = World.new(each(1, 7))
+  (wells, all_wells) = (world.wells(origin, 6), world.wells(origin, 8))
+  ends = world.road_ends(origin, 6)
+  for i, from in wells {
+    for to in wells[..i] {
+      count = ends.count(pair => pair == (from, to) or pair == (to, from))
+      expect count == Int(should_have_road(from, to, all_wells))
+    }
+  }
+}
+
+test "a third village that's out of sight doesn't stop a road" {
+  var world = World.new(1)
+  (from, to, third) = (Point { x: 44, y: 159 }, Point { x: 125, y: 190 }, Point { x: 76, y: 225 })
+  expect world.wells(third.chunk(), 0) == [third] and is_nearer_to_both(third, from, to)
+  expect world.road_ends(Chunk { x: 2, y: 4 }, 0).has((from, to))
+}
+
 test "the world has every kind of tile, and houses and paths that cross borders" {
   var world = World.new(7)
   map = world.map(origin, 10)
