@@ -44,7 +44,7 @@ type Trial {
 }
 
 fn Trial.new() -> Trial {
-  var trial = Trial { scheduler: Scheduler.new(max_pieces) }
+  var trial = Trial { scheduler: Scheduler.new(Seed(7), max_pieces) }
   for _ in Student.all { trial.ids.push(trial.scheduler.join()) }
   trial
 }
@@ -120,8 +120,9 @@ fn Trial.work(edit self, worker: Size) {
   if @running.is_empty() { return }
 
   var tx = Tx.for_test()
-  job = @running.remove(worker % @running.size).job
-  @scheduler.finish_job(edit tx, job, label(job))
+  done = @running.remove(worker % @running.size)
+  job = done.job
+  @scheduler.finish_job(edit tx, done, label(job))
   @built.add(job)
   @build_order.push_back(job)
   if @built.size > max_pieces {
@@ -175,7 +176,7 @@ test "only needed work starts, the most urgent first, and each call gets one ans
 
 test "real tiles are the same in any order, even when pieces are dropped and rebuilt" {
   var rng = random.new(each(0..4)), world = World.new(7), tx = Tx.for_test()
-  var scheduler = Scheduler.new(max_pieces), running = List<Assignment>(), received = 0
+  var scheduler = Scheduler.new(Seed(7), max_pieces), running = List<Assignment>(), received = 0
   id = scheduler.join()
   while received < 10 {
     call = Call {
@@ -193,7 +194,7 @@ test "real tiles are the same in any order, even when pieces are dropped and reb
     while running.size < max_workers and scheduler.start_job() is some(next) { running.push(next) }
     if running.is_empty() { continue }
     done = running.remove(rng.below(running.size))
-    scheduler.finish_job(edit tx, done.job, Frozen.of(stages.build(Seed(7), done.job, done.inputs)))
+    scheduler.finish_job(edit tx, done, done.build())
     for answer in scheduler.take_answers(id) {
       :built(piece) = answer.outcome else continue
       expect piece == world.piece(Job.last(answer.chunk))

@@ -19,8 +19,8 @@ data Options is cli.Cli {
 fn main() {
   options = cli.read<Options>("chunks")
   seed = Seed(options.seed)
-  with Shared = scheduler.new(options.max_pieces) {
-    tasks.cancel_when(() => workers.run(seed), () => serve(options.listen, seed))
+  with Shared = scheduler.new(seed, options.max_pieces) {
+    tasks.cancel_when(workers.run, () => serve(options.listen, seed))
   }
 }
 

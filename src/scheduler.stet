@@ -4,8 +4,10 @@ import shared_state { KeyQueue, SharedState, Table, Tx, Visitor }
 import tasks
 import ./game { Answer, Call, Game, Outcome }
 import ./geometry { Chunk }
+import ./noise { Seed }
 import ./stages { Job, Piece }
 import ./workshop { Workshop }
+import ./world { are_inputs_of, is_piece_of }
 
 // Games take turns at the workers. A turn ends with a chunk, or after this many jobs, so that a
 // game can't keep it by canceling just in time. It's enough to build a chunk from nothing: with
@@ -40,12 +42,12 @@ fn Scheduler.visit_tables(edit self, edit visitor: Visitor) {
 // chunk.
 pub type MaxPieces = Int where it >= 10_000
 
-pub fn new(max_pieces: MaxPieces) -> SharedState<Scheduler> {
-  shared_state.new(Scheduler.new(max_pieces), Scheduler.visit_tables)
+pub fn new(seed: Seed, max_pieces: MaxPieces) -> SharedState<Scheduler> {
+  shared_state.new(Scheduler.new(seed, max_pieces), Scheduler.visit_tables)
 }
 
-pub fn Scheduler.new(max_pieces: Int) -> Scheduler {
-  Scheduler { workshop: Workshop.new(max_pieces) }
+pub fn Scheduler.new(seed: Seed, max_pieces: Int) -> Scheduler {
+  Scheduler { workshop: Workshop.new(seed, max_pieces) }
 }
 
 pub fn Scheduler.join(edit self) -> GameId {
@@ -98,7 +100,21 @@ pub fn Scheduler.status(self) -> Status {
 
 // A job that a worker has been given. It was found for the call of `game` for `chunk`, though
 // other calls may need it too.
-pub data Assignment { job: Job, inputs: List<Frozen<Piece>>, game: GameId, chunk: Chunk }
+pub type Assignment {
+  pub readonly seed: Seed,
+  pub readonly job: Job,
+  pub readonly inputs: List<Frozen<Piece>>,
+  pub readonly game: GameId,
+  pub readonly chunk: Chunk,
+}
+  // A job is handed the pieces of its own inputs.
+  claim are_inputs_of(@seed, @job, @inputs)
+
+pub fn Assignment.build(self) -> Frozen<Piece> {
+  claim is_piece_of(@seed, @job, result)
+
+  Frozen.of(stages.build(@seed, @job, @inputs))
+}
 
 // Serves the most urgent call of the game whose turn it is. While that can only wait for work in
 // progress, spare workers go to its other calls, and then to the next games.
@@ -116,7 +132,8 @@ pub fn Scheduler.start_job(edit self) -> Assignment? {
     for call in @games.at(id).calls {
       job = @workshop.find_job(Job.last(call.chunk), edit blocked) else continue
       @count_job(id)
-      return Assignment { job, inputs: @workshop.start(job), game: id, chunk: call.chunk }
+      inputs = @workshop.start(job)
+      return Assignment { seed: @workshop.seed, job, inputs, game: id, chunk: call.chunk }
     }
   }
 
@@ -130,7 +147,11 @@ fn Scheduler.count_job(edit self, id: GameId) {
   if @jobs_this_turn == max_jobs_per_turn { @end_turn(id) }
 }
 
-pub fn Scheduler.finish_job(edit self, edit tx: Tx, job: Job, piece: Frozen<Piece>) {
+pub fn Scheduler.finish_job(edit self, edit tx: Tx, done: Assignment, piece: Frozen<Piece>) {
+  require done.seed == @workshop.seed
+  proved require is_piece_of(done.seed, done.job, piece)
+
+  job = done.job
   @workshop.finish(job, piece)
   tx.wake_all(work_may_be_ready)
   if job != Job.last(job.chunk) { return }

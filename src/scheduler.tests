@@ -3,7 +3,7 @@
 const origin = Chunk { x: 0, y: 0 }
 const far_away = Chunk { x: 100, y: 0 }
 
-fn empty_scheduler() -> Scheduler { Scheduler.new(10_000) }
+fn empty_scheduler() -> Scheduler { Scheduler.new(Seed(7), 10_000) }
 
 fn Scheduler.ask(edit self, id: GameId, chunk: Chunk, priority: Int = 0) {
   var tx = Tx.for_test()
@@ -15,16 +15,16 @@ fn Scheduler.withdraw(edit self, id: GameId, chunk: Chunk) {
   @cancel(edit tx, id, chunk)
 }
 
-fn Scheduler.finish(edit self, job: Job) {
+fn Scheduler.finish(edit self, assignment: Assignment) {
   var tx = Tx.for_test()
-  @finish_job(edit tx, job, Frozen.of(Piece.lakes(none)))
+  @finish_job(edit tx, assignment, Frozen.of(Piece.lakes(none)))
 }
 
 // Runs up to `limit` jobs, one at a time, and returns them.
 fn Scheduler.run(edit self, limit: Int = Int.max_value()) -> List<Job> {
   var jobs = List<Job>()
   while jobs.size < limit and @start_job() is some(assignment) {
-    @finish(assignment.job)
+    @finish(assignment)
     jobs.push(assignment.job)
   }
 
@@ -107,7 +107,7 @@ test "a job that outlives its call is kept for the next one" {
   scheduler.ask(ann, origin)
   assignment = scheduler.start_job() else panic("no job")
   scheduler.withdraw(ann, origin)
-  scheduler.finish(assignment.job)
+  scheduler.finish(assignment)
   scheduler.ask(ann, origin)
   expect scheduler.run() == jobs_for(origin)[1..]
 }

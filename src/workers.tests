@@ -1,10 +1,11 @@
 import sim
 import ./game { Call }
 import ./geometry { Chunk }
+import ./noise { Seed }
 import ./scheduler { Scheduler, Status }
 
 test "a job that panics fails its call, and the worker carries on"
-    with Shared = scheduler.new(10_000) {
+    with Shared = scheduler.new(Seed(7), 10_000) {
   sim.allow_panics(1)
   overflowing = Chunk { x: 1 << 62, y: 0 }  // The protocol doesn't let this in.
   id = shared_state.change(Shared, (state, _) => state.join())
@@ -12,7 +13,7 @@ test "a job that panics fails its call, and the worker carries on"
     shared_state.change(Shared, (state, tx) => state.request(edit tx, id, Call { chunk }))
   }
 
-  _ = tasks.within(1s, () => run_one(Seed(7)))
+  _ = tasks.within(1s, run_one)
   answers = shared_state.change(Shared, (state, _) => state.take_answers(id))
   expect answers.map(answer => answer.outcome) is [:failed, :built(_)]
 }
@@ -32,26 +33,23 @@ fn take_all_work() -> List<Assignment> {
 
 // Runs `action` once a worker has gone to sleep, and returns the status a while later.
 fn status_after(action: fn()) -> Status {
-  tasks.cancel_when(
-    () => {
-      _ = tasks.sleep(1s)
-      action()
-      _ = tasks.sleep(1s)
-      shared_state.read(Shared, Scheduler.status)
-    },
-    () => run_one(Seed(7)),
-  )
+  tasks.cancel_when(() => {
+    _ = tasks.sleep(1s)
+    action()
+    _ = tasks.sleep(1s)
+    shared_state.read(Shared, Scheduler.status)
+  }, run_one)
 }
 
 test "an idle worker wakes when another finishes what it was waiting for"
-    with Shared = scheduler.new(10_000) {
+    with Shared = scheduler.new(Seed(7), 10_000) {
   taken = take_all_work()
-  status = status_after(() => for assignment in taken { work(Seed(7), assignment) })
+  status = status_after(() => for assignment in taken { work(assignment) })
   expect (status.open_calls, status.jobs_running) == (0, 0)
 }
 
 test "an idle worker wakes to try a failed job again for another game"
-    with Shared = scheduler.new(10_000) {
+    with Shared = scheduler.new(Seed(7), 10_000) {
   taken = take_all_work()
   status = status_after(
     () => shared_state.change(Shared, (state, tx) => state.fail_job(edit tx, taken[0]))

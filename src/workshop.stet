@@ -3,16 +3,24 @@
 // Supporting work is never put in a queue. It's found afresh from an open call each time a worker
 // is free, so there's nothing to clean up when a call is canceled or changes its priority.
 import shared_state { Queue, Table, Visitor }
+import ./noise { Seed }
 import ./stages { Job, Piece }
+import ./world { are_inputs_of, is_piece_of }
 
 pub type Workshop {
+  pub readonly seed: Seed,
   pieces: Table<Job, Frozen<Piece>> = Table(),
   oldest_first: Queue<Job> = Queue(),  // the keys of `pieces`
   max_pieces: Int,
   in_progress: Set<Job> = Set(),  // at most one for each worker
 }
+  // Each piece is kept under the job that makes it.
+  claim every job: Job {
+    if @pieces.get(job) is some(piece) { is_piece_of(@seed, job, piece) }
+  }
+  claim every method { @seed == old @seed }
 
-pub fn Workshop.new(max_pieces: Int) -> Workshop { Workshop { max_pieces } }
+pub fn Workshop.new(seed: Seed, max_pieces: Int) -> Workshop { Workshop { seed, max_pieces } }
 
 pub fn Workshop.visit_tables(edit self, edit visitor: Visitor) {
   @pieces.visit(edit visitor)
@@ -72,6 +80,7 @@ pub fn Workshop.find_job(self, goal: Job, edit blocked: Set<Job>) -> Job? {
 pub fn Workshop.start(edit self, job: Job) -> List<Frozen<Piece>> {
   proved require @can_start(job)
   claim not @can_start(job)
+  claim are_inputs_of(@seed, job, result)
 
   @in_progress.add(job)
   job.inputs().map(input => @pieces.at(input))
@@ -80,6 +89,8 @@ pub fn Workshop.start(edit self, job: Job) -> List<Frozen<Piece>> {
 // Any piece may be dropped to make room. A job in progress holds its own inputs, and a search finds
 // whatever has to be built again.
 pub fn Workshop.finish(edit self, job: Job, take piece: Frozen<Piece>) {
+  proved require is_piece_of(@seed, job, piece)
+
   @in_progress.swap_remove(job)
   @pieces.put(job, piece)
   @oldest_first.push_back(job)

@@ -18,7 +18,7 @@ fn Workshop.start_all(edit self, goal: Job) -> List<Job> {
 }
 
 test "a job starts once, and only when all of its inputs are built" {
-  var workshop = Workshop.new(100)
+  var workshop = Workshop.new(Seed(7), 100)
   land = workshop.start_all(lake)
   expect land == origin.within(1).map(chunk => Job { stage: :land, chunk })
 
@@ -33,7 +33,7 @@ test "a job starts once, and only when all of its inputs are built" {
 }
 
 test "neighbors share work, whether it's built or in progress" {
-  var workshop = Workshop.new(100)
+  var workshop = Workshop.new(Seed(7), 100)
   land = workshop.start_all(lake)
   for job in land.first_items(4) { workshop.finish(job, any_piece()) }
 
@@ -42,7 +42,7 @@ test "neighbors share work, whether it's built or in progress" {
 }
 
 test "the oldest piece makes room, and is built again if it's needed" {
-  var workshop = Workshop.new(9)
+  var workshop = Workshop.new(Seed(7), 9)
   land = workshop.start_all(lake)
   for job in land { workshop.finish(job, any_piece()) }
 
