@@ -1,6 +1,8 @@
 // One connected game: its open calls, and the answers that it has yet to be sent.
 import ./geometry { Chunk }
-import ./stages { Piece }
+import ./noise { Seed }
+import ./stages { Job, Piece }
+import ./world { is_piece_of }
 
 pub const max_open_calls = 4096
 
@@ -12,6 +14,15 @@ pub type Outcome = built(Frozen<Piece>) | canceled | failed | already_open | too
 
 // Every call gets exactly one.
 pub data Answer { chunk: Chunk, outcome: Outcome }
+
+// If it has tiles, they're those of its own chunk.
+pub spec fn Outcome.is_true_of(self, seed: Seed, chunk: Chunk) -> Bool {
+  if self is :built(piece) { is_piece_of(seed, Job.last(chunk), piece) }
+}
+
+pub spec fn are_true(answers: [Answer], seed: Seed) -> Bool {
+  every answer in answers { answer.outcome.is_true_of(seed, answer.chunk) }
+}
 
 pub type Game {
   pub readonly calls: List<Call> = [],  // the most urgent first, and then the oldest

@@ -39,6 +39,12 @@ fn parse_coordinate(text: Str) -> Int? {
 pub fn greeting_line(seed: Seed) -> Text { "world seed={u64(seed)} size={chunk_size}\n" }
 
 pub fn answer_line(answer: Answer) -> List<u8> {
+  // A chunk's line has its own place, and then a letter for each of its tiles.
+  claim if answer.outcome is :built(piece) and piece is :tiles(drawn) {
+    result
+      == "chunk {answer.chunk.x} {answer.chunk.y} ".bytes + drawn.cells.map(tiles.symbol) + ['\n']
+  }
+
   place = "{answer.chunk.x} {answer.chunk.y}"
   match answer.outcome {
     :built(piece) =>

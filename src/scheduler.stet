@@ -2,7 +2,7 @@
 // A change runs on a draft, so if it panics, the state stays as it was.
 import shared_state { KeyQueue, SharedState, Table, Tx, Visitor }
 import tasks
-import ./game { Answer, Call, Game, Outcome }
+import ./game { Answer, Call, Game, Outcome, are_true }
 import ./geometry { Chunk }
 import ./noise { Seed }
 import ./stages { Job, Piece }
@@ -31,6 +31,13 @@ pub type Scheduler {
   next_id: Int = 0,
   jobs_started: Int = 0,
 }
+  // A call is answered with the piece of its own chunk.
+  claim every id: GameId {
+    if @games.get(id) is some(game) { are_true(game.answers, @workshop.seed) }
+  }
+
+  // It serves one world for as long as it runs.
+  claim every method { @workshop.seed == old @workshop.seed }
 
 fn Scheduler.visit_tables(edit self, edit visitor: Visitor) {
   @workshop.visit_tables(edit visitor)
@@ -47,6 +54,8 @@ pub fn new(seed: Seed, max_pieces: MaxPieces) -> SharedState<Scheduler> {
 }
 
 pub fn Scheduler.new(seed: Seed, max_pieces: Int) -> Scheduler {
+  claim result.workshop.seed == seed
+
   Scheduler { workshop: Workshop.new(seed, max_pieces) }
 }
 
@@ -83,6 +92,9 @@ pub fn Scheduler.cancel(edit self, edit tx: Tx, id: GameId, chunk: Chunk) {
 pub fn Scheduler.has_answers(self, id: GameId) -> Bool { not @games.at(id).answers.is_empty() }
 
 pub fn Scheduler.take_answers(edit self, id: GameId) -> List<Answer> {
+  // With `world.is_always_the_same`, a chunk's tiles don't depend on anything that came before.
+  claim are_true(result, @workshop.seed)
+
   @games.at_to_edit(id).take_answers()
 }
 
@@ -168,6 +180,8 @@ pub fn Scheduler.fail_job(edit self, edit tx: Tx, assignment: Assignment) {
 
 // Does nothing if the game has left, or has no such call.
 fn Scheduler.close_call(edit self, edit tx: Tx, id: GameId, chunk: Chunk, outcome: Outcome) {
+  proved require outcome.is_true_of(@workshop.seed, chunk)
+
   if not (@games.get(id)?.is_waiting_for(chunk) else false) { return }
   edit game = @games.at_to_edit(id)
   game.close(chunk, outcome)
