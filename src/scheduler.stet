@@ -36,6 +36,11 @@ pub type Scheduler {
     if @games.get(id) is some(game) { are_true(game.answers, @workshop.seed) }
   }
 
+  // No id is given to two games.
+  claim every id: GameId {
+    if @games.has(id) { Int(id) < @next_id }
+  }
+
   // It serves one world for as long as it runs.
   claim every method { @workshop.seed == old @workshop.seed }
 
@@ -59,7 +64,16 @@ pub fn Scheduler.new(seed: Seed, max_pieces: Int) -> Scheduler {
   Scheduler { workshop: Workshop.new(seed, max_pieces) }
 }
 
+// Whether every game but `id` has just the calls and answers that it had `before`.
+spec fn Scheduler.has_same_games_but(self, id: GameId, before: Scheduler) -> Bool {
+  every other: GameId {
+    other == id or identical(@games.get(other), before.games.get(other))
+  }
+}
+
 pub fn Scheduler.join(edit self) -> GameId {
+  claim not (old @games).has(result) and @has_same_games_but(result, old self)
+
   id = GameId(@next_id)
   @next_id += 1
   @games.put(id, Game.new())
@@ -68,11 +82,15 @@ pub fn Scheduler.join(edit self) -> GameId {
 
 // Forgets a game, along with its calls.
 pub fn Scheduler.leave(edit self, id: GameId) {
+  claim @has_same_games_but(id, old self)
+
   @games.remove(id)
   @stop_waiting(id)
 }
 
 pub fn Scheduler.request(edit self, edit tx: Tx, id: GameId, call: Call) {
+  claim @has_same_games_but(id, old self)
+
   edit game = @games.at_to_edit(id)
   game.request(call, @workshop.piece(Job.last(call.chunk)))
   if game.is_waiting_for(call.chunk) {
@@ -82,10 +100,14 @@ pub fn Scheduler.request(edit self, edit tx: Tx, id: GameId, call: Call) {
 }
 
 pub fn Scheduler.reprioritize(edit self, id: GameId, call: Call) {
+  claim @has_same_games_but(id, old self)
+
   @games.at_to_edit(id).reprioritize(call)
 }
 
 pub fn Scheduler.cancel(edit self, edit tx: Tx, id: GameId, chunk: Chunk) {
+  claim @has_same_games_but(id, old self)
+
   @close_call(edit tx, id, chunk, :canceled)
 }
 
@@ -94,6 +116,7 @@ pub fn Scheduler.has_answers(self, id: GameId) -> Bool { not @games.at(id).answe
 pub fn Scheduler.take_answers(edit self, id: GameId) -> List<Answer> {
   // With `world.is_always_the_same`, a chunk's tiles don't depend on anything that came before.
   claim are_true(result, @workshop.seed)
+  claim @has_same_games_but(id, old self)
 
   @games.at_to_edit(id).take_answers()
 }
@@ -139,6 +162,17 @@ pub fn Scheduler.start_job(edit self) -> Assignment? {
       and (old @workshop).lacks(Job.last(started.chunk), started.job)
   }
 
+  // None of that game's more urgent calls could have used the worker.
+  claim if result is some(started) and (old @games).get(started.game) is some(game) {
+    every served in game.calls {
+      every call in game.calls {
+        if served.chunk == started.chunk and call.priority > served.priority {
+          (old @workshop).has_no_work_for(Job.last(call.chunk))
+        }
+      }
+    }
+  }
+
   var blocked = Set<Job>()
   for id in @waiting.keys() {
     for call in @games.at(id).calls {
@@ -173,6 +207,8 @@ pub fn Scheduler.finish_job(edit self, edit tx: Tx, done: Assignment, piece: Fro
 // Fails the call that the job was started for. Any other call that needs the job tries it again, so
 // a job that always panics costs one try for each call, and isn't retried for ever.
 pub fn Scheduler.fail_job(edit self, edit tx: Tx, assignment: Assignment) {
+  claim @has_same_games_but(assignment.game, old self)
+
   @workshop.abandon(assignment.job)
   tx.wake_all(work_may_be_ready)
   @close_call(edit tx, assignment.game, assignment.chunk, :failed)

@@ -47,12 +47,27 @@ pub spec fn Workshop.can_start(self, job: Job) -> Bool {
   }
 }
 
+// Whether no worker could bring `goal` nearer: it's built or in progress, or all that it lacks can
+// only wait for work in progress.
+pub spec fn Workshop.has_no_work_for(self, goal: Job) -> Bool {
+  decreases Int(goal.stage)
+
+  @pieces.has(goal)
+    or @in_progress.has(goal)
+    or (not @can_start(goal) and every input: Job {
+      if input.is_input_of(goal) { @has_no_work_for(input) }
+    })
+}
+
 // Finds a job that `goal` is waiting for and that can start now, which may be `goal` itself.
 // `blocked` collects the jobs that can only wait for work in progress, so that searches for several
 // goals visit each of those once.
 // allow(deep-input): each level is an earlier stage.
 pub fn Workshop.find_job(self, goal: Job, edit blocked: Set<Job>) -> Job? {
+  proved require every job in blocked { @has_no_work_for(job) }
+  claim every job in blocked { @has_no_work_for(job) }
   claim terminates
+  claim if result is none { @has_no_work_for(goal) }
   claim if result is some(job) { @lacks(goal, job) and @can_start(job) }
 
   // With no work in progress, there's always a next step towards a goal that isn't built.
@@ -65,13 +80,20 @@ pub fn Workshop.find_job(self, goal: Job, edit blocked: Set<Job>) -> Job? {
   if @pieces.has(goal) or @in_progress.has(goal) or blocked.has(goal) { return none }
 
   var is_ready = true
-  for input in goal.inputs() {
+  inputs = goal.inputs()
+  for at, input in inputs {
+    invariant every job in blocked { @has_no_work_for(job) }
+    invariant every earlier in inputs[..at] { @has_no_work_for(earlier) }
+    invariant is_ready == every earlier in inputs[..at] { @pieces.has(earlier) }
+
     if @pieces.has(input) { continue }
     is_ready = false
     if @find_job(input, edit blocked) is some(job) { return job }
   }
 
   if is_ready { return goal }
+  prove not @can_start(goal)
+  prove @has_no_work_for(goal)
   blocked.add(goal)
   none
 }
