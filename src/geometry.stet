@@ -33,7 +33,14 @@ pub fn Point.neighbors(self) -> [Point; 4] {
 // A rectangle of tiles.
 pub data Area { left: Int, top: Int, width: Size, height: Size }
 
+// Like `has`, for claims, where nothing overflows.
+pub spec fn Area.covers(self, point: Point) -> Bool {
+  0 <= point.x - @left < @width and 0 <= point.y - @top < @height
+}
+
 pub fn Area.has(self, point: Point) -> Bool {
+  claim result == @covers(point)
+
   @left <= point.x < @left + @width and @top <= point.y < @top + @height
 }
 
@@ -43,7 +50,7 @@ pub fn Area.center(self) -> Point { Point { x: @left + @width / 2, y: @top + @he
 
 pub fn Area.contains(self, other: Area) -> Bool {
   claim every point: Point {
-    if result and other.has(point) { @has(point) }
+    if result and other.covers(point) { @covers(point) }
   }
 
   @left <= other.left
@@ -54,7 +61,7 @@ pub fn Area.contains(self, other: Area) -> Bool {
 
 pub fn Area.overlaps(self, other: Area) -> Bool {
   claim every point: Point {
-    if @has(point) and other.has(point) { result }
+    if @covers(point) and other.covers(point) { result }
   }
 
   max(@left, other.left) < min(@left + @width, other.left + other.width)
@@ -72,7 +79,7 @@ pub fn Area.grown(self, margin: Size) -> Area {
 
 // Row by row, from the north-west corner.
 pub fn Area.points(self) -> List<Point> {
-  claim every point: Point { result.has(point) == @has(point) }
+  claim every point: Point { result.has(point) == @covers(point) }
 
   var points = List<Point>()
   for y in @top..@top + @height {

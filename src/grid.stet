@@ -5,33 +5,82 @@ pub type Grid<T: Plain> {
   pub readonly area: Area,
   pub readonly cells: List<T>,  // row by row, from the north-west corner
 }
+  claim @cells.size == @area.width * @area.height
+
+// How many tiles of `area` come before `point`, row by row.
+spec fn offset(area: Area, point: Point) -> Int {
+  (point.y - area.top) * area.width + point.x - area.left
+}
+
+// To a proof, this is none if the call panics. So a claim that uses it also says that it didn't.
+fn returned_by<T: Plain>(value_at: fn(Point) -> T, point: Point) -> T? { some(value_at(point)) }
 
 pub fn Grid.filled_by<T: Plain>(area: Area, value_at: fn(Point) -> T) -> Grid<T> {
+  claim result.area == area
+  claim every point: Point {
+    if area.covers(point) {
+      identical(result.value_at(point), returned_by(value_at, point))
+    }
+  }
+
   var cells = List<T>()
   cells.reserve(area.width * area.height)
   for y in area.top..area.top + area.height {
-    for x in area.left..area.left + area.width { cells.push(value_at(Point { x, y })) }
+    invariant cells.size == (y - area.top) * area.width
+    invariant every point: Point {
+      if area.covers(point) and point.y < y {
+        identical(cells.get(offset(area, point)), returned_by(value_at, point))
+      }
+    }
+
+    for x in area.left..area.left + area.width {
+      invariant cells.size == (y - area.top) * area.width + x - area.left
+      invariant every point: Point {
+        if area.covers(point) and (point.y < y or point.y == y and point.x < x) {
+          identical(cells.get(offset(area, point)), returned_by(value_at, point))
+        }
+      }
+
+      cells.push(value_at(Point { x, y }))
+    }
   }
 
   Grid { area, cells }
 }
 
 pub fn Grid.filled<T: Plain>(area: Area, value: T) -> Grid<T> {
+  claim result.area == area
+  claim every point: Point {
+    if area.covers(point) { identical(result.value_at(point), some(value)) }
+  }
+
   Grid { area, cells: List.filled(area.width * area.height, value) }
 }
 
 // Joins grids, in any order, that together cover `area`.
 pub fn Grid.joined<T: Plain>(area: Area, parts: [Grid<T>]) -> Grid<T> {
-  Grid.filled_by(area, point => {
-    part = parts.first_where(each => each.area.has(point)) else panic("the parts leave a gap")
-    part.at(point)
-  })
+  claim result.area == area
+  claim every point: Point {
+    if area.covers(point) {
+      any part in parts { identical(result.value_at(point), part.value_at(point)) }
+    }
+  }
+
+  Grid.filled_by(area, point => value_among(parts, point))
+}
+
+fn value_among<T: Plain>(parts: [Grid<T>], point: Point) -> T {
+  claim any part in parts { identical(part.value_at(point), some(result)) }
+
+  part = parts.first_where(each => each.area.has(point)) else panic("the parts leave a gap")
+  part.at(point)
 }
 
 // Like `get`, for claims.
 pub spec fn Grid.value_at(self, point: Point) -> T? {
-  (column, row) = (point.x - @area.left, point.y - @area.top)
-  if 0 <= column < @area.width { @cells.get(row * @area.width + column) } else { none }
+  claim (result is not none) == @area.covers(point)
+
+  if @area.covers(point) { @cells.get(offset(@area, point)) } else { none }
 }
 
 pub fn Grid.at(self, point: Point) -> T {
@@ -42,10 +91,22 @@ pub fn Grid.at(self, point: Point) -> T {
 
 // Returns none outside the grid.
 pub fn Grid.get(self, point: Point) -> T? {
+  claim identical(result, @value_at(point))
+
   if @area.has(point) { @at(point) } else { none }
 }
 
-pub fn Grid.set(edit self, point: Point, value: T) { @cells[@index_of(point)] = value }
+pub fn Grid.set(edit self, point: Point, value: T) {
+  claim @area == old @area
+  claim every other: Point {
+    identical(
+      @value_at(other),
+      if other == point { some(value) } else { (old self).value_at(other) },
+    )
+  }
+
+  @cells[@index_of(point)] = value
+}
 
 fn Grid.index_of(self, point: Point) -> Int {
   require @area.has(point)

@@ -46,7 +46,7 @@ pub fn House.yard(self) -> Area {
 
 pub spec fn is_dry(area: Area, ground: Grid<Terrain>) -> Bool {
   every point: Point {
-    if area.has(point) {
+    if area.covers(point) {
       ground.value_at(point) is some(terrain) and terrain is not :shallow_water | :deep_water
     }
   }
