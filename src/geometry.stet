@@ -23,6 +23,11 @@ pub fn Side.opposite(self) -> Side {
   }
 }
 
+pub spec fn Point.is_beside(self, other: Point) -> Bool {
+  (@x == other.x and -1 <= @y - other.y <= 1 or @y == other.y and -1 <= @x - other.x <= 1)
+    and self != other
+}
+
 pub fn Point.beside(self, side: Side) -> Point { Point { x: @x + side.dx, y: @y + side.dy } }
 
 // The four tiles that share a side with this one.
