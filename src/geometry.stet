@@ -101,12 +101,28 @@ pub fn Point.chunk(self) -> Chunk {
   Chunk { x: @x.floor_div(chunk_size), y: @y.floor_div(chunk_size) }
 }
 
+pub spec fn Chunk.covers(self, point: Point) -> Bool {
+  0 <= point.x - @x * chunk_size < chunk_size and 0 <= point.y - @y * chunk_size < chunk_size
+}
+
+// Whether `point` is in this chunk or one of its eight neighbors.
+pub spec fn Chunk.is_near(self, point: Point) -> Bool {
+  -chunk_size <= point.x - @x * chunk_size < 2 * chunk_size
+    and -chunk_size <= point.y - @y * chunk_size < 2 * chunk_size
+}
+
 pub fn Chunk.area(self) -> Area {
+  claim every point: Point { result.covers(point) == @covers(point) }
+
   Area { left: @x * chunk_size, top: @y * chunk_size, width: chunk_size, height: chunk_size }
 }
 
 // The tiles of this chunk and its eight neighbors. Nothing that begins in a chunk goes further.
-pub fn Chunk.surroundings(self) -> Area { @area().grown(chunk_size) }
+pub fn Chunk.surroundings(self) -> Area {
+  claim every point: Point { result.covers(point) == @is_near(point) }
+
+  @area().grown(chunk_size)
+}
 
 pub spec fn Chunk.is_within(self, radius: Int, other: Chunk) -> Bool {
   @x - radius <= other.x <= @x + radius and @y - radius <= other.y <= @y + radius

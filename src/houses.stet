@@ -3,6 +3,7 @@ import random
 import ./geometry { Area, Point, Side }
 import ./grid { Grid }
 import ./land { Terrain }
+import ./routes { Cost }
 
 // `area` includes the walls. The door is in the middle of the `front` one.
 pub data House { area: Area, front: Side }
@@ -56,6 +57,24 @@ pub fn is_buildable(area: Area, ground: Grid<Terrain>) -> Bool {
   claim if result { is_dry(area, ground) }
 
   area.points().all(point => ground.at(point) is :grass | :forest)
+}
+
+// Keeps routes out of `houses`, which may lie partly outside `costs`.
+pub fn close_off(edit costs: Grid<Cost?>, houses: [House]) {
+  claim costs.area == old costs.area
+  claim every house in houses {
+    every point: Point {
+      if house.area.covers(point) { costs.value_at(point) is not some(some(_)) }
+    }
+  }
+
+  points = houses.flat_map(house => house.area.points())
+  for at, point in points {
+    invariant costs.area == old costs.area
+    invariant every done in points[..at] { costs.value_at(done) is not some(some(_)) }
+
+    if costs.area.has(point) { costs.set(point, none) }
+  }
 }
 
 test "a doorstep is just outside its door" {

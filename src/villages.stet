@@ -3,10 +3,10 @@
 import random
 import ./geometry { Area, Chunk, Point, chunk_size }
 import ./grid { Grid }
-import ./houses { House, is_buildable, is_dry }
+import ./houses { House, close_off, is_buildable, is_dry }
 import ./land { Terrain }
 import ./noise { Seed }
-import ./routes { Cost, Route }
+import ./routes { Cost, Route, leads }
 
 // How far a village reaches from its well.
 const radius = 15
@@ -23,7 +23,43 @@ pub data Village {
 // The paved tiles around the well.
 pub fn Village.square(self) -> Area { @well.area().grown(1) }
 
-pub fn Village.paved_points(self) -> List<Point> { @square().points() + @lanes.flatten() }
+pub spec fn Village.paves(self, point: Point) -> Bool {
+  is_within(1, @well, point) or any lane in @lanes { lane.has(point) }
+}
+
+pub spec fn Village.has_house_at(self, point: Point) -> Bool {
+  any house in @houses { house.area.covers(point) }
+}
+
+// Whether `point` has a house, a lane or a part of the square.
+pub spec fn Village.reaches(self, point: Point) -> Bool { @paves(point) or @has_house_at(point) }
+
+spec fn is_within(distance: Int, well: Point, point: Point) -> Bool {
+  -distance <= point.x - well.x <= distance and -distance <= point.y - well.y <= distance
+}
+
+// No house stands on a lane, on the square or on another house.
+pub spec fn Village.is_tidy(self) -> Bool {
+  every point: Point {
+    every i, house in @houses {
+      if house.area.covers(point) {
+        not @paves(point) and every j in 0..i { not @houses[j].area.covers(point) }
+      }
+    }
+  }
+}
+
+spec fn Village.keeps_to_its_plot(self) -> Bool {
+  every point: Point {
+    if @reaches(point) { is_within(radius, @well, point) }
+  }
+}
+
+pub fn Village.paved_points(self) -> List<Point> {
+  claim every point: Point { result.has(point) == @paves(point) }
+
+  @square().points() + @lanes.flatten()
+}
 
 // All that a village with this well may build on.
 fn plot(well: Point) -> Area { well.area().grown(radius) }
@@ -78,12 +114,35 @@ pub fn found(seed: Seed, chunk: Chunk, ground: Grid<Terrain>) -> Village? {
       and every house in made.houses { plot(made.well).contains(house.yard()) }
   }
 
+  claim if result is some(made) { made.keeps_to_its_plot() and made.is_tidy() }
+
+  // Nor does any other chunk have to draw its lanes or its square.
+  claim if result is some(made) {
+    every point: Point {
+      if made.reaches(point) { chunk.is_near(point) }
+    }
+  }
+
+  // Each house has an unbroken lane from its doorstep to the well.
+  claim if result is some(made) {
+    3 <= made.houses.size <= 10
+      and made.lanes.size == made.houses.size
+      and every i, house in made.houses { leads(made.lanes[i], house.doorstep(), made.well) }
+  }
+
   var village = Village { well: try well_site(seed, chunk) }
   if not is_buildable(village.square(), ground) { return none }
 
   var rng = random.new(noise.hash(seed, :houses, chunk.x, chunk.y))
   wanted = min_houses + rng.below(max_houses - min_houses + 1)
   for _ in 0..wanted * tries_per_house {
+    invariant village.keeps_to_its_plot()
+    invariant village.is_tidy()
+    invariant village.lanes.size == village.houses.size <= wanted
+    invariant every i, each in village.houses {
+      leads(village.lanes[i], each.doorstep(), village.well)
+    }
+
     if village.houses.size == wanted { break }
     house = House.random(edit rng, plot(village.well), village.well)
     if not village.has_room_for(house, ground) { continue }
@@ -95,6 +154,12 @@ pub fn found(seed: Seed, chunk: Chunk, ground: Grid<Terrain>) -> Village? {
 }
 
 fn Village.has_room_for(self, house: House, ground: Grid<Terrain>) -> Bool {
+  claim every point: Point {
+    if result and house.area.covers(point) {
+      is_within(radius, @well, point) and not @reaches(point)
+    }
+  }
+
   plot(@well).contains(house.yard())
     and is_buildable(house.area, ground)
     and not house.yard().overlaps(@square())
@@ -104,12 +169,16 @@ fn Village.has_room_for(self, house: House, ground: Grid<Terrain>) -> Bool {
 
 // A way from a new house to the well that stays on land, and joins the lanes that there are.
 fn Village.lane_from(self, house: House, ground: Grid<Terrain>) -> Route? {
-  var costs = Grid<Cost?>.filled_by(plot(@well), point => lane_cost(ground.at(point)))
-  for point in @paved_points() { costs.set(point, 1) }
-  for each in @houses + [house] {
-    for point in each.area.points() { costs.set(point, none) }
+  claim if result is some(lane) { leads(lane, house.doorstep(), @well) }
+  claim if result is some(lane) {
+    every point in lane {
+      is_within(radius, @well, point) and not @has_house_at(point) and not house.area.covers(point)
+    }
   }
 
+  var costs = Grid<Cost?>.filled_by(plot(@well), point => lane_cost(ground.at(point)))
+  for point in @paved_points() { costs.set(point, 1) }
+  close_off(edit costs, @houses + [house])
   if costs.at(house.doorstep()) is none { return none }
   routes.find(costs.area, house.doorstep(), @well, point => costs.at(point))
 }
