@@ -2,25 +2,52 @@
 // there's nothing to match up at a border.
 import ./geometry { Chunk, Point }
 import ./grid { Grid }
+import ./houses { close_off }
 import ./land { Terrain }
 import ./noise { Seed }
-import ./routes { Cost, Route }
+import ./routes { Cost, Route, leads }
 import ./villages { Village }
+
+// Whether `road` goes from one village's well to another's, with no gap.
+pub spec fn joins_two_of(road: [Point], villages: [Village]) -> Bool {
+  any from in villages {
+    any to in villages { from.well != to.well and leads(road, from.well, to.well) }
+  }
+}
 
 // `ground` covers the chunk's surroundings, and `villages` has every village that reaches those.
 pub fn plan(seed: Seed, chunk: Chunk, ground: Grid<Terrain>, villages: [Village]) -> List<Route> {
+  claim every road in result { joins_two_of(road, villages) }
+
+  // Only the chunk's eight neighbors have to draw its roads.
+  claim every road in result {
+    every point in road { chunk.is_near(point) }
+  }
+
+  // A road enters no house. It starts at a well, which `villages.found` keeps clear.
+  claim every road in result {
+    every point in road {
+      any village in villages { village.well == point }
+        or every village in villages { not village.has_house_at(point) }
+    }
+  }
+
   links = links_of(chunk, villages.map(village => village.well))
   if links.is_empty() { return [] }
 
   costs = road_costs(seed, ground, villages)
   links.map(((from, to)) => {
-    routes.find(ground.area, from, to, point => costs.at(point))
+    routes.find(chunk.surroundings(), from, to, point => costs.at(point))
       else panic("only houses block a road, and there's a way round each")
   })
 }
 
 // The pairs of wells that it's this chunk's job to join.
 fn links_of(chunk: Chunk, wells: [Point]) -> List<(Point, Point)> {
+  claim every link in result {
+    link.0 != link.1 and wells.has(link.0) and wells.has(link.1) and chunk.is_near(link.0)
+  }
+
   ends = wells.filter(well => chunk.surroundings().has(well))
   var links = List<(Point, Point)>()
   for from in ends {
@@ -51,21 +78,22 @@ fn squared_distance(a: Point, b: Point) -> Int { (a.x - b.x).pow(2) + (a.y - b.y
 const lane_cost = 4
 
 fn road_costs(seed: Seed, ground: Grid<Terrain>, villages: [Village]) -> Grid<Cost?> {
+  claim every village in villages {
+    every point: Point {
+      if village.has_house_at(point) { result.value_at(point) is not some(some(_)) }
+    }
+  }
+
   var costs = Grid<Cost?>.filled_by(
     ground.area,
     point => terrain_cost(ground.at(point)) + roughness(seed, point),
   )
 
-  for village in villages {
-    for point in village.paved_points() {
-      if ground.area.has(point) { costs.set(point, lane_cost) }
-    }
-
-    for point in village.houses.flat_map(house => house.area.points()) {
-      if ground.area.has(point) { costs.set(point, none) }
-    }
+  for point in villages.flat_map(Village.paved_points) {
+    if ground.area.has(point) { costs.set(point, lane_cost) }
   }
 
+  close_off(edit costs, villages.flat_map(village => village.houses))
   costs
 }
 
