@@ -32,6 +32,8 @@ pub fn Point.beside(self, side: Side) -> Point { Point { x: @x + side.dx, y: @y 
 
 // The four tiles that share a side with this one.
 pub fn Point.neighbors(self) -> [Point; 4] {
+  claim every other: Point { result.has(other) == @is_beside(other) }
+
   [@beside(:north), @beside(:east), @beside(:south), @beside(:west)]
 }
 

@@ -17,23 +17,74 @@ fn wetter(a: Wetness, b: Wetness) -> Wetness {
 
 pub type Lake { wetness: Grid<Wetness> }
 
+pub spec fn Lake.floods(self, point: Point) -> Bool {
+  @wetness.value_at(point) is some(:shallow | :deep)
+}
+
+// Whether `point` is in the lake or on its shore.
+pub spec fn Lake.reaches(self, point: Point) -> Bool {
+  @wetness.value_at(point) is some(:shore | :shallow | :deep)
+}
+
+// Whether `terrain` is at least as wet as this lake makes `point`.
+pub spec fn Lake.shows_in(self, terrain: Terrain, point: Point) -> Bool {
+  match @wetness.value_at(point) else :dry {
+    :dry => true
+    :shore => terrain is :sand | :shallow_water | :deep_water
+    :shallow => terrain is :shallow_water | :deep_water
+    :deep => terrain is :deep_water
+  }
+}
+
 // `land` covers the chunk's surroundings.
 pub fn fill(chunk: Chunk, land: Grid<Soil>) -> Lake? {
+  // A lake stays on the land that it was given, and isn't cut off there: it has a shore all round.
+  claim if result is some(lake) {
+    every point: Point {
+      if lake.reaches(point) { land.area.covers(point) }
+    }
+  }
+
+  claim if result is some(lake) {
+    every point: Point {
+      every next: Point {
+        if lake.floods(point) and point.is_beside(next) { lake.reaches(next) }
+      }
+    }
+  }
+
   spring = chunk.area().points().min_by(point => land.at(point).height) else panic("no tiles")
   pool = flood(spring, land)
   if pool.tiles.size < min_lake_size { return none }
 
   var wetness = Grid.filled(land.area, Wetness.dry)
-  for point in pool.tiles {
+  for at, point in pool.tiles {
+    invariant wetness.area == land.area
+    invariant every tile: Point { wetness.value_at(tile) is not some(:shallow | :deep) }
+    invariant every tile in pool.tiles[..at] { is_ringed(tile, wetness) }
+
     for next in point.neighbors() { wetness.set(next, :shore) }
   }
 
   for point in pool.tiles {
+    invariant wetness.area == land.area
+    invariant every tile: Point {
+      if wetness.value_at(tile) is some(:shallow | :deep) { pool.tiles.has(tile) }
+    }
+
+    invariant every tile in pool.tiles { is_ringed(tile, wetness) }
+
     depth = pool.level - land.at(point).height
     wetness.set(point, if depth >= deep_from { :deep } else { :shallow })
   }
 
   Lake { wetness }
+}
+
+spec fn is_ringed(point: Point, wetness: Grid<Wetness>) -> Bool {
+  every next: Point {
+    if point.is_beside(next) { wetness.value_at(next) is some(:shore | :shallow | :deep) }
+  }
 }
 
 data Pool { tiles: List<Point>, level: Int }
@@ -72,14 +123,32 @@ fn is_lower(a: (Int, Point), b: (Int, Point)) -> Bool { a < b }
 
 // The terrain of `land`, once `lakes` have flooded it.
 pub fn ground(land: Grid<Soil>, lakes: [Lake]) -> Grid<Terrain> {
-  Grid.filled_by(land.area, point => {
-    var wetness = Wetness.dry
-    for lake in lakes { wetness = wetter(wetness, lake.wetness.get(point) else :dry) }
-    match wetness {
-      :dry => land.at(point).cover
-      :shore => :sand
-      :shallow => :shallow_water
-      :deep => :deep_water
+  claim result.area == land.area
+  claim every point: Point {
+    if result.value_at(point) is some(terrain) {
+      every lake in lakes { lake.shows_in(terrain, point) }
     }
-  })
+  }
+
+  Grid.filled_by(land.area, point => terrain_at(point, land, lakes))
+}
+
+fn terrain_at(point: Point, land: Grid<Soil>, lakes: [Lake]) -> Terrain {
+  claim every lake in lakes { lake.shows_in(result, point) }
+
+  var wetness = Wetness.dry
+  for at, lake in lakes {
+    invariant every done in lakes[..at] {
+      Int(done.wetness.value_at(point) else :dry) <= Int(wetness)
+    }
+
+    wetness = wetter(wetness, lake.wetness.get(point) else :dry)
+  }
+
+  match wetness {
+    :dry => land.at(point).cover
+    :shore => :sand
+    :shallow => :shallow_water
+    :deep => :deep_water
+  }
 }
