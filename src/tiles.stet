@@ -24,13 +24,73 @@ pub table symbol(tile: Tile) -> u8 {
   :floor                => '_'
 }
 
+pub spec fn Tile.is_part_of(self, house: House, point: Point) -> Bool {
+  house_tile(house, point) returns _ and self == house_tile(house, point)
+}
+
+pub spec fn is_paved(point: Point, villages: [Village], roads: [Route]) -> Bool {
+  villages.any(village => village.paves(point)) or roads.any(road => road.has(point))
+}
+
+// Whether this is the tile for `point`. It doesn't depend on which chunk draws it.
+pub spec fn Tile.shows(
+  self,
+  point: Point,
+  terrain: Terrain,
+  villages: [Village],
+  roads: [Route],
+) -> Bool {
+  if villages.any(village => village.has_house_at(point)) {
+    any village in villages {
+      any house in village.houses { house.area.covers(point) and @is_part_of(house, point) }
+    }
+  } else if villages.any(village => village.well == point) {
+    self is :well
+  } else if is_paved(point, villages, roads) {
+    if terrain is :shallow_water | :deep_water { self is :bridge } else { self is :path }
+  } else {
+    self == :bare(terrain)
+  }
+}
+
 // Draws whatever part of `villages` and `roads` lies on `ground`.
 pub fn draw(ground: Grid<Terrain>, villages: [Village], roads: [Route]) -> Grid<Tile> {
-  all_paved = villages.flat_map(Village.paved_points) + roads.flat_map(road => road)
-  paved = Set.of(all_paved.filter(point => ground.area.has(point)))
+  claim result.area == ground.area
+  claim every point: Point {
+    if result.value_at(point) is some(tile) and ground.value_at(point) is some(terrain) {
+      tile.shows(point, terrain, villages, roads)
+    }
+  }
+
+  paved = Set.of(paved_points(villages, roads).filter(point => ground.area.has(point)))
   houses = villages.flat_map(village => village.houses)
   wells = villages.map(village => village.well)
+  prove every point: Point {
+    if ground.area.covers(point) { paved.has(point) == is_paved(point, villages, roads) }
+  }
+
+  prove every house: House {
+    houses.has(house) == any village in villages { village.houses.has(house) }
+  }
+
+  prove every point: Point {
+    wells.has(point) == villages.any(village => village.well == point)
+  }
+
   Grid.filled_by(ground.area, point => tile_at(point, ground.at(point), houses, wells, paved))
+}
+
+fn paved_points(villages: [Village], roads: [Route]) -> List<Point> {
+  claim every point: Point { result.has(point) == is_paved(point, villages, roads) }
+
+  var points = roads.flatten()
+  for at, village in villages {
+    invariant every point: Point { points.has(point) == is_paved(point, villages[..at], roads) }
+
+    points.append(village.paved_points())
+  }
+
+  points
 }
 
 fn tile_at(
@@ -51,6 +111,8 @@ fn tile_at(
 }
 
 fn house_tile(house: House, point: Point) -> Tile {
+  claim result is :wall | :door | :floor
+
   if point == house.door() { return :door }
   if point.neighbors().all(next => house.area.has(next)) { :floor } else { :wall }
 }
