@@ -113,8 +113,12 @@ pub spec fn Chunk.is_near(self, point: Point) -> Bool {
     and -chunk_size <= point.y - @y * chunk_size < 2 * chunk_size
 }
 
+pub spec fn Area.is_that_of(self, chunk: Chunk) -> Bool {
+  every point: Point { @covers(point) == chunk.covers(point) }
+}
+
 pub fn Chunk.area(self) -> Area {
-  claim every point: Point { result.covers(point) == @covers(point) }
+  claim result.is_that_of(self)
 
   Area { left: @x * chunk_size, top: @y * chunk_size, width: chunk_size, height: chunk_size }
 }

@@ -2,7 +2,7 @@
 //
 // No stage writes into another chunk. It makes a piece, which never changes, and the later stages
 // of the neighbors read that. So a piece depends on the seed and its job, and on nothing else.
-import ./geometry { Chunk }
+import ./geometry { Chunk, Point }
 import ./grid { Grid }
 import ./lakes { Lake }
 import ./land { Soil, Terrain }
@@ -74,8 +74,30 @@ pub fn Piece.finished_tiles(self) -> Grid<Tile> {
   drawn
 }
 
+// Whether this is the kind of piece that `job` makes. Land, ground and tiles cover just its chunk,
+// and a lake, a village or a road goes no further than that chunk's eight neighbors.
+pub spec fn Piece.fits(self, job: Job) -> Bool {
+  chunk = job.chunk
+  match self {
+    :land(soil) => job.stage == :land and soil.area.is_that_of(chunk)
+    :lakes(lake) => job.stage == :lakes and every point: Point {
+      if lake is some(made) and made.reaches(point) { chunk.is_near(point) }
+    }
+    :ground(terrain) => job.stage == :ground and terrain.area.is_that_of(chunk)
+    :villages(village) => job.stage == :villages and every point: Point {
+      if village is some(made) and made.reaches(point) { chunk.is_near(point) }
+    }
+    :roads(routes) => job.stage == :roads and every road in routes {
+      every point in road { chunk.is_near(point) }
+    }
+    :tiles(drawn) => job.stage == :tiles and drawn.area.is_that_of(chunk)
+  }
+}
+
 // `pieces` are those of `job.inputs()`.
 pub fn build(seed: Seed, job: Job, pieces: [Frozen<Piece>]) -> Piece uses nothing {
+  claim result.fits(job)
+
   chunk = job.chunk
   inputs = Inputs.of(pieces)
   match job.stage {
@@ -93,7 +115,7 @@ pub fn build(seed: Seed, job: Job, pieces: [Frozen<Piece>]) -> Piece uses nothin
 }
 
 // Pieces, sorted by their kind.
-data Inputs {
+pub data Inputs {
   land: List<Grid<Soil>> = [],
   lakes: List<Lake> = [],
   ground: List<Grid<Terrain>> = [],
@@ -101,9 +123,27 @@ data Inputs {
   roads: List<Route> = [],
 }
 
-fn Inputs.of(pieces: [Frozen<Piece>]) -> Inputs {
+// Whether these have all that's in `pieces`, and nothing else.
+pub spec fn Inputs.are_from(self, pieces: [Frozen<Piece>]) -> Bool {
+  (every lake: Lake { @lakes.has(lake) == holds(pieces, :lakes(lake)) })
+    and (every terrain: Grid<Terrain> { @ground.has(terrain) == holds(pieces, :ground(terrain)) })
+    and (every village: Village { @villages.has(village) == holds(pieces, :villages(village)) })
+    and every road: Route {
+      @roads.has(road) == any piece in pieces { piece is :roads(routes) and routes.has(road) }
+    }
+}
+
+pub spec fn holds(pieces: [Frozen<Piece>], wanted: Piece) -> Bool {
+  any piece in pieces { piece.value == wanted }
+}
+
+pub fn Inputs.of(pieces: [Frozen<Piece>]) -> Inputs {
+  claim result.are_from(pieces)
+
   var inputs = Inputs {}
-  for piece in pieces {
+  for at, piece in pieces {
+    invariant inputs.are_from(pieces[..at])
+
     match piece {
       :land(soil) => inputs.land.push(soil)
       :lakes(some(lake)) => inputs.lakes.push(lake)
