@@ -96,6 +96,18 @@ pub proof fn plots_never_overlap(seed: Seed, a: Chunk, b: Chunk) {
   }
 }
 
+// Whether `chunk` won the site of this village, which builds on nothing else.
+pub spec fn Village.belongs_to(self, seed: Seed, chunk: Chunk) -> Bool {
+  well_site(seed, chunk) == @well and @keeps_to_its_plot()
+}
+
+pub proof fn villages_never_meet(seed: Seed, a: Chunk, first: Village, b: Chunk, second: Village) {
+  require a != b and first.belongs_to(seed, a) and second.belongs_to(seed, b)
+  claim every point: Point { not (first.reaches(point) and second.reaches(point)) }
+
+  plots_never_overlap(seed, a, b)
+}
+
 // The chunk's village, if it has one. `ground` covers the chunk's surroundings.
 pub fn found(seed: Seed, chunk: Chunk, ground: Grid<Terrain>) -> Village? {
   // No house stands in water.
@@ -114,7 +126,7 @@ pub fn found(seed: Seed, chunk: Chunk, ground: Grid<Terrain>) -> Village? {
       and every house in made.houses { plot(made.well).contains(house.yard()) }
   }
 
-  claim if result is some(made) { made.keeps_to_its_plot() and made.is_tidy() }
+  claim if result is some(made) { made.belongs_to(seed, chunk) and made.is_tidy() }
 
   // Nor does any other chunk have to draw its lanes or its square.
   claim if result is some(made) {
