@@ -6,7 +6,8 @@ import ./lakes { Lake }
 import ./land { Terrain }
 import ./noise { Seed }
 import ./routes { Route }
-import ./stages { Job, Piece }
+import ./stages { Inputs, Job, Piece }
+import ./tiles { Tile }
 import ./villages { Village }
 import ./world { are_inputs_of, builds, inputs_are_complete, is_always_the_same, is_piece_of }
 
@@ -24,6 +25,10 @@ spec fn has_village(seed: Seed, chunk: Chunk, village: Village) -> Bool {
 
 spec fn has_roads(seed: Seed, chunk: Chunk, roads: List<Route>) -> Bool {
   is_piece_of(seed, Job { stage: :roads, chunk }, :roads(roads))
+}
+
+spec fn has_tiles(seed: Seed, chunk: Chunk, drawn: Grid<Tile>) -> Bool {
+  is_piece_of(seed, Job { stage: :tiles, chunk }, :tiles(drawn))
 }
 
 pub proof fn no_lake_is_left_out(
@@ -164,12 +169,123 @@ pub proof fn no_road_enters_a_house(
     inputs_are_complete(seed, job, pieces)
     prove Job { stage: :villages, chunk: home }.is_input_of(job)
     prove stages.holds(pieces, :villages(village))
-    seen = stages.Inputs.of(pieces).villages
+    seen = Inputs.of(pieces).villages
     prove seen.has(village)
     prove every neighbor in seen {
       any other: Chunk { has_village(seed, other, neighbor) }
     }
 
     prove every neighbor in seen { neighbor.well != point }
+  }
+}
+
+// Whether these are villages of the world, and include all that reach `point`.
+spec fn are_all_villages_at(seed: Seed, point: Point, seen: [Village]) -> Bool {
+  (every village in seen {
+    any home: Chunk { has_village(seed, home, village) }
+  })
+    and every home: Chunk {
+      every village: Village {
+        if has_village(seed, home, village) and village.reaches(point) { seen.has(village) }
+      }
+    }
+}
+
+// Whether these are roads of the world, and include all that cross `point`.
+spec fn are_all_roads_at(seed: Seed, point: Point, seen: [Route]) -> Bool {
+  (every road in seen {
+    any owner: Chunk { has_road(seed, owner, road) }
+  })
+    and every owner: Chunk {
+      every road: Route {
+        if has_road(seed, owner, road) and road.has(point) { seen.has(road) }
+      }
+    }
+}
+
+spec fn has_road(seed: Seed, owner: Chunk, road: Route) -> Bool {
+  any roads: List<Route> { has_roads(seed, owner, roads) and roads.has(road) }
+}
+
+spec fn is_ground_at(seed: Seed, point: Point, terrain: Terrain) -> Bool {
+  any chunk: Chunk {
+    any ground: Grid<Terrain> {
+      has_ground(seed, chunk, ground) and ground.value_at(point) == terrain
+    }
+  }
+}
+
+// Whether `tile` shows all that the whole world has at `point`, and nothing else.
+spec fn is_final(seed: Seed, point: Point, tile: Tile) -> Bool {
+  any inputs: Inputs {
+    any terrain: Terrain {
+      is_ground_at(seed, point, terrain)
+        and are_all_villages_at(seed, point, inputs.villages)
+        and are_all_roads_at(seed, point, inputs.roads)
+        and tile.shows(point, terrain, inputs.villages, inputs.roads)
+    }
+  }
+}
+
+pub proof fn chunks_are_final(seed: Seed, chunk: Chunk, drawn: Grid<Tile>, point: Point) {
+  require has_tiles(seed, chunk, drawn)
+  claim (drawn.value_at(point) is not none) == chunk.covers(point)
+  claim if drawn.value_at(point) is some(tile) { is_final(seed, point, tile) }
+
+  job = Job { stage: :tiles, chunk }
+  prove every pieces: List<Frozen<Piece>> {
+    if are_inputs_of(seed, job, pieces)
+        and builds(seed, job, pieces, :tiles(drawn))
+        and drawn.value_at(point) is some(tile) {
+      is_final(seed, point, tile)
+    }
+  } by {
+    inputs_are_complete(seed, job, pieces)
+    inputs = Inputs.of(pieces)
+    prove chunk.covers(point)
+    sees_all_plans(seed, chunk, pieces, inputs, point)
+    ground = Grid.joined(chunk.area(), inputs.ground)
+    if ground.value_at(point) is some(terrain) and drawn.value_at(point) is some(tile) {
+      prove is_ground_at(seed, point, terrain)
+      prove tile.shows(point, terrain, inputs.villages, inputs.roads)
+    }
+  }
+}
+
+proof fn sees_all_plans(
+  seed: Seed,
+  chunk: Chunk,
+  pieces: [Frozen<Piece>],
+  inputs: Inputs,
+  point: Point,
+) {
+  require are_inputs_of(seed, Job { stage: :tiles, chunk }, pieces)
+    and inputs.are_from(pieces)
+    and chunk.covers(point)
+  claim are_all_villages_at(seed, point, inputs.villages)
+  claim are_all_roads_at(seed, point, inputs.roads)
+
+  job = Job { stage: :tiles, chunk }
+  inputs_are_complete(seed, job, pieces)
+  prove every home: Chunk {
+    every village: Village {
+      if has_village(seed, home, village) and village.reaches(point) {
+        inputs.villages.has(village)
+      }
+    }
+  } by {
+    prove Job { stage: :villages, chunk: home }.is_input_of(job)
+    prove stages.holds(pieces, :villages(village))
+  }
+
+  prove every owner: Chunk {
+    every roads: List<Route> {
+      every road in roads {
+        if has_roads(seed, owner, roads) and road.has(point) { inputs.roads.has(road) }
+      }
+    }
+  } by {
+    prove Job { stage: :roads, chunk: owner }.is_input_of(job)
+    prove stages.holds(pieces, :roads(roads))
   }
 }
