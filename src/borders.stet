@@ -2,10 +2,11 @@
 // they are, so nothing that's built later can belong in a chunk that has been sent.
 import ./geometry { Chunk, Point }
 import ./grid { Grid }
+import ./houses { House }
 import ./lakes { Lake }
 import ./land { Terrain }
 import ./noise { Seed }
-import ./routes { Route }
+import ./routes { Route, leads }
 import ./stages { Inputs, Job, Piece }
 import ./tiles { Tile }
 import ./villages { Village }
@@ -287,5 +288,122 @@ proof fn sees_all_plans(
   } by {
     prove Job { stage: :roads, chunk: owner }.is_input_of(job)
     prove stages.holds(pieces, :roads(roads))
+  }
+}
+
+// What a student would notice follows from that, in whichever chunk `point` lies.
+
+pub proof fn no_house_is_cut(
+  seed: Seed,
+  home: Chunk,
+  village: Village,
+  house: House,
+  point: Point,
+  tile: Tile,
+) {
+  require has_village(seed, home, village)
+    and village.houses.has(house)
+    and is_final(seed, point, tile)
+  claim if house.area.covers(point) { tile.is_part_of(house, point) }
+
+  prove every other: Chunk {
+    every neighbor: Village {
+      if has_village(seed, other, neighbor)
+          and neighbor.has_house_at(point)
+          and house.area.covers(point) {
+        neighbor == village and village.is_tidy()
+      }
+    }
+  } by {
+    villages_keep_apart(seed, home, village, other, neighbor, point)
+  }
+}
+
+pub proof fn no_lane_breaks_off(
+  seed: Seed,
+  home: Chunk,
+  village: Village,
+  point: Point,
+  tile: Tile,
+) {
+  require has_village(seed, home, village) and is_final(seed, point, tile)
+  claim if village.paves(point) { tile is :path | :bridge | :well }
+
+  prove every other: Chunk {
+    every neighbor: Village {
+      if has_village(seed, other, neighbor) and village.paves(point) {
+        not neighbor.has_house_at(point)
+      }
+    }
+  } by {
+    villages_keep_apart(seed, home, village, other, neighbor, point)
+  }
+}
+
+pub proof fn no_road_breaks_off(seed: Seed, owner: Chunk, road: Route, point: Point, tile: Tile) {
+  require has_road(seed, owner, road) and is_final(seed, point, tile)
+  claim if road.has(point) { tile is :path | :bridge | :well }
+
+  prove every roads: List<Route> {
+    every home: Chunk {
+      every village: Village {
+        if has_roads(seed, owner, roads)
+            and roads.has(road)
+            and road.has(point)
+            and has_village(seed, home, village) {
+          not village.has_house_at(point)
+        }
+      }
+    }
+  } by {
+    no_road_enters_a_house(seed, owner, roads, home, village, point)
+  }
+}
+
+pub proof fn roads_join_wells(seed: Seed, owner: Chunk, roads: List<Route>, road: Route) {
+  require has_roads(seed, owner, roads) and roads.has(road)
+  claim any from: Point {
+    any to: Point {
+      leads(road, from, to) and is_well(seed, from) and is_well(seed, to)
+    }
+  }
+
+  job = Job { stage: :roads, chunk: owner }
+  prove every pieces: List<Frozen<Piece>> {
+    if are_inputs_of(seed, job, pieces) and builds(seed, job, pieces, :roads(roads)) {
+      any from: Point {
+        any to: Point {
+          leads(road, from, to) and is_well(seed, from) and is_well(seed, to)
+        }
+      }
+    }
+  } by {
+    inputs_are_complete(seed, job, pieces)
+    prove every village in Inputs.of(pieces).villages { is_well(seed, village.well) }
+  }
+}
+
+spec fn is_well(seed: Seed, point: Point) -> Bool {
+  any home: Chunk {
+    any village: Village { has_village(seed, home, village) and village.well == point }
+  }
+}
+
+pub proof fn no_house_is_drawn_in_water(
+  seed: Seed,
+  owner: Chunk,
+  lake: Lake,
+  point: Point,
+  tile: Tile,
+) {
+  require has_lake(seed, owner, lake) and is_final(seed, point, tile)
+  claim if lake.floods(point) { tile is not :wall | :door | :floor }
+
+  prove every home: Chunk {
+    every village: Village {
+      if has_village(seed, home, village) and lake.floods(point) { not village.has_house_at(point) }
+    }
+  } by {
+    no_house_is_in_a_lake(seed, home, village, owner, lake, point)
   }
 }
