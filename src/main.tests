@@ -1,6 +1,6 @@
 // These tests run the real main on a simulated network and clock.
 import tasks
-import server/scenarios { checkpoint, day, send_sigterm, wait, write_bytes }
+import server/scenarios { checkpoint, day, run_command, send_sigterm, wait, write_bytes }
 import ./geometry { Chunk }
 import ./reference { World }
 
@@ -163,7 +163,7 @@ test "a student who stands still stays connected" with scenarios {
 }
 
 test "a game is dropped after a minute partway through a line, or of not reading" with scenarios {
-  text = each("get 1", "get 0 0\n".repeat(200))
+  text = each("get 1", "get 1 0\nget 1", "get 0 0\n".repeat(200))
   with_server(() => {
     connect("ann")
     connect("bob")
@@ -184,5 +184,36 @@ test "a shutdown doesn't wait for an idle game" with scenarios {
     expect since.exit_codes() == [0]
     expect checkpoint().at - since.at < 1000
     expect send("ann", "") == ["bye shutting-down"]
+  })
+}
+
+// The real limit depends on the machine's memory.
+fn serve_one_game() -> u8 {
+  with Shared = scheduler.new(Seed(7), 10_000) {
+    _ = listener.serve(
+      "127.0.0.1",
+      8090,
+      listener.Options { ..talk.options, max_connections: 1 },
+      _ => {},
+      connection => talk.handle_connection(edit connection, Seed(7)),
+      talk.send_goodbye,
+    )
+  }
+
+  0
+}
+
+test "a full server turns a newcomer away, and keeps a game that has said nothing" with scenarios {
+  scenarios.run(serve_one_game, () => {
+    connect("ann")
+    wait(60s)
+    expect send("bob", "") == ["bye full"]
+    expect game_count("ann") == 1
+  })
+}
+
+test "too few pieces to finish a turn are refused" with scenarios {
+  scenarios.run(main, autostart: false, () => {
+    expect run_command("--listen 127.0.0.1:8090 --max-pieces 9999").exit_code == 2
   })
 }

@@ -10,6 +10,7 @@ import ./scheduler { GameId, Scheduler, Shared }
 pub const options: listener.Options = listener.Options {
   shutdown_timeout: 4s,
   idle_timeout: forever,  // A student may stand still. TCP keepalive drops a laptop that has gone.
+  evict_when_full: :never,
   read_timeout: 60s,
   files_per_connection: 0,
   memory_per_connection: 8 << 20,  // the chunks that a game has asked for and not yet read

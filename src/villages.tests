@@ -41,3 +41,10 @@ test "there's no village on an islet, however good the site is" (seed: Seed) {
 
   expect found(seed, chunk, ground) is none
 }
+
+test "a village is only founded on grass or in forest" {
+  (chunk, _) = first_site(Seed(1))
+  terrain = each(Terrain.all)
+  village = found(Seed(1), chunk, Grid.filled(chunk.surroundings(), terrain))
+  expect (village is not none) == (terrain is :grass | :forest)
+}

@@ -43,12 +43,15 @@ fn status(edit game: listener.Connection) -> List<Text> {
   read_words(edit game)
 }
 
-// Asks for about a minute of work, and hangs up.
+fn ask_for_a_minute_of_work(edit game: listener.Connection) {
+  game.send(List.filled_by(max_open_calls, i => "get {100 * i} 5000\n").join(""))
+  if read_words(edit game).first() != "chunk" { panic("not a chunk") }
+}
+
 fn walk_away(port: net.Port) {
   socket = net.connect("127.0.0.1", port)
   var game = join(socket)
-  game.send(List.filled_by(max_open_calls, i => "get {100 * i} 5000\n").join(""))
-  if read_words(edit game).first() != "chunk" { panic("not a chunk") }
+  ask_for_a_minute_of_work(edit game)
 }
 
 // Asks for far more than can be built meanwhile, and hangs up at the first refusal.
@@ -100,5 +103,15 @@ fn main() {
     if not view.all((place, tiles) => world.get(place) == tiles) { panic("the tiles differ") }
   }
 
+  // A shutdown doesn't wait for open calls.
+  socket = net.connect("127.0.0.1", port)
+  var game = join(socket)
+  ask_for_a_minute_of_work(edit game)
+  game.send("status\n")  // Its answer shows that all the calls have been read.
+  while read_words(edit game).first() == "chunk" {}
   if exec.stop(server, :term, 10s) is not :exited(0) { panic("the server didn't stop cleanly") }
+
+  var last = read_words(edit game)
+  while last.first() == "chunk" { last = read_words(edit game) }
+  if last != ["bye", "shutting-down"] { panic("the server didn't say goodbye") }
 }
