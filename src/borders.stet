@@ -53,8 +53,9 @@ pub proof fn no_lake_is_left_out(
     }
   } by {
     inputs_are_complete(seed, job, pieces)
+
+    // A lake that reaches this chunk rose in it or in a neighbor.
     prove Job { stage: :lakes, chunk: owner }.is_input_of(job)
-    prove stages.holds(pieces, :lakes(lake))
   }
 }
 
@@ -168,8 +169,9 @@ pub proof fn no_road_enters_a_house(
     }
   } by {
     inputs_are_complete(seed, job, pieces)
+
+    // The road and the house each reach one chunk from home, so the plan has to see two chunks out.
     prove Job { stage: :villages, chunk: home }.is_input_of(job)
-    prove stages.holds(pieces, :villages(village))
     seen = Inputs.of(pieces).villages
     prove seen.has(village)
     prove every neighbor in seen {
@@ -243,12 +245,10 @@ pub proof fn chunks_are_final(seed: Seed, chunk: Chunk, drawn: Grid<Tile>, point
   } by {
     inputs_are_complete(seed, job, pieces)
     inputs = Inputs.of(pieces)
-    prove chunk.covers(point)
     sees_all_plans(seed, chunk, pieces, inputs, point)
     ground = Grid.joined(chunk.area(), inputs.ground)
     if ground.value_at(point) is some(terrain) and drawn.value_at(point) is some(tile) {
       prove is_ground_at(seed, point, terrain)
-      prove tile.shows(point, terrain, inputs.villages, inputs.roads)
     }
   }
 }
@@ -266,29 +266,7 @@ proof fn sees_all_plans(
   claim are_all_villages_at(seed, point, inputs.villages)
   claim are_all_roads_at(seed, point, inputs.roads)
 
-  job = Job { stage: :tiles, chunk }
-  inputs_are_complete(seed, job, pieces)
-  prove every home: Chunk {
-    every village: Village {
-      if has_village(seed, home, village) and village.reaches(point) {
-        inputs.villages.has(village)
-      }
-    }
-  } by {
-    prove Job { stage: :villages, chunk: home }.is_input_of(job)
-    prove stages.holds(pieces, :villages(village))
-  }
-
-  prove every owner: Chunk {
-    every roads: List<Route> {
-      every road in roads {
-        if has_roads(seed, owner, roads) and road.has(point) { inputs.roads.has(road) }
-      }
-    }
-  } by {
-    prove Job { stage: :roads, chunk: owner }.is_input_of(job)
-    prove stages.holds(pieces, :roads(roads))
-  }
+  inputs_are_complete(seed, Job { stage: :tiles, chunk }, pieces)
 }
 
 // What a student would notice follows from that, in whichever chunk `point` lies.
@@ -378,7 +356,6 @@ pub proof fn roads_join_wells(seed: Seed, owner: Chunk, roads: List<Route>, road
       }
     }
   } by {
-    inputs_are_complete(seed, job, pieces)
     prove every village in Inputs.of(pieces).villages { is_well(seed, village.well) }
   }
 }

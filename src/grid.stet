@@ -27,14 +27,8 @@ pub fn Grid.filled_by<T: Plain>(area: Area, value_at: fn(Point) -> T) -> Grid<T>
   cells.reserve(area.width * area.height)
   for y in area.top..area.top + area.height {
     invariant cells.size == (y - area.top) * area.width
-    invariant every point: Point {
-      if area.covers(point) and point.y < y {
-        identical(cells.get(offset(area, point)), returned_by(value_at, point))
-      }
-    }
 
     for x in area.left..area.left + area.width {
-      invariant cells.size == (y - area.top) * area.width + x - area.left
       invariant every point: Point {
         if area.covers(point) and (point.y < y or point.y == y and point.x < x) {
           identical(cells.get(offset(area, point)), returned_by(value_at, point))

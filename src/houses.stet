@@ -70,7 +70,6 @@ pub fn close_off(edit costs: Grid<Cost?>, houses: [House]) {
 
   points = houses.flat_map(house => house.area.points())
   for at, point in points {
-    invariant costs.area == old costs.area
     invariant every done in points[..at] { costs.value_at(done) is not some(some(_)) }
 
     if costs.area.has(point) { costs.set(point, none) }

@@ -59,19 +59,12 @@ pub fn fill(chunk: Chunk, land: Grid<Soil>) -> Lake? {
 
   var wetness = Grid.filled(land.area, Wetness.dry)
   for at, point in pool.tiles {
-    invariant wetness.area == land.area
-    invariant every tile: Point { wetness.value_at(tile) is not some(:shallow | :deep) }
     invariant every tile in pool.tiles[..at] { is_ringed(tile, wetness) }
 
     for next in point.neighbors() { wetness.set(next, :shore) }
   }
 
   for point in pool.tiles {
-    invariant wetness.area == land.area
-    invariant every tile: Point {
-      if wetness.value_at(tile) is some(:shallow | :deep) { pool.tiles.has(tile) }
-    }
-
     invariant every tile in pool.tiles { is_ringed(tile, wetness) }
 
     depth = pool.level - land.at(point).height

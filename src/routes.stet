@@ -32,18 +32,12 @@ pub fn find(area: Area, from: Point, to: Point, cost_at: fn(Point) -> Cost?) -> 
   // A step's price depends only on the tile that it enters, so the first way to a tile is cheapest.
   frontier.push((0, from), is_cheaper)
   while frontier.pop(is_cheaper) is some((spent, point)) {
-    invariant came_from.area == area
     invariant every tile: Point {
       if is_reached(came_from, tile) { cost_at(tile) is not none }
     }
 
     if point == to { return retrace(came_from, from, to) }
     for side in Side.all {
-      invariant came_from.area == area
-      invariant every tile: Point {
-        if is_reached(came_from, tile) { cost_at(tile) is not none }
-      }
-
       next = point.beside(side)
       if not area.has(next) or next == from or came_from.at(next) is not none { continue }
       cost = cost_at(next) else continue

@@ -141,9 +141,7 @@ pub fn Inputs.of(pieces: [Frozen<Piece>]) -> Inputs {
   claim result.are_from(pieces)
 
   var inputs = Inputs {}
-  for at, piece in pieces {
-    invariant inputs.are_from(pieces[..at])
-
+  for piece in pieces {
     match piece {
       :land(soil) => inputs.land.push(soil)
       :lakes(some(lake)) => inputs.lakes.push(lake)

@@ -84,11 +84,7 @@ fn paved_points(villages: [Village], roads: [Route]) -> List<Point> {
   claim every point: Point { result.has(point) == is_paved(point, villages, roads) }
 
   var points = roads.flatten()
-  for at, village in villages {
-    invariant every point: Point { points.has(point) == is_paved(point, villages[..at], roads) }
-
-    points.append(village.paved_points())
-  }
+  for village in villages { points.append(village.paved_points()) }
 
   points
 }

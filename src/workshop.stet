@@ -82,7 +82,6 @@ pub fn Workshop.find_job(self, goal: Job, edit blocked: Set<Job>) -> Job? {
   var is_ready = true
   inputs = goal.inputs()
   for at, input in inputs {
-    invariant every job in blocked { @has_no_work_for(job) }
     invariant every earlier in inputs[..at] { @has_no_work_for(earlier) }
     invariant is_ready == every earlier in inputs[..at] { @pieces.has(earlier) }
 
@@ -92,8 +91,6 @@ pub fn Workshop.find_job(self, goal: Job, edit blocked: Set<Job>) -> Job? {
   }
 
   if is_ready { return goal }
-  prove not @can_start(goal)
-  prove @has_no_work_for(goal)
   blocked.add(goal)
   none
 }
