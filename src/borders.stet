@@ -12,6 +12,7 @@ import ./tiles { Tile }
 import ./villages { Village }
 import ./world { are_inputs_of, builds, inputs_are_complete, is_always_the_same, is_piece_of }
 
+// What a seed's world has, by the chunk that planned it.
 spec fn has_lake(seed: Seed, chunk: Chunk, lake: Lake) -> Bool {
   is_piece_of(seed, Job { stage: :lakes, chunk }, :lakes(lake))
 }
@@ -28,10 +29,75 @@ spec fn has_roads(seed: Seed, chunk: Chunk, roads: List<Route>) -> Bool {
   is_piece_of(seed, Job { stage: :roads, chunk }, :roads(roads))
 }
 
+spec fn has_road(seed: Seed, owner: Chunk, road: Route) -> Bool {
+  any roads: List<Route> { has_roads(seed, owner, roads) and roads.has(road) }
+}
+
 spec fn has_tiles(seed: Seed, chunk: Chunk, drawn: Grid<Tile>) -> Bool {
   is_piece_of(seed, Job { stage: :tiles, chunk }, :tiles(drawn))
 }
 
+spec fn is_well(seed: Seed, point: Point) -> Bool {
+  any home: Chunk {
+    any village: Village { has_village(seed, home, village) and village.well == point }
+  }
+}
+
+spec fn is_ground_at(seed: Seed, point: Point, terrain: Terrain) -> Bool {
+  any chunk: Chunk {
+    any ground: Grid<Terrain> {
+      has_ground(seed, chunk, ground) and ground.value_at(point) == terrain
+    }
+  }
+}
+
+spec fn is_dry_at(seed: Seed, point: Point) -> Bool {
+  any chunk: Chunk {
+    any ground: Grid<Terrain> {
+      has_ground(seed, chunk, ground)
+        and ground.value_at(point) is some(terrain)
+        and terrain is not :shallow_water | :deep_water
+    }
+  }
+}
+
+// Whether `tile` shows all that the whole world has at `point`, and nothing else.
+spec fn is_final(seed: Seed, point: Point, tile: Tile) -> Bool {
+  any inputs: Inputs {
+    any terrain: Terrain {
+      is_ground_at(seed, point, terrain)
+        and are_all_villages_at(seed, point, inputs.villages)
+        and are_all_roads_at(seed, point, inputs.roads)
+        and tile.shows(point, terrain, inputs.villages, inputs.roads)
+    }
+  }
+}
+
+// Whether these are villages of the world, and include all that reach `point`.
+spec fn are_all_villages_at(seed: Seed, point: Point, seen: [Village]) -> Bool {
+  (every village in seen {
+    any home: Chunk { has_village(seed, home, village) }
+  })
+    and every home: Chunk {
+      every village: Village {
+        if has_village(seed, home, village) and village.reaches(point) { seen.has(village) }
+      }
+    }
+}
+
+// Whether these are roads of the world, and include all that cross `point`.
+spec fn are_all_roads_at(seed: Seed, point: Point, seen: [Route]) -> Bool {
+  (every road in seen {
+    any owner: Chunk { has_road(seed, owner, road) }
+  })
+    and every owner: Chunk {
+      every road: Route {
+        if has_road(seed, owner, road) and road.has(point) { seen.has(road) }
+      }
+    }
+}
+
+// The ground is as wet as every lake in the world makes it.
 pub proof fn no_lake_is_left_out(
   seed: Seed,
   owner: Chunk,
@@ -59,6 +125,22 @@ pub proof fn no_lake_is_left_out(
   }
 }
 
+pub proof fn house_has_dry_ground(seed: Seed, home: Chunk, village: Village, point: Point) {
+  require has_village(seed, home, village)
+  claim if village.has_house_at(point) { is_dry_at(seed, point) }
+
+  job = Job { stage: :villages, chunk: home }
+  prove every pieces: List<Frozen<Piece>> {
+    if are_inputs_of(seed, job, pieces)
+        and builds(seed, job, pieces, :villages(village))
+        and village.has_house_at(point) {
+      is_dry_at(seed, point)
+    }
+  } by {
+    inputs_are_complete(seed, job, pieces)
+  }
+}
+
 pub proof fn no_house_is_in_a_lake(
   seed: Seed,
   home: Chunk,
@@ -82,37 +164,7 @@ pub proof fn no_house_is_in_a_lake(
   }
 }
 
-proof fn house_has_dry_ground(seed: Seed, home: Chunk, village: Village, point: Point) {
-  require has_village(seed, home, village)
-  claim if village.has_house_at(point) { is_dry_at(seed, point) }
-
-  job = Job { stage: :villages, chunk: home }
-  prove every pieces: List<Frozen<Piece>> {
-    if are_inputs_of(seed, job, pieces)
-        and builds(seed, job, pieces, :villages(village))
-        and village.has_house_at(point) {
-      is_dry_at(seed, point)
-    }
-  } by {
-    inputs_are_complete(seed, job, pieces)
-  }
-}
-
-spec fn is_dry_at(seed: Seed, point: Point) -> Bool {
-  any chunk: Chunk {
-    any ground: Grid<Terrain> {
-      has_ground(seed, chunk, ground)
-        and ground.value_at(point) is some(terrain)
-        and terrain is not :shallow_water | :deep_water
-    }
-  }
-}
-
-proof fn village_is_sound(seed: Seed, home: Chunk, village: Village) {
-  require has_village(seed, home, village)
-  claim village.belongs_to(seed, home) and village.is_tidy()
-}
-
+// A tile belongs to one village at most, and there to one house or else to its lanes and square.
 pub proof fn villages_keep_apart(
   seed: Seed,
   a: Chunk,
@@ -136,6 +188,11 @@ pub proof fn villages_keep_apart(
   } else {
     villages.villages_never_meet(seed, a, first, b, second)
   }
+}
+
+proof fn village_is_sound(seed: Seed, home: Chunk, village: Village) {
+  require has_village(seed, home, village)
+  claim village.belongs_to(seed, home) and village.is_tidy()
 }
 
 pub proof fn no_road_enters_a_house(
@@ -182,54 +239,30 @@ pub proof fn no_road_enters_a_house(
   }
 }
 
-// Whether these are villages of the world, and include all that reach `point`.
-spec fn are_all_villages_at(seed: Seed, point: Point, seen: [Village]) -> Bool {
-  (every village in seen {
-    any home: Chunk { has_village(seed, home, village) }
-  })
-    and every home: Chunk {
-      every village: Village {
-        if has_village(seed, home, village) and village.reaches(point) { seen.has(village) }
+// Each road runs unbroken from one well to another.
+pub proof fn roads_join_wells(seed: Seed, owner: Chunk, roads: List<Route>, road: Route) {
+  require has_roads(seed, owner, roads) and roads.has(road)
+  claim any from: Point {
+    any to: Point {
+      leads(road, from, to) and is_well(seed, from) and is_well(seed, to)
+    }
+  }
+
+  job = Job { stage: :roads, chunk: owner }
+  prove every pieces: List<Frozen<Piece>> {
+    if are_inputs_of(seed, job, pieces) and builds(seed, job, pieces, :roads(roads)) {
+      any from: Point {
+        any to: Point {
+          leads(road, from, to) and is_well(seed, from) and is_well(seed, to)
+        }
       }
     }
-}
-
-// Whether these are roads of the world, and include all that cross `point`.
-spec fn are_all_roads_at(seed: Seed, point: Point, seen: [Route]) -> Bool {
-  (every road in seen {
-    any owner: Chunk { has_road(seed, owner, road) }
-  })
-    and every owner: Chunk {
-      every road: Route {
-        if has_road(seed, owner, road) and road.has(point) { seen.has(road) }
-      }
-    }
-}
-
-spec fn has_road(seed: Seed, owner: Chunk, road: Route) -> Bool {
-  any roads: List<Route> { has_roads(seed, owner, roads) and roads.has(road) }
-}
-
-spec fn is_ground_at(seed: Seed, point: Point, terrain: Terrain) -> Bool {
-  any chunk: Chunk {
-    any ground: Grid<Terrain> {
-      has_ground(seed, chunk, ground) and ground.value_at(point) == terrain
-    }
+  } by {
+    prove every village in Inputs.of(pieces).villages { is_well(seed, village.well) }
   }
 }
 
-// Whether `tile` shows all that the whole world has at `point`, and nothing else.
-spec fn is_final(seed: Seed, point: Point, tile: Tile) -> Bool {
-  any inputs: Inputs {
-    any terrain: Terrain {
-      is_ground_at(seed, point, terrain)
-        and are_all_villages_at(seed, point, inputs.villages)
-        and are_all_roads_at(seed, point, inputs.roads)
-        and tile.shows(point, terrain, inputs.villages, inputs.roads)
-    }
-  }
-}
-
+// A chunk has a tile for each of its points, and each is final.
 pub proof fn chunks_are_final(seed: Seed, chunk: Chunk, drawn: Grid<Tile>, point: Point) {
   require has_tiles(seed, chunk, drawn)
   claim (drawn.value_at(point) is not none) == chunk.covers(point)
@@ -269,8 +302,8 @@ proof fn sees_all_plans(
   inputs_are_complete(seed, Job { stage: :tiles, chunk }, pieces)
 }
 
-// What a student would notice follows from that, in whichever chunk `point` lies.
-
+// The lemmas from here on say what a student sees at a final tile, in whichever chunk it lies.
+// Each tile under a house is drawn as that house's wall, door or floor.
 pub proof fn no_house_is_cut(
   seed: Seed,
   home: Chunk,
@@ -294,6 +327,25 @@ pub proof fn no_house_is_cut(
     }
   } by {
     villages_keep_apart(seed, home, village, other, neighbor, point)
+  }
+}
+
+pub proof fn no_house_is_drawn_in_water(
+  seed: Seed,
+  owner: Chunk,
+  lake: Lake,
+  point: Point,
+  tile: Tile,
+) {
+  require has_lake(seed, owner, lake) and is_final(seed, point, tile)
+  claim if lake.floods(point) { tile is not :wall | :door | :floor }
+
+  prove every home: Chunk {
+    every village: Village {
+      if has_village(seed, home, village) and lake.floods(point) { not village.has_house_at(point) }
+    }
+  } by {
+    no_house_is_in_a_lake(seed, home, village, owner, lake, point)
   }
 }
 
@@ -335,52 +387,5 @@ pub proof fn no_road_breaks_off(seed: Seed, owner: Chunk, road: Route, point: Po
     }
   } by {
     no_road_enters_a_house(seed, owner, roads, home, village, point)
-  }
-}
-
-pub proof fn roads_join_wells(seed: Seed, owner: Chunk, roads: List<Route>, road: Route) {
-  require has_roads(seed, owner, roads) and roads.has(road)
-  claim any from: Point {
-    any to: Point {
-      leads(road, from, to) and is_well(seed, from) and is_well(seed, to)
-    }
-  }
-
-  job = Job { stage: :roads, chunk: owner }
-  prove every pieces: List<Frozen<Piece>> {
-    if are_inputs_of(seed, job, pieces) and builds(seed, job, pieces, :roads(roads)) {
-      any from: Point {
-        any to: Point {
-          leads(road, from, to) and is_well(seed, from) and is_well(seed, to)
-        }
-      }
-    }
-  } by {
-    prove every village in Inputs.of(pieces).villages { is_well(seed, village.well) }
-  }
-}
-
-spec fn is_well(seed: Seed, point: Point) -> Bool {
-  any home: Chunk {
-    any village: Village { has_village(seed, home, village) and village.well == point }
-  }
-}
-
-pub proof fn no_house_is_drawn_in_water(
-  seed: Seed,
-  owner: Chunk,
-  lake: Lake,
-  point: Point,
-  tile: Tile,
-) {
-  require has_lake(seed, owner, lake) and is_final(seed, point, tile)
-  claim if lake.floods(point) { tile is not :wall | :door | :floor }
-
-  prove every home: Chunk {
-    every village: Village {
-      if has_village(seed, home, village) and lake.floods(point) { not village.has_house_at(point) }
-    }
-  } by {
-    no_house_is_in_a_lake(seed, home, village, owner, lake, point)
   }
 }

@@ -37,7 +37,11 @@ fn needs(stage: Stage) -> List<Need> {
 pub data Job { stage: Stage, chunk: Chunk }
 
 // The job whose piece is sent to a game.
-pub fn Job.last(chunk: Chunk) -> Job { Job { stage: :tiles, chunk } }
+pub fn Job.last(chunk: Chunk) -> Job {
+  claim result.stage is :tiles and result.chunk == chunk
+
+  Job { stage: :tiles, chunk }
+}
 
 pub spec fn Job.is_input_of(self, job: Job) -> Bool {
   claim if result { Int(@stage) < Int(job.stage) }

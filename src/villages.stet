@@ -126,9 +126,10 @@ pub fn found(seed: Seed, chunk: Chunk, ground: Grid<Terrain>) -> Village? {
       and every house in made.houses { plot(made.well).contains(house.yard()) }
   }
 
+  // Its lanes keep to its plot too, and no house is built on one, or on another house.
   claim if result is some(made) { made.belongs_to(seed, chunk) and made.is_tidy() }
 
-  // Nor does any other chunk have to draw its lanes or its square.
+  // Only the chunk's eight neighbors have to draw its lanes and its square.
   claim if result is some(made) {
     every point: Point {
       if made.reaches(point) { chunk.is_near(point) }
