@@ -20,7 +20,7 @@
 - A game's turn also ends after 1,000 jobs without a chunk.
 - When memory for pieces is full, the oldest is dropped, even if an open call still needs it. It's then built again, which costs time and never changes a tile.
 - A game that closes its sending side has left, and its calls are dropped.
-- A game may be silent for any length of time. It's disconnected if it stalls for a minute partway through a line, or reads nothing for a minute while the server waits to send. Its commands aren't read during that wait.
+- A game may be silent for any length of time, even when the server is full and turns newcomers away. It's disconnected if it stalls for a minute partway through a line, or reads nothing for a minute while the server waits to send. Its commands aren't read during that wait.
 - A line over 256 bytes, a blank line or a number out of range is a bad command.
 - A shutdown doesn't wait for open calls.
 - A village has 3 to 10 houses, on grass or in forest.
