@@ -230,7 +230,9 @@ pub proof fn no_road_enters_a_house(
     // The road and the house each reach one chunk from home, so the plan has to see two chunks out.
     prove Job { stage: :villages, chunk: home }.is_input_of(job)
     seen = Inputs.of(pieces).villages
-    prove seen.has(village)
+    prove seen.has(village)  // So the road was planned round this house.
+
+    // A road may also start at a well, but each well that it saw is a real village's, and so clear.
     prove every neighbor in seen {
       any other: Chunk { has_village(seed, other, neighbor) }
     }
