@@ -122,6 +122,18 @@ test "games take turns, whatever their priorities" {
   expect scheduler.received(bob) == [origin]
 }
 
+test "a chunk that's built in another game's turn doesn't cost a game its own" {
+  var scheduler = empty_scheduler()
+  (ann, bob) = (scheduler.join(), scheduler.join())
+  for id in [ann, bob] {
+    for x in 1..=3 { scheduler.ask(id, Chunk { x: 100 * x, y: 0 }) }
+  }
+
+  scheduler.ask(bob, origin, priority: 1)
+  _ = scheduler.run(2 * jobs_for(origin).size)
+  expect scheduler.received(bob) == [far_away, origin]
+}
+
 test "a game can't keep its turn by canceling each call before it's done" {
   var scheduler = empty_scheduler()
   (ann, bob) = (scheduler.join(), scheduler.join())
