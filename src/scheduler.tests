@@ -1,4 +1,5 @@
 // These tests are about which jobs run, so their pieces are stand-ins.
+import random
 
 const origin = Chunk { x: 0, y: 0 }
 const far_away = Chunk { x: 100, y: 0 }
@@ -198,4 +199,107 @@ test "spare workers serve the next game" {
 
   land_count = jobs_for(origin).count(job => job.stage == :land)
   expect served == List.filled(land_count, ann) + List.filled(land_count, bob)
+}
+
+type Student = ann | bob | cat
+
+// A row of chunks that are too far apart to share any work.
+const row_size = 12
+
+type Place = Int where 0 <= it < row_size
+
+fn chunk_at(place: Place) -> Chunk { Chunk { x: 100 * place, y: 0 } }
+
+type Move =
+  | ask_for_the_row(priority: i8)
+  | ask(Place, priority: i8)
+  | reprioritize(Place, priority: i8)
+  | cancel(Place)
+  | reconnect
+
+// How many jobs have started since `chunk` became a game's most urgent call.
+data Wait { chunk: Chunk? = none, jobs: Int = 0 }
+
+type Class {
+  scheduler: Scheduler,
+  ids: List<GameId> = [],
+  waits: List<Wait> = [],
+  running: List<Assignment> = [],
+  rng: random.Rng,
+}
+
+fn Class.new(order: u64) -> Class {
+  var class = Class { scheduler: empty_scheduler(), rng: random.new(order) }
+  for _ in Student.all {
+    class.ids.push(class.scheduler.join())
+    class.waits.push(Wait {})
+  }
+
+  class
+}
+
+fn Class.play(edit self, student: Student, move: Move) {
+  id = @ids[Int(student)]
+  match move {
+    :ask_for_the_row(priority) => for place in 0..row_size {
+      @scheduler.ask(id, chunk_at(place), priority)
+    }
+    :ask(place, priority) => @scheduler.ask(id, chunk_at(place), priority)
+    :reprioritize(place, priority) =>
+      @scheduler.reprioritize(id, Call { chunk: chunk_at(place), priority })
+    :cancel(place) => @scheduler.withdraw(id, chunk_at(place))
+    :reconnect => {
+      @scheduler.leave(id)
+      @ids[Int(student)] = @scheduler.join()
+    }
+  }
+}
+
+// Keeps the workers busy, and then has any one of them finish. Returns false if all are idle.
+fn Class.work(edit self, workers: Size) -> Bool {
+  while @running.size < workers and @scheduler.start_job() is some(assignment) {
+    @running.push(assignment)
+    @count_waits()
+  }
+
+  if @running.is_empty() { return false }
+  @scheduler.finish(@running.remove(@rng.below(@running.size)))
+  true
+}
+
+// NOTES.md gives a turn 1,000 jobs, and no wait may take more than one turn for each game.
+fn Class.count_waits(edit self) {
+  for at, id in @ids {
+    chunk = @scheduler.games.at(id).calls.first()?.chunk
+    edit wait = @waits[at]
+    if chunk is none or chunk != wait.chunk { wait = Wait { chunk } }
+    wait.jobs += 1
+    expect wait.jobs <= 1000 * @ids.size
+  }
+}
+
+// Each move is followed by that many jobs.
+type Moves = List<(Student, Move, u8)> where it.size <= 12
+
+type Workers = Int where 1 <= it <= 4
+
+test "a game's most urgent chunk comes within one round of turns, whatever the others ask for" (
+  standing_at: [Place; 3],
+  moves: Moves,
+  workers: Workers,
+  order: u64,
+) {
+  var class = Class.new(order)
+  for at, student in Student.all {
+    class.play(student, :ask(standing_at[at], 1))
+    class.play(student, :ask_for_the_row(0))
+  }
+
+  for (student, move, jobs) in moves {
+    class.play(student, move)
+    for _ in 0..jobs { _ = class.work(workers) }
+  }
+
+  while class.work(workers) {}
+  expect class.scheduler.status().open_calls == 0
 }
