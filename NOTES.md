@@ -17,7 +17,7 @@
 ## Other rules
 - Among a game's calls of equal priority, the one that has had that priority longest goes first.
 - Priority decides what's worked on, and not the order of answers. A chunk that's in memory is sent at once, and spare workers may finish a less urgent one first.
-- A game's turn also ends after 1,000 jobs without a chunk.
+- A game's turn also ends after 1,000 jobs without its most urgent chunk.
 - When memory for pieces is full, the oldest is dropped, even if an open call still needs it. It's then built again, which costs time and never changes a tile.
 - A game that closes its sending side has left, and its calls are dropped.
 - A game may be silent for any length of time, even when the server is full and turns newcomers away. It's disconnected if it stalls for a minute partway through a line, or reads nothing for a minute while the server waits to send. Its commands aren't read during that wait.

@@ -9,9 +9,10 @@ import ./stages { Job, Piece }
 import ./workshop { Workshop }
 import ./world { are_inputs_of, is_piece_of }
 
-// Games take turns at the workers. A turn ends with a chunk, or after this many jobs, so that a
-// game can't keep it by canceling just in time. It's enough to build a chunk from nothing: with
-// short turns, many games could push each other's pieces out of memory before any got a chunk.
+// Games take turns at the workers. A turn ends with the game's most urgent chunk, or after this
+// many jobs, so that a game can't keep it by canceling just in time. It's enough to build a chunk
+// from nothing: with short turns, many games could push each other's pieces out of memory before
+// any got a chunk.
 const max_jobs_per_turn = 1000
 
 pub locked port Shared = SharedState<Scheduler>
@@ -220,11 +221,14 @@ fn Scheduler.close_call(edit self, edit tx: Tx, id: GameId, chunk: Chunk, outcom
 
   if not (@games.get(id)?.is_waiting_for(chunk) else false) { return }
   edit game = @games.at_to_edit(id)
+
+  // A less urgent chunk may come from another game's work, so it doesn't use up a turn.
+  was_most_urgent = game.calls[0].chunk == chunk
   game.close(chunk, outcome)
   tx.wake_all(answer_added_for(id))
   if game.calls.is_empty() {
     @stop_waiting(id)
-  } else if outcome is :built(_) and @waiting.first() == id {
+  } else if outcome is :built(_) and was_most_urgent and @waiting.first() == id {
     @end_turn(id)
   }
 }
