@@ -30,3 +30,10 @@ test "calls are in order of priority, and then of when they got it" {
   game.reprioritize(Call { chunk: chunk(9), priority: 9 })
   expect game.calls.map(call => call.chunk.x) == [4, 3, 0, 2, 1]
 }
+
+test "a call that's given the priority it already has keeps its place" {
+  var game = Game.new()
+  for x in 0..3 { game.request(Call { chunk: chunk(x), priority: 1 }, none) }
+  game.reprioritize(Call { chunk: chunk(0), priority: 1 })
+  expect game.calls.map(call => call.chunk.x) == [0, 1, 2]
+}
