@@ -34,6 +34,21 @@ pub type Game {
     }
   }
   claim @calls.size <= max_open_calls
+  claim every method { nobody_overtakes(old @calls, @calls) }
+
+// Whether each call that has kept its priority is only behind those of its equals that it was
+// behind `before`.
+spec fn nobody_overtakes(before: [Call], after: [Call]) -> Bool {
+  every was_at, call in before {
+    every now_at in 0..after.size {
+      every ahead in 0..now_at {
+        if after[now_at] == call and after[ahead].priority == call.priority {
+          before[..was_at].has(after[ahead])
+        }
+      }
+    }
+  }
+}
 
 // How many calls for `chunk` are open, or have an answer that's yet to be sent.
 spec fn Game.owed(self, chunk: Chunk) -> Int {
