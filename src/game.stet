@@ -75,7 +75,9 @@ pub fn Game.request(edit self, call: Call, built: Frozen<Piece>?) {
 // Gives the open call for the same chunk, if there is one, the priority of `call`.
 pub fn Game.reprioritize(edit self, call: Call) {
   claim every chunk: Chunk { @owed(chunk) == (old self).owed(chunk) }
+  claim @calls.has(call) == (old self).is_waiting_for(call.chunk)
 
+  if @calls.has(call) { return }  // It has that priority already, and keeps its place.
   if @remove(call.chunk) { @insert(call) }
 }
 
