@@ -83,7 +83,7 @@ pub fn Scheduler.join(edit self) -> GameId {
 
 // Forgets a game, along with its calls.
 pub fn Scheduler.leave(edit self, id: GameId) {
-  claim @has_same_games_but(id, old self)
+  claim not @games.has(id) and @has_same_games_but(id, old self)
 
   @games.remove(id)
   @stop_waiting(id)
@@ -102,12 +102,22 @@ pub fn Scheduler.request(edit self, edit tx: Tx, id: GameId, call: Call) {
 
 pub fn Scheduler.reprioritize(edit self, id: GameId, call: Call) {
   claim @has_same_games_but(id, old self)
+  claim if (old @games).get(id) is some(was) and was.is_waiting_for(call.chunk) {
+    @games.get(id) is some(game) and game.calls.has(call)
+  }
 
   @games.at_to_edit(id).reprioritize(call)
 }
 
 pub fn Scheduler.cancel(edit self, edit tx: Tx, id: GameId, chunk: Chunk) {
   claim @has_same_games_but(id, old self)
+
+  // It ends that call, and none of the game's others.
+  claim if (old @games).get(id) is some(was) {
+    @games.get(id) is some(game) and every other: Chunk {
+      game.is_waiting_for(other) == (was.is_waiting_for(other) and other != chunk)
+    }
+  }
 
   @close_call(edit tx, id, chunk, :canceled)
 }
