@@ -4,6 +4,9 @@
 - SPEC.md gives no protocol, and no game exists to match. The one in README.md is this program's own.
 - SPEC.md doesn't say whether one student's priorities may outrank another's. Here they can't, since a game could then starve the class.
 - SPEC.md has supporting work stop when no call needs it. Here no more of it starts, but a piece that's already being built is finished and kept, since that takes a few milliseconds at most.
+- Should a game that's megabytes behind with its reading be able to cancel? Here its commands wait until it catches up, so the calls that it has canceled are still built. The server could instead pause that game's work, but then its chunks wouldn't be ready when it caught up.
+- How slowly may a game read? Here one with megabytes to read is disconnected if it takes only about a chunk a second. With no limit, a game that has hung would keep its place and up to 8 MB.
+- Should `--max-pieces` have to suit the size of the class? Here it needn't. Games that are far apart each need over 430 pieces, and with fewer they push out each other's work: 30 of them took about 18 times the jobs at 10,000 as at the default.
 
 ## Rules that must always hold
 1. I see the same tiles as everyone else with this seed, whatever any of us asked for, reordered or canceled before.
@@ -20,7 +23,7 @@
 - A game's turn also ends after 1,000 jobs without its most urgent chunk.
 - When memory for pieces is full, the oldest is dropped, even if an open call still needs it. It's then built again, which costs time and never changes a tile.
 - A game that closes its sending side has left, and its calls are dropped.
-- A game may be silent for any length of time, even when the server is full and turns newcomers away. It's disconnected if it stalls for a minute partway through a line, or reads nothing for a minute while the server waits to send. Its commands aren't read during that wait.
+- A game may be silent for any length of time, even when the server is full and turns newcomers away. It's disconnected if it stalls for a minute partway through a line, or seems to read nothing for a minute while the server waits to send. TCP reports reading in steps of up to about 360 KB, so a very slow reader seems to read nothing. Its commands aren't read during that wait.
 - A line over 256 bytes, a blank line or a number out of range is a bad command.
 - A shutdown doesn't wait for open calls.
 - A village has 3 to 10 houses, on grass or in forest.
