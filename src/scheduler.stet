@@ -24,11 +24,34 @@ pub type GameId = distinct Int
 
 pub fn answer_added_for(id: GameId) -> tasks.Notify { answer_added.derive(Int(id)) }
 
+// The games that are in line for the workers. It's the first's turn.
+type Turns { line: KeyQueue<GameId> = KeyQueue(), jobs_this_turn: Int = 0 }
+
+// A game that's in line already keeps its place.
+fn Turns.add(edit self, id: GameId) { @line.push_back(id) }
+
+fn Turns.remove(edit self, id: GameId) {
+  if @line.first() == id { @jobs_this_turn = 0 }
+  @line.remove(id)
+}
+
+// Sends a game to the back, if it's that game's turn.
+fn Turns.end_turn(edit self, id: GameId) {
+  if @line.first() != id { return }
+  @remove(id)
+  @add(id)
+}
+
+fn Turns.count_job(edit self, id: GameId) {
+  if @line.first() != id { return }
+  @jobs_this_turn += 1
+  if @jobs_this_turn == max_jobs_per_turn { @end_turn(id) }
+}
+
 pub type Scheduler {
   workshop: Workshop,
   games: Table<GameId, Game> = Table(),
-  waiting: KeyQueue<GameId> = KeyQueue(),  // the games with open calls. It's the first's turn.
-  jobs_this_turn: Int = 0,
+  turns: Turns = Turns {},
   next_id: Int = 0,
   jobs_started: Int = 0,
 }
@@ -42,13 +65,18 @@ pub type Scheduler {
     if @games.has(id) { Int(id) < @next_id }
   }
 
+  // The games in line are just those with open calls.
+  claim every id: GameId {
+    @turns.line.has(id) == (@games.get(id) is some(game) and not game.calls.is_empty())
+  }
+
   // It serves one world for as long as it runs.
   claim every method { @workshop.seed == old @workshop.seed }
 
 fn Scheduler.visit_tables(edit self, edit visitor: Visitor) {
   @workshop.visit_tables(edit visitor)
   @games.visit(edit visitor)
-  @waiting.visit(edit visitor)
+  @turns.line.visit(edit visitor)
 }
 
 // How many pieces to keep. With too few, a turn would push out its own work and never end in a
@@ -86,7 +114,7 @@ pub fn Scheduler.leave(edit self, id: GameId) {
   claim not @games.has(id) and @has_same_games_but(id, old self)
 
   @games.remove(id)
-  @stop_waiting(id)
+  @turns.remove(id)
 }
 
 pub fn Scheduler.request(edit self, edit tx: Tx, id: GameId, call: Call) {
@@ -95,7 +123,7 @@ pub fn Scheduler.request(edit self, edit tx: Tx, id: GameId, call: Call) {
   edit game = @games.at_to_edit(id)
   game.request(call, @workshop.piece(Job.last(call.chunk)))
   if game.is_waiting_for(call.chunk) {
-    @waiting.push_back(id)
+    @turns.add(id)
     tx.wake_all(work_may_be_ready)
   }
 }
@@ -137,7 +165,7 @@ pub data Status { games: Int, open_calls: Int, jobs_running: Int, jobs_started: 
 pub fn Scheduler.status(self) -> Status {
   Status {
     games: @games.size(),
-    open_calls: @waiting.keys().sum(id => @games.at(id).calls.size),
+    open_calls: @turns.line.keys().sum(id => @games.at(id).calls.size),
     jobs_running: @workshop.running_count(),
     jobs_started: @jobs_started,
     pieces: @workshop.piece_count(),
@@ -185,23 +213,17 @@ pub fn Scheduler.start_job(edit self) -> Assignment? {
   }
 
   var blocked = Set<Job>()
-  for id in @waiting.keys() {
+  for id in @turns.line.keys() {
     for call in @games.at(id).calls {
       job = @workshop.find_job(Job.last(call.chunk), edit blocked) else continue
-      @count_job(id)
+      @jobs_started += 1
+      @turns.count_job(id)
       inputs = @workshop.start(job)
       return Assignment { seed: @workshop.seed, job, inputs, game: id, chunk: call.chunk }
     }
   }
 
   none
-}
-
-fn Scheduler.count_job(edit self, id: GameId) {
-  @jobs_started += 1
-  if @waiting.first() != id { return }
-  @jobs_this_turn += 1
-  if @jobs_this_turn == max_jobs_per_turn { @end_turn(id) }
 }
 
 pub fn Scheduler.finish_job(edit self, edit tx: Tx, done: Assignment, piece: Frozen<Piece>) {
@@ -212,7 +234,7 @@ pub fn Scheduler.finish_job(edit self, edit tx: Tx, done: Assignment, piece: Fro
   @workshop.finish(job, piece)
   tx.wake_all(work_may_be_ready)
   if job != Job.last(job.chunk) { return }
-  for id in @waiting.keys() { @close_call(edit tx, id, job.chunk, :built(piece)) }
+  for id in @turns.line.keys() { @close_call(edit tx, id, job.chunk, :built(piece)) }
 }
 
 // Fails the call that the job was started for. Any other call that needs the job tries it again, so
@@ -237,18 +259,8 @@ fn Scheduler.close_call(edit self, edit tx: Tx, id: GameId, chunk: Chunk, outcom
   game.close(chunk, outcome)
   tx.wake_all(answer_added_for(id))
   if game.calls.is_empty() {
-    @stop_waiting(id)
-  } else if outcome is :built(_) and was_most_urgent and @waiting.first() == id {
-    @end_turn(id)
+    @turns.remove(id)
+  } else if outcome is :built(_) and was_most_urgent {
+    @turns.end_turn(id)
   }
-}
-
-fn Scheduler.end_turn(edit self, id: GameId) {
-  @stop_waiting(id)
-  @waiting.push_back(id)
-}
-
-fn Scheduler.stop_waiting(edit self, id: GameId) {
-  if @waiting.first() == id { @jobs_this_turn = 0 }
-  @waiting.remove(id)
 }
