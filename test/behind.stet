@@ -1,0 +1,110 @@
+// Runs the built server with a game that's behind with its reading. Only real sockets show how much
+// TCP holds before the server has to wait.
+import net
+import tasks
+import ./laptop { Laptop, Place, count_in, place_in, square, with_server }
+
+const near: List<Place> = square(0, 32)
+const far: List<Place> = List.filled_by(300, i => (1000 * (i + 1), 5000))
+
+fn ask_for_all(port: net.Port) -> Laptop {
+  ann = Laptop(port)
+  ann.ask(near, priority: 1)
+  ann.ask(far)
+  ann
+}
+
+fn canceled_calls_are_not_built(port: net.Port) {
+  var ann = ask_for_all(port)
+  _ = tasks.sleep(2s)
+  ann.send(far.map(((x, y)) => "cancel {x} {y}\n").join(""))
+  _ = tasks.sleep(2s)
+
+  answers = ann.read_answers(near.size + far.size)
+  if not near.all(place => answers[place].starts_with("chunk ")) { panic("a chunk is missing") }
+  canceled = far.count(((x, y)) => answers[(x, y)] == "canceled {x} {y}")
+  if canceled < 280 { panic("only {canceled} calls were canceled") }
+
+  status = ann.status()
+  if count_in(status, "calls") != 0 or count_in(status, "started") >= 20_000 { panic("{status}") }
+}
+
+// Returns the status, which has to show open calls and no work.
+fn expect_pause(edit bob: Laptop) -> Text {
+  _ = tasks.sleep(3s)
+  status = bob.status()
+  _ = tasks.sleep(1s)
+  if bob.status() != status or count_in(status, "running") != 0 { panic("work went on") }
+  if count_in(status, "calls") < 280 { panic("too few calls are open: {status}") }
+  status
+}
+
+// `expected` is what a game gets if it keeps up.
+fn expect_all_chunks(edit ann: Laptop, expected: Map<Place, Text>) {
+  if ann.read_answers(expected.size) != expected { panic("the chunks differ") }
+  if count_in(ann.status(), "calls") != 0 { panic("a call is still open") }
+}
+
+fn work_pauses_and_goes_on(port: net.Port, expected: Map<Place, Text>) {
+  var ann = ask_for_all(port), bob = Laptop(port)
+  _ = expect_pause(edit bob)
+  expect_all_chunks(edit ann, expected)
+}
+
+fn another_games_chunk_answers_a_call(port: net.Port, expected: Map<Place, Text>) {
+  var ann = ask_for_all(port), bob = Laptop(port)
+  before = expect_pause(edit bob)
+  bob.send("get 300000 5000\n")
+  if bob.read_line() != expected[(300_000, 5000)] { panic("the chunks differ") }
+
+  after = bob.status()
+  changes = ["started", "calls"].map(name => count_in(after, name) - count_in(before, name))
+  if changes != [430, -1] { panic("{before} became {after}") }
+  expect_all_chunks(edit ann, expected)
+}
+
+fn leaving_ends_the_calls(port: net.Port) {
+  var bob = Laptop(port)
+  ann = ask_for_all(port)
+  before = expect_pause(edit bob)
+  ann.close()
+  _ = tasks.sleep(2s)
+
+  jobs = count_in(before, "started")
+  after = bob.status()
+  if after != "status games=1 calls=0 running=0 started={jobs} pieces={jobs}" { panic("{after}") }
+}
+
+fn an_urgent_chunk_comes_soon(port: net.Port) {
+  var ann = Laptop(port)
+  ann.ask(square(0, 64))
+  for _ in 0..3 * 60 { _ = read_slowly(edit ann) }
+  ann.send("get -500 -500 99\n")
+  for _ in 0..1000 {
+    if place_in(read_slowly(edit ann)) == (-500, -500) { return }
+  }
+
+  panic("1,000 chunks came before the urgent one")
+}
+
+// It reads about 60 a second.
+fn read_slowly(edit ann: Laptop) -> Text {
+  _ = tasks.sleep(16ms)
+  ann.read_line()
+}
+
+fn main() {
+  with_server(canceled_calls_are_not_built)
+  with_server(an_urgent_chunk_comes_soon)
+  with_server(leaving_ends_the_calls)
+
+  var expected = Map<Place, Text>()
+  with_server(port => {
+    var ann = ask_for_all(port)
+    expected = ann.read_answers(near.size + far.size)
+  })
+
+  if not expected.all((_, line) => line.starts_with("chunk ")) { panic("a chunk is missing") }
+  with_server(port => work_pauses_and_goes_on(port, expected))
+  with_server(port => another_games_chunk_answers_a_call(port, expected))
+}

@@ -1,0 +1,78 @@
+// For the scripts about slow laptops: it starts the built server, and plays a game on a real socket.
+import error
+import exec
+import net
+import settings
+import tasks
+
+pub type Place = (Int, Int)
+
+pub fn square(left: Int, side: Int) -> List<Place> {
+  List.filled_by(side * side, i => (left + i % side, i / side))
+}
+
+// Runs `play` against a fresh server with seed 7.
+pub fn with_server(play: fn(net.Port) fails error.Error) {
+  program = Env.get("PROGRAM") else panic("PROGRAM isn't set")
+  port = settings.port("PORT") else panic("PORT isn't set")
+  command = exec.any_program(program, ["--listen", "127.0.0.1:{port}", "--seed", "7"])
+  :started(server) = exec.start(command, exec.Start { output: :pipe, error: :inherit })
+    else panic("the server didn't start")
+  if Exec.stream(server, :output)?.next() is none { panic("the server didn't start") }
+
+  play(port)
+  if exec.stop(server, :term, 10s) is not :exited(0) { panic("the server didn't stop cleanly") }
+}
+
+// It reads a line at a time, and never ahead, so the server sees how slowly it reads.
+pub type Laptop { socket: net.Conn, input: List<u8> = [] }
+
+pub fn Laptop.new(port: net.Port) -> Laptop {
+  var laptop = Laptop { socket: net.connect("127.0.0.1", port) }
+  if laptop.read_line() != "world seed=7 size=32" { panic("no greeting") }
+  laptop
+}
+
+pub fn Laptop.send(self, text: Str) { @socket.add(text) }
+
+pub fn Laptop.close(self) { Net.close(@socket) }
+
+pub fn Laptop.ask(self, places: [Place], priority: Int = 0) {
+  @send(places.map(((x, y)) => "get {x} {y} {priority}\n").join(""))
+}
+
+pub fn Laptop.read_line(edit self) -> Text {
+  loop {
+    if @input.find('\n') is some(end) {
+      line = @input[..end].utf8_lossy()
+      @input.remove_range(0, end + 1)
+      return line
+    }
+
+    if tasks.limit_waits(120s, () => Net.read(@socket, edit @input, 1024)) is not :ok(_) {
+      panic("no line came")
+    }
+  }
+}
+
+// Reads that many answers, each for a different place, and returns their lines.
+pub fn Laptop.read_answers(edit self, count: Size) -> Map<Place, Text> {
+  answers = Map.of(List.filled_by(count, _ => @read_line()), line => (place_in(line), line))
+  if answers.size != count { panic("a call was answered twice") }
+  answers
+}
+
+pub fn place_in(answer: Str) -> Place {
+  [_, x, y, ..] = answer.words().list() else panic("not an answer")
+  (x.to_int() else panic("bad x"), y.to_int() else panic("bad y"))
+}
+
+pub fn Laptop.status(edit self) -> Text {
+  @send("status\n")
+  @read_line()
+}
+
+pub fn count_in(status: Str, name: Str) -> Int {
+  count = status.words().filter_map(word => word.strip_prefix("{name}=")).first()
+  count?.to_int() else panic("not a status")
+}
