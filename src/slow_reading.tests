@@ -1,0 +1,204 @@
+// Runs real connections on a simulated network, with games that read when they like. The jobs are
+// stand-ins that take time, so that commands can arrive while there's work to do.
+import net
+import shared_state
+import tasks
+import server/listener
+import server/scenarios
+import ./geometry { Chunk }
+import ./grid { Grid }
+import ./noise { Seed }
+import ./scheduler { Assignment, GameId, Shared }
+import ./stages { Job, Piece }
+import ./talk
+import ./tiles { Tile }
+
+with Shared = scheduler.new(Seed(7), 10_000)
+
+fn serve_without_workers() -> u8 {
+  _ = listener.serve(
+    "127.0.0.1",
+    8090,
+    talk.options,
+    _ => {},
+    connection => talk.handle_connection(edit connection, Seed(7)),
+    talk.send_goodbye,
+  )
+
+  0
+}
+
+const job_time = 1ms
+
+// Does jobs until it's canceled, and adds each to `done`.
+fn work(edit done: List<Assignment>) {
+  loop {
+    :ok(assignment) = scheduler.work_may_be_ready.wait_for_item(
+      () => shared_state.change(Shared, (state, _) => state.start_job())
+    ) else return
+
+    piece = stand_in(assignment.job)
+    shared_state.change(Shared, (state, tx) => state.finish_job(edit tx, assignment, piece))
+    done.push(assignment)
+    _ = tasks.sleep(job_time)
+  }
+}
+
+fn stand_in(job: Job) -> Frozen<Piece> {
+  if job.stage != :tiles { return Frozen.of(Piece.lakes(none)) }
+  Frozen.of(Piece.tiles(Grid.filled(job.chunk.area(), Tile.path)))
+}
+
+// Runs `action` with a worker beside it, and returns the jobs that were done.
+fn jobs_during(action: fn()) -> List<Assignment> {
+  var done = List<Assignment>()
+  tasks.cancel_when_with(edit done, action, work)
+  done
+}
+
+// They're too far apart to share any work.
+const place_count = 3
+
+type Place = Int where 0 <= it < place_count
+
+fn chunk_at(place: Place) -> Chunk { Chunk { x: 100 * place, y: 0 } }
+
+// Each test begins by building it, so it's sent at once.
+const home: Place = 0
+
+type Laptop {
+  id: GameId,
+  socket: net.Conn,
+  input: List<u8> = [],
+  wanted: Set<Chunk> = Set(),  // what it has asked for, and not canceled since
+  owed: List<Text> = [],       // the place of each `get` whose answer it hasn't read
+}
+
+// Ids count up, so this is the one that the next connection gets.
+fn next_id() -> GameId {
+  id = shared_state.change(Shared, (state, _) => state.join())
+  shared_state.change(Shared, (state, _) => state.leave(id))
+  GameId(Int(id) + 1)
+}
+
+fn Laptop.new() -> Laptop {
+  id = next_id()
+  var laptop = Laptop { id, socket: net.connect("127.0.0.1", 8090) catch _ { panic("no server") } }
+  expect laptop.read_line(1s) == "world seed=7 size=32"
+  laptop
+}
+
+fn Laptop.send(self, text: Str) { expect Net.write(@socket, text) is :sent }
+
+fn Laptop.ask(edit self, place: Place, times: Size = 1) {
+  chunk = chunk_at(place)
+  @wanted.add(chunk)
+  @owed.grow_by(times, "{chunk.x}")
+  @send("get {chunk.x} 0\n".repeat(times))
+}
+
+fn Laptop.cancel(edit self, place: Place) {
+  chunk = chunk_at(place)
+  @wanted.swap_remove(chunk)
+  @send("cancel {chunk.x} 0\n")
+}
+
+// Reads until it has `count` lines, or the server has been silent for `patience`.
+fn Laptop.read(edit self, count: Int, patience: Duration) {
+  for _ in 0..count {
+    line = @read_line(patience) else return
+    match line.words().list() {
+      ["status", ..] => {}
+      ["chunk" | "canceled" | "refused", x, "0", ..] =>
+        _ = @owed.remove(@owed.find_where(each => each == x) else panic("an answer too many"))
+      else => panic("not an answer")
+    }
+  }
+}
+
+fn Laptop.read_line(edit self, patience: Duration) -> Text? {
+  loop {
+    if @input.find('\n') is some(end) {
+      line = @input[..end].utf8_lossy()
+      @input.remove_range(0, end + 1)
+      return line
+    }
+
+    outcome = tasks.limit_waits(patience, () => Net.read(@socket, edit @input, 1024))
+    if outcome is :timed_out { return none }
+    expect outcome is :ok(_)
+  }
+}
+
+// A chunk takes 430 jobs, so this is time enough for all the places.
+fn Laptop.expect_every_answer(edit self) {
+  _ = jobs_during(() => @read(Int.max_value(), 2000 * job_time))
+  expect @owed == []
+}
+
+fn with_laptops(play: fn(edit List<Laptop>)) {
+  scenarios.run(serve_without_workers, () => {
+    scenarios.wait(1s)  // The scene has just connected, to see whether the server is up.
+    var laptops = List.filled_by(2, _ => Laptop())
+    laptops[0].ask(home)
+    laptops[0].expect_every_answer()
+    play(edit laptops)
+  })
+}
+
+// The simulated connection holds 64 KB, and the answers to either of these are more than that.
+const many_gets = 150
+const many_statuses = 1300
+
+type Student = Int where 0 <= it < 2
+
+type Move =
+  | ask(Place)
+  | cancel(Place)
+  | ask_for_home_many_times
+  | ask_for_status_many_times
+  | read(lines: u8)
+  | read_all
+
+// Returns the jobs that are done once the move has reached the server.
+fn Laptop.play(edit self, move: Move, pause: Duration) -> List<Assignment> {
+  var lines = 0
+  match move {
+    :ask(place) => @ask(place)
+    :cancel(place) => @cancel(place)
+    :ask_for_home_many_times => @ask(home, many_gets)
+    :ask_for_status_many_times => @send("status\n".repeat(many_statuses))
+    :read(count) => lines = count
+    :read_all => lines = Int.max_value()
+  }
+
+  scenarios.wait(100ms)
+  jobs_during(() => {
+    @read(lines, 10ms)
+    scenarios.wait(pause)
+  })
+}
+
+// Each move is followed by time for that many jobs.
+type Moves = List<(Student, Move, u8)> where it.size <= 8
+
+test "no job is done for a canceled call, and each call is answered once, however games read" (
+  moves: Moves,
+  first_to_read_on: Student,
+) with scenarios {
+  with_laptops(laptops => {
+    for edit laptop in laptops {
+      for place in 1..place_count { laptop.ask(place) }
+    }
+
+    for (student, move, pause) in moves {
+      for job in laptops[student].play(move, pause * job_time) {
+        expect laptops.any(laptop => laptop.id == job.game and laptop.wanted.has(job.chunk))
+      }
+    }
+
+    // One gets all its answers while the other still reads nothing.
+    laptops[first_to_read_on].expect_every_answer()
+    laptops[1 - first_to_read_on].expect_every_answer()
+  })
+}
