@@ -28,6 +28,8 @@ type Step =
   | reprioritize(Student, Place, priority: i8)
   | cancel(Student, Place)
   | reconnect(Student)
+  | fall_behind(Student)
+  | catch_up(Student)
   | work(jobs: u8, order: u8)
   | crash_job
 
@@ -38,6 +40,7 @@ type Trial {
 
   // The model.
   calls: Map<(Student, Chunk), Int> = Map(),
+  behind: Set<Student> = Set(),
   answers: List<(Student, Answer)> = [],
   built: Set<Job> = Set(),
   build_order: Deque<Job> = Deque(),
@@ -81,6 +84,15 @@ fn Trial.take_step(edit self, step: Step) {
       @scheduler.leave(@ids[Int(student)])
       @ids[Int(student)] = @scheduler.join()
       @calls.retain(((owner, _), _) => owner != student)
+      @behind.swap_remove(student)
+    }
+    :fall_behind(student) => {
+      @scheduler.fall_behind(@ids[Int(student)])
+      @behind.add(student)
+    }
+    :catch_up(student) => {
+      @scheduler.catch_up(edit tx, @ids[Int(student)])
+      @behind.swap_remove(student)
     }
     :work(jobs, order) => {
       var rng = random.new(order)
@@ -135,12 +147,16 @@ fn Trial.work(edit self, worker: Size) {
 
 fn Trial.start_job(edit self) -> Bool {
   assignment = @scheduler.start_job() else {
-    for (_, chunk), _ in @calls { expect @startable_for(chunk).is_empty() }
+    for (owner, chunk), _ in @calls {
+      expect @behind.has(owner) or @startable_for(chunk).is_empty()
+    }
+
     return false
   }
 
   student = Student.all[@ids.find(assignment.game) else panic("its game has left")]
   priority = @calls.get((student, assignment.chunk)) else panic("its call isn't open")
+  expect not @behind.has(student)
   expect @startable_for(assignment.chunk).has(assignment.job)
   expect assignment.inputs == assignment.job.inputs().map(label)
   for (owner, chunk), other in @calls {
@@ -170,6 +186,7 @@ test "only needed work starts, the most urgent first, and each call gets one ans
 ) {
   var trial = Trial.new()
   for step in steps { trial.take_step(step) }
+  for student in Student.all { trial.take_step(:catch_up(student)) }
   for _ in 0..10 { trial.take_step(:work(255, 0)) }
   expect trial.calls.is_empty()
 }

@@ -1,6 +1,6 @@
 // The state that connections and workers share: who is waiting for what, and what to build next.
 // A change runs on a draft, so if it panics, the state stays as it was.
-import shared_state { KeyQueue, SharedState, Table, Tx, Visitor }
+import shared_state { SharedState, Table, Tx, Visitor }
 import tasks
 import ./game { Answer, Call, Game, Outcome, are_true }
 import ./geometry { Chunk }
@@ -25,24 +25,28 @@ pub type GameId = distinct Int
 pub fn answer_added_for(id: GameId) -> tasks.Notify { answer_added.derive(Int(id)) }
 
 // The games that are in line for the workers. It's the first's turn.
-type Turns { line: KeyQueue<GameId> = KeyQueue(), jobs_this_turn: Int = 0 }
+type Turns { line: List<GameId> = [], jobs_this_turn: Int = 0 }
 
 // A game that's in line already keeps its place.
-fn Turns.add(edit self, id: GameId) { @line.push_back(id) }
+fn Turns.add(edit self, id: GameId) { _ = @line.push_unique(id) }
 
 fn Turns.remove(edit self, id: GameId) {
   if @line.first() == id { @jobs_this_turn = 0 }
-  @line.remove(id)
+  @line.retain(other => other != id)
 }
 
 // Sends a game to the back, if it's that game's turn.
 fn Turns.end_turn(edit self, id: GameId) {
+  claim every other: GameId { @line.has(other) == (old @line).has(other) }
+
   if @line.first() != id { return }
   @remove(id)
   @add(id)
 }
 
 fn Turns.count_job(edit self, id: GameId) {
+  claim every other: GameId { @line.has(other) == (old @line).has(other) }
+
   if @line.first() != id { return }
   @jobs_this_turn += 1
   if @jobs_this_turn == max_jobs_per_turn { @end_turn(id) }
@@ -65,9 +69,10 @@ pub type Scheduler {
     if @games.has(id) { Int(id) < @next_id }
   }
 
-  // The games in line are just those with open calls.
+  // The games in line are just those that have open calls and aren't behind.
   claim every id: GameId {
-    @turns.line.has(id) == (@games.get(id) is some(game) and not game.calls.is_empty())
+    @turns.line.has(id)
+      == (@games.get(id) is some(game) and not game.calls.is_empty() and not game.is_behind)
   }
 
   // It serves one world for as long as it runs.
@@ -76,7 +81,6 @@ pub type Scheduler {
 fn Scheduler.visit_tables(edit self, edit visitor: Visitor) {
   @workshop.visit_tables(edit visitor)
   @games.visit(edit visitor)
-  @turns.line.visit(edit visitor)
 }
 
 // How many pieces to keep. With too few, a turn would push out its own work and never end in a
@@ -93,7 +97,7 @@ pub fn Scheduler.new(seed: Seed, max_pieces: Int) -> Scheduler {
   Scheduler { workshop: Workshop.new(seed, max_pieces) }
 }
 
-// Whether every game but `id` has just the calls and answers that it had `before`.
+// Whether every game but `id` is just as it was `before`.
 spec fn Scheduler.has_same_games_but(self, id: GameId, before: Scheduler) -> Bool {
   every other: GameId {
     other == id or identical(@games.get(other), before.games.get(other))
@@ -122,7 +126,7 @@ pub fn Scheduler.request(edit self, edit tx: Tx, id: GameId, call: Call) {
 
   edit game = @games.at_to_edit(id)
   game.request(call, @workshop.piece(Job.last(call.chunk)))
-  if game.is_waiting_for(call.chunk) {
+  if game.is_waiting_for(call.chunk) and not game.is_behind {
     @turns.add(id)
     tx.wake_all(work_may_be_ready)
   }
@@ -150,6 +154,32 @@ pub fn Scheduler.cancel(edit self, edit tx: Tx, id: GameId, chunk: Chunk) {
   @close_call(edit tx, id, chunk, :canceled)
 }
 
+// Pauses the work on a game's calls, and leaves them open.
+pub fn Scheduler.fall_behind(edit self, id: GameId) {
+  claim @has_same_games_but(id, old self)
+  claim if (old @games).get(id) is some(was) {
+    @games.get(id) is some(game) and game.is_behind and game.is_owed_the_same_as(was)
+  }
+
+  @games.at_to_edit(id).is_behind = true
+  @turns.remove(id)
+}
+
+// Lets the work on a game's calls go on, from the back of the line.
+pub fn Scheduler.catch_up(edit self, edit tx: Tx, id: GameId) {
+  claim @has_same_games_but(id, old self)
+  claim if (old @games).get(id) is some(was) {
+    @games.get(id) is some(game) and not game.is_behind and game.is_owed_the_same_as(was)
+  }
+
+  edit game = @games.at_to_edit(id)
+  game.is_behind = false
+  if not game.calls.is_empty() {
+    @turns.add(id)
+    tx.wake_all(work_may_be_ready)
+  }
+}
+
 pub fn Scheduler.has_answers(self, id: GameId) -> Bool { not @games.at(id).answers.is_empty() }
 
 pub fn Scheduler.take_answers(edit self, id: GameId) -> List<Answer> {
@@ -165,7 +195,7 @@ pub data Status { games: Int, open_calls: Int, jobs_running: Int, jobs_started: 
 pub fn Scheduler.status(self) -> Status {
   Status {
     games: @games.size(),
-    open_calls: @turns.line.keys().sum(id => @games.at(id).calls.size),
+    open_calls: @games.keys().sum(id => @games.at(id).calls.size),
     jobs_running: @workshop.running_count(),
     jobs_started: @jobs_started,
     pieces: @workshop.piece_count(),
@@ -190,15 +220,32 @@ pub fn Assignment.build(self) -> Frozen<Piece> {
   Frozen.of(stages.build(@seed, @job, @inputs))
 }
 
+spec fn Scheduler.has_no_work_for(self, id: GameId) -> Bool {
+  if @games.get(id) is some(game) {
+    every call in game.calls { @workshop.has_no_work_for(Job.last(call.chunk)) }
+  }
+}
+
 // Serves the most urgent call of the game whose turn it is. While that can only wait for work in
 // progress, spare workers go to its other calls, and then to the next games.
-// Returns none if every open call is waiting for work that's in progress.
+// Returns none if every open call is waiting for work that's in progress, or its game is behind.
 pub fn Scheduler.start_job(edit self) -> Assignment? {
   // Work is only started for a call that's open and can't do without it.
   claim if result is some(started) {
     (old @games).get(started.game) is some(game)
       and game.is_waiting_for(started.chunk)
       and (old @workshop).lacks(Job.last(started.chunk), started.job)
+  }
+
+  // No job starts for a game that's behind, and no worker is left idle if another game can use it.
+  claim if result is some(started) and (old @games).get(started.game) is some(game) {
+    not game.is_behind
+  }
+
+  claim every id: GameId {
+    if result is none and @games.get(id) is some(game) and not game.is_behind {
+      @has_no_work_for(id)
+    }
   }
 
   // None of that game's more urgent calls could have used the worker.
@@ -213,8 +260,13 @@ pub fn Scheduler.start_job(edit self) -> Assignment? {
   }
 
   var blocked = Set<Job>()
-  for id in @turns.line.keys() {
-    for call in @games.at(id).calls {
+  for place, id in @turns.line {
+    invariant every earlier in @turns.line[..place] { @has_no_work_for(earlier) }
+
+    calls = @games.at(id).calls
+    for at, call in calls {
+      invariant every earlier in calls[..at] { @workshop.has_no_work_for(Job.last(earlier.chunk)) }
+
       job = @workshop.find_job(Job.last(call.chunk), edit blocked) else continue
       @jobs_started += 1
       @turns.count_job(id)
@@ -230,11 +282,40 @@ pub fn Scheduler.finish_job(edit self, edit tx: Tx, done: Assignment, piece: Fro
   require done.seed == @workshop.seed
   proved require is_piece_of(done.seed, done.job, piece)
 
+  // A chunk answers every call for it, even of a game that's behind.
+  claim every id: GameId {
+    if done.job.stage is :tiles and @games.get(id) is some(game) {
+      not game.is_waiting_for(done.job.chunk)
+    }
+  }
+
   job = done.job
   @workshop.finish(job, piece)
   tx.wake_all(work_may_be_ready)
   if job != Job.last(job.chunk) { return }
-  for id in @turns.line.keys() { @close_call(edit tx, id, job.chunk, :built(piece)) }
+
+  ids = @ids_by_turn()
+  for at, id in ids {
+    invariant every other: GameId {
+      if @games.get(other) is some(game) and game.is_waiting_for(job.chunk) { ids[at..].has(other) }
+    }
+
+    @close_call(edit tx, id, job.chunk, :built(piece))
+  }
+}
+
+// Every game, beginning with those that are in line.
+fn Scheduler.ids_by_turn(self) -> List<GameId> {
+  claim every id: GameId {
+    if @games.has(id) { result.has(id) }
+  }
+
+  ids = @games.keys()
+  prove every id: GameId {
+    if @games.has(id) { ids.has(id) }
+  }
+
+  @turns.line + ids.filter(id => not @turns.line.has(id))
 }
 
 // Fails the call that the job was started for. Any other call that needs the job tries it again, so

@@ -16,6 +16,11 @@ fn Scheduler.withdraw(edit self, id: GameId, chunk: Chunk) {
   @cancel(edit tx, id, chunk)
 }
 
+fn Scheduler.read_on(edit self, id: GameId) {
+  var tx = Tx.for_test()
+  @catch_up(edit tx, id)
+}
+
 fn Scheduler.finish(edit self, assignment: Assignment) {
   var tx = Tx.for_test()
   @finish_job(edit tx, assignment, Frozen.of(Piece.lakes(none)))
@@ -165,7 +170,7 @@ fn Scheduler.next_served(edit self, count: Size) -> List<GameId> {
   })
 }
 
-type TurnEnd = runs_out | cancels_all | leaves
+type TurnEnd = runs_out | cancels_all | leaves | falls_behind
 
 test "each turn has 1,000 jobs, however the one before it ended" {
   var scheduler = empty_scheduler()
@@ -175,6 +180,7 @@ test "each turn has 1,000 jobs, however the one before it ended" {
     :runs_out => expect scheduler.next_served(300) == List.filled(300, ann)
     :cancels_all => for x in 0..3 { scheduler.withdraw(ann, Chunk { x: 100 * x, y: 0 }) }
     :leaves => scheduler.leave(ann)
+    :falls_behind => scheduler.fall_behind(ann)
   }
 
   expect scheduler.next_served(1001) == List.filled(1000, bob) + [cat]
@@ -186,6 +192,14 @@ test "a game that leaves doesn't lengthen another's turn" {
   _ = scheduler.next_served(700)
   scheduler.leave(cat)
   expect scheduler.next_served(301) == List.filled(300, ann) + [bob]
+}
+
+test "a game that catches up goes to the back of the line" {
+  var scheduler = empty_scheduler()
+  [ann, bob] = [0, 100].map(y => scheduler.join_with_calls(y)) else panic("two games")
+  scheduler.fall_behind(ann)
+  scheduler.read_on(ann)
+  expect scheduler.next_served(1001) == List.filled(1000, bob) + [ann]
 }
 
 test "a turn is long enough for a chunk" { expect 2 * jobs_for(origin).size <= max_jobs_per_turn }
@@ -216,8 +230,10 @@ type Move =
   | reprioritize(Place, priority: i8)
   | cancel(Place)
   | reconnect
+  | fall_behind
+  | catch_up
 
-// How many jobs have started since `chunk` became a game's most urgent call.
+// How many jobs have started since `chunk` became a game's most urgent call, or it caught up.
 data Wait { chunk: Chunk? = none, jobs: Int = 0 }
 
 type Class {
@@ -252,6 +268,11 @@ fn Class.play(edit self, student: Student, move: Move) {
       @scheduler.leave(id)
       @ids[Int(student)] = @scheduler.join()
     }
+    :fall_behind => {
+      @scheduler.fall_behind(id)
+      @waits[Int(student)] = Wait {}
+    }
+    :catch_up => @scheduler.read_on(id)
   }
 }
 
@@ -270,7 +291,9 @@ fn Class.work(edit self, workers: Size) -> Bool {
 // NOTES.md gives a turn 1,000 jobs, and no wait may take more than one turn for each game.
 fn Class.count_waits(edit self) {
   for at, id in @ids {
-    chunk = @scheduler.games.at(id).calls.first()?.chunk
+    game = @scheduler.games.at(id)
+    if game.is_behind { continue }
+    chunk = game.calls.first()?.chunk
     edit wait = @waits[at]
     if chunk is none or chunk != wait.chunk { wait = Wait { chunk } }
     wait.jobs += 1
@@ -300,6 +323,7 @@ test "a game's most urgent chunk comes within one round of turns, whatever the o
     for _ in 0..jobs { _ = class.work(workers) }
   }
 
+  for student in Student.all { class.play(student, :catch_up) }
   while class.work(workers) {}
   expect class.scheduler.status().open_calls == 0
 }

@@ -202,3 +202,33 @@ test "no job is done for a canceled call, and each call is answered once, howeve
     laptops[1 - first_to_read_on].expect_every_answer()
   })
 }
+
+// Leaves the server waiting to send, with a call open.
+fn Laptop.fall_behind(edit self) {
+  @ask(1)
+  @ask(home, many_gets)
+  scenarios.wait(1s)
+}
+
+test "the commands that a game sent while it was behind are carried out before its work goes on"
+    with scenarios {
+  with_laptops(laptops => {
+    edit ann = laptops[0]
+    ann.fall_behind()
+    ann.send("priority 100 0 1\n".repeat(3000))  // This takes the server several reads.
+    ann.cancel(1)
+    ann.ask(2)
+    jobs = jobs_during(() => ann.read(Int.max_value(), 1s))
+    expect jobs.map(job => job.chunk) == List.filled(430, chunk_at(2))
+    expect ann.owed == []
+  })
+}
+
+test "half a line doesn't hold up the work of a game that has caught up" with scenarios {
+  with_laptops(laptops => {
+    edit ann = laptops[0]
+    ann.fall_behind()
+    ann.send("cancel 1")
+    ann.expect_every_answer()
+  })
+}

@@ -3,9 +3,10 @@ import net
 import shared_state
 import tasks
 import server/listener
+import ./member { Member }
 import ./noise { Seed }
 import ./protocol { Command }
-import ./scheduler { GameId, Scheduler, Shared }
+import ./scheduler { Scheduler, Shared }
 
 pub const options: listener.Options = listener.Options {
   shutdown_timeout: 4s,
@@ -17,20 +18,19 @@ pub const options: listener.Options = listener.Options {
   limits: tasks.Limits { cpu: :per_slice(10s), memory: 16 << 20 },
 }
 
-// However a connection ends, this is dropped, and that cancels the game's calls.
-unique type Membership { id: GameId } cleanup leave(id)
-
-fn leave(id: GameId) { shared_state.change(Shared, (state, _) => state.leave(id)) }
-
 pub fn handle_connection(edit connection: listener.Connection, seed: Seed) {
-  member = Membership { id: shared_state.change(Shared, (state, _) => state.join()) }
-  connection.send(protocol.greeting_line(seed))
+  // A send that waited anywhere else would leave the game's work running.
+  claim never uses listener.Connection.send except [Member.flush]
+
+  var member = Member.new()
+  member.send(edit connection, protocol.greeting_line(seed))
   loop {
-    // No command is read until the answers so far are sent, so they can't pile up without limit.
+    // No command is read while a send waits, so answers can't pile up without limit.
     for answer in shared_state.change(Shared, (state, _) => state.take_answers(member.id)) {
-      connection.send(protocol.answer_line(answer))
+      member.send(edit connection, protocol.answer_line(answer))
     }
 
+    member.prepare_to_read(edit connection)
     connection.mark_idle()  // A shutdown doesn't wait for open calls.
     line = connection.read_line_or(
       protocol.max_line_size,
@@ -39,17 +39,24 @@ pub fn handle_connection(edit connection: listener.Connection, seed: Seed) {
     ) else continue
 
     // A bad line closes the connection, since the client may be speaking some other protocol.
-    command = protocol.parse_command(line) else return connection.send("bye bad-command\n")
-    run_command(edit connection, member.id, command)
+    command = protocol.parse_command(line) else break
+    run_command(edit connection, edit member, command)
   }
+
+  member.send(edit connection, "bye bad-command\n")
+  member.flush(edit connection)
 }
 
-fn run_command(edit connection: listener.Connection, id: GameId, command: Command) {
+fn run_command(edit connection: listener.Connection, edit member: Member, command: Command) {
+  id = member.id
   match command {
     :get(call) => shared_state.change(Shared, (state, tx) => state.request(edit tx, id, call))
     :priority(call) => shared_state.change(Shared, (state, _) => state.reprioritize(id, call))
     :cancel(chunk) => shared_state.change(Shared, (state, tx) => state.cancel(edit tx, id, chunk))
-    :status => connection.send(protocol.status_line(shared_state.read(Shared, Scheduler.status)))
+    :status => {
+      status = shared_state.read(Shared, Scheduler.status)
+      member.send(edit connection, protocol.status_line(status))
+    }
   }
 }
 

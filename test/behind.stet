@@ -87,24 +87,44 @@ fn an_urgent_chunk_comes_soon(port: net.Port) {
   panic("1,000 chunks came before the urgent one")
 }
 
+fn endless_commands_dont_stop_the_work(port: net.Port) {
+  var ann = Laptop(port)
+  ann.ask(near)
+  _ = tasks.sleep(2s)
+  socket = ann.socket.id()
+  commands = "priority 31 31 1\npriority 31 31 2\n".repeat(1000)
+  tasks.cancel_when(
+    () => { _ = ann.read_answers(near.size) },
+    () => while Net.write(socket, commands) is :sent {},
+  )
+}
+
 // It reads about 60 a second.
 fn read_slowly(edit ann: Laptop) -> Text {
   _ = tasks.sleep(16ms)
   ann.read_line()
 }
 
+// The cases mostly wait, so they run side by side, each on a server of its own.
 fn main() {
-  with_server(canceled_calls_are_not_built)
-  with_server(an_urgent_chunk_comes_soon)
-  with_server(leaving_ends_the_calls)
-
-  var expected = Map<Place, Text>()
+  var chunks = Map<Place, Text>()
   with_server(port => {
     var ann = ask_for_all(port)
-    expected = ann.read_answers(near.size + far.size)
+    chunks = ann.read_answers(near.size + far.size)
   })
 
+  expected = chunks
   if not expected.all((_, line) => line.starts_with("chunk ")) { panic("a chunk is missing") }
-  with_server(port => work_pauses_and_goes_on(port, expected))
-  with_server(port => another_games_chunk_answers_a_call(port, expected))
+  _ = tasks.all(
+    () => {
+      with_server(canceled_calls_are_not_built)
+      with_server(leaving_ends_the_calls)
+      with_server(an_urgent_chunk_comes_soon)
+    },
+    () => {
+      with_server(port => work_pauses_and_goes_on(port, expected))
+      with_server(port => another_games_chunk_answers_a_call(port, expected))
+    },
+    () => with_server(endless_commands_dont_stop_the_work),
+  )
 }

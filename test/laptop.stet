@@ -1,8 +1,7 @@
-// For the scripts about slow laptops: it starts the built server, and plays a game on a real socket.
+// For the scripts about slow laptops. It starts the built server, and plays a game over TCP.
 import error
 import exec
 import net
-import settings
 import tasks
 
 pub type Place = (Int, Int)
@@ -14,18 +13,18 @@ pub fn square(left: Int, side: Int) -> List<Place> {
 // Runs `play` against a fresh server with seed 7.
 pub fn with_server(play: fn(net.Port) fails error.Error) {
   program = Env.get("PROGRAM") else panic("PROGRAM isn't set")
-  port = settings.port("PORT") else panic("PORT isn't set")
-  command = exec.any_program(program, ["--listen", "127.0.0.1:{port}", "--seed", "7"])
+  command = exec.any_program(program, ["--listen", "127.0.0.1:0", "--seed", "7"])
   :started(server) = exec.start(command, exec.Start { output: :pipe, error: :inherit })
     else panic("the server didn't start")
-  if Exec.stream(server, :output)?.next() is none { panic("the server didn't start") }
+  listening = Exec.stream(server, :output)?.next() else panic("the server didn't start")
+  number = listening.trim().cut_last(':').1?.to_int() else panic("the server named no port")
 
-  play(port)
+  play(net.Port.of(number) else panic("no such port"))
   if exec.stop(server, :term, 10s) is not :exited(0) { panic("the server didn't stop cleanly") }
 }
 
 // It reads a line at a time, and never ahead, so the server sees how slowly it reads.
-pub type Laptop { socket: net.Conn, input: List<u8> = [] }
+pub type Laptop { pub readonly socket: net.Conn, input: List<u8> = [] }
 
 pub fn Laptop.new(port: net.Port) -> Laptop {
   var laptop = Laptop { socket: net.connect("127.0.0.1", port) }

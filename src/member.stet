@@ -1,0 +1,78 @@
+// A connected game's place in the scheduler, and all that's sent to it.
+//
+// A game is behind from when the server has to wait for it to read. Its commands aren't read during
+// that wait, so its work is paused, or the server would build chunks that it has since canceled.
+import net
+import shared_state
+import server/listener
+import ./protocol
+import ./scheduler { GameId, Scheduler, Shared }
+
+// Answers to a burst of commands are sent together, up to about this many bytes.
+const batch_size = 64 << 10
+
+// This is enough for the megabytes of commands that TCP can hold. With no limit, a game that never
+// stops sending would never have its work go on.
+const max_catch_up_time = 5s
+
+// However a connection ends, this is dropped, and that cancels the game's calls.
+pub unique type Member {
+  pub readonly id: GameId,
+  unsent: List<u8> = [],
+  wait_ended_at: MonotonicTime? = none,  // It's none unless the game is behind.
+} cleanup leave(id)
+
+pub fn Member.new() -> Member {
+  Member { id: shared_state.change(Shared, (state, _) => state.join()) }
+}
+
+fn leave(id: GameId) { shared_state.change(Shared, (state, _) => state.leave(id)) }
+
+// The line may be held back until `flush` or `prepare_to_read`.
+pub fn Member.send(edit self, edit connection: listener.Connection, line: [u8]) {
+  @unsent.extend(line)
+  if @unsent.size >= batch_size { @flush(edit connection) }
+}
+
+pub fn Member.flush(edit self, edit connection: listener.Connection) {
+  // The server never waits to send without pausing the game's work.
+  claim before listener.Connection.send(_, _) { Scheduler.fall_behind called }
+
+  batch = replace(edit @unsent, [])
+  if batch.is_empty() { return }
+
+  // This write never waits. If the connection has closed, the next one reports that.
+  sent = if Net.write_some(connection.socket, batch) is :sent(count) { count } else { 0 }
+  if sent == batch.size { return }
+
+  shared_state.change(Shared, (state, _) => state.fall_behind(@id))
+  connection.send(batch[sent..])
+  connection.flush()
+  @wait_ended_at = Clock.monotonic()
+}
+
+// Call this before each read. A game that's behind catches up here, but only after the commands
+// that it sent meanwhile, since they may cancel its calls.
+pub fn Member.prepare_to_read(edit self, edit connection: listener.Connection) {
+  if not has_line(connection) { @flush(edit connection) }
+  wait_ended_at = @wait_ended_at else return
+  take_in_next_line(edit connection)
+  if has_line(connection) and Clock.monotonic() - wait_ended_at < max_catch_up_time { return }
+
+  @wait_ended_at = none
+  shared_state.change(Shared, (state, tx) => state.catch_up(edit tx, @id))
+}
+
+// Whether the next read will return a line, without a wait.
+fn has_line(connection: listener.Connection) -> Bool {
+  connection.buffered().first_items(protocol.max_line_size + 1).has('\n')
+}
+
+// Buffers as much of it as has arrived, and never waits.
+fn take_in_next_line(edit connection: listener.Connection) {
+  while not has_line(connection)
+      and connection.buffered_size() <= protocol.max_line_size
+      and Net.peek(connection.socket) is :has_input {
+    connection.fill_buffer()
+  }
+}
