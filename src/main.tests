@@ -162,14 +162,27 @@ test "a student who stands still stays connected" with scenarios {
   })
 }
 
-test "a game is dropped after a minute partway through a line, or of not reading" with scenarios {
-  text = each("get 1", "get 1 0\nget 1", "get 0 0\n".repeat(200))
+test "a game is dropped after a minute partway through a line" with scenarios {
+  text = each("get 1", "get 1 0\nget 1")
   with_server(() => {
     connect("ann")
     connect("bob")
     expect send("ann", "get 0 0\n").size == 1
     _ = write_bytes("ann", text, 0s)
     wait(55s)
+    expect game_count("bob") == 2
+    wait(10s)
+    expect game_count("bob") == 1
+  })
+}
+
+test "a game is dropped after ten minutes of not reading" with scenarios {
+  with_server(() => {
+    connect("ann")
+    connect("bob")
+    expect send("ann", "get 0 0\n").size == 1
+    _ = write_bytes("ann", "get 0 0\n".repeat(200), 0s)
+    wait(9m + 55s)
     expect game_count("bob") == 2
     wait(10s)
     expect game_count("bob") == 1
