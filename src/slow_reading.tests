@@ -90,8 +90,9 @@ fn Laptop.new() -> Laptop {
 
 fn Laptop.send(self, text: Str) { expect Net.write(@socket, text) is :sent }
 
-fn Laptop.ask(edit self, place: Place, times: Size = 1) {
-  chunk = chunk_at(place)
+fn Laptop.ask(edit self, place: Place, times: Size = 1) { @ask_for(chunk_at(place), times) }
+
+fn Laptop.ask_for(edit self, chunk: Chunk, times: Size = 1) {
   @wanted.add(chunk)
   @owed.grow_by(times, "{chunk.x}")
   @send("get {chunk.x} 0\n".repeat(times))
@@ -229,6 +230,36 @@ test "half a line doesn't hold up the work of a game that has caught up" with sc
     edit ann = laptops[0]
     ann.fall_behind()
     ann.send("cancel 1")
+    ann.expect_every_answer()
+  })
+}
+
+type Seconds = Int where 0 <= it <= 595
+
+// How long a game reads nothing, and how many lines it then reads.
+type Pace = List<(Seconds, u8)> where it.size <= 3
+
+const last_command = "cancel 100 0\n"
+
+type Cut = Int where 0 <= it <= last_command.size
+
+test "a game that never stops reading for ten minutes stays, and loses nothing" (
+  pace: Pace,
+  cut: Cut,
+) with scenarios {
+  with_laptops(laptops => {
+    edit ann = laptops[0]
+    for x in 1..=100 { ann.ask_for(Chunk { x, y: 0 }) }
+
+    // The server has part of a line when it starts to wait, and the rest arrives during the wait.
+    ann.send(last_command[..cut])
+    _ = jobs_during(() => scenarios.wait(5000 * job_time))
+    ann.send(last_command[cut..])
+    for (seconds, lines) in pace {
+      scenarios.wait(seconds * 1s)
+      ann.read(1 + lines, 100ms)
+    }
+
     ann.expect_every_answer()
   })
 }
