@@ -4,7 +4,6 @@
 - SPEC.md gives no protocol, and no game exists to match. The one in README.md is this program's own.
 - SPEC.md doesn't say whether one student's priorities may outrank another's. Here they can't, since a game could then starve the class.
 - SPEC.md has supporting work stop when no call needs it. Here no more of it starts, but a piece that's already being built is finished and kept, since that takes a few milliseconds at most.
-- How slowly may a game read? Here one with megabytes to read is disconnected if it takes only about a chunk a second. With no limit, a game that has hung would keep its place and up to 8 MB.
 - Should `--max-pieces` have to suit the size of the class? Here it needn't. Games that are far apart each need over 430 pieces, and with fewer they push out each other's work: 30 of them took about 18 times the jobs at 10,000 as at the default.
 
 ## Rules that must always hold
@@ -26,7 +25,7 @@
 - A game that catches up stays paused until the server has carried out all of its commands that have arrived, or has spent five seconds on them. It then joins the back of the line.
 - When memory for pieces is full, the oldest is dropped, even if an open call still needs it. It's then built again, which costs time and never changes a tile.
 - A game that closes its sending side has left, and its calls are dropped.
-- A game may be silent for any length of time, even when the server is full and turns newcomers away. It's disconnected if it stalls for a minute partway through a line, or seems to read nothing for a minute while the server waits to send. TCP reports reading in steps of up to about 360 KB, so a very slow reader seems to read nothing.
+- A game may be silent for any length of time, even when the server is full and turns newcomers away. It's disconnected if it stalls for a minute partway through a line. While the server waits to send, it reads nothing from that game, so it only notices half a line or a closed sending side afterwards.
 - A line over 256 bytes, a blank line or a number out of range is a bad command.
 - A shutdown doesn't wait for open calls.
 - A village has 3 to 10 houses, on grass or in forest.

@@ -13,6 +13,8 @@ pub const options: listener.Options = listener.Options {
   idle_timeout: forever,  // A student may stand still. TCP keepalive drops a laptop that has gone.
   evict_when_full: :never,
   read_timeout: 60s,
+  // TCP reports reading in large steps, so a slow game can look hung for minutes.
+  write_timeout: 10m,
   files_per_connection: 0,
   memory_per_connection: 8 << 20,  // the chunks that a game has asked for and not yet read
   limits: tasks.Limits { cpu: :per_slice(10s), memory: 16 << 20 },
