@@ -1,10 +1,7 @@
 # Notes
 
 ## Open questions
-- SPEC.md gives no protocol, and no game exists to match. The one in README.md is this program's own.
-- SPEC.md doesn't say whether one student's priorities may outrank another's. Here they can't, since a game could then starve the class.
-- SPEC.md has supporting work stop when no call needs it. Here no more of it starts, but a piece that's already being built is finished and kept, since that takes a few milliseconds at most.
-- Should `--max-pieces` have to suit the size of the class? Here it needn't. Games that are far apart each need over 430 pieces, and with fewer they push out each other's work: 30 of them took about 18 times the jobs at 10,000 as at the default.
+None.
 
 ## Rules that must always hold
 1. I see the same tiles as everyone else with this seed, whatever any of us asked for, reordered or canceled before.
@@ -19,6 +16,8 @@
 10. A game that's behind holds up nobody else.
 
 ## Other rules
+- Priorities count only within a game.
+- A job in progress is finished and kept, even if no call needs it any more.
 - Among a game's calls of equal priority, the one that has had that priority longest goes first.
 - Priority decides what's worked on, and not the order of answers. A chunk that's in memory is sent at once, and spare workers may finish a less urgent one first.
 - A game's turn also ends after 1,000 jobs without its most urgent chunk.
