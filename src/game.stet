@@ -27,7 +27,6 @@ pub spec fn are_true(answers: [Answer], seed: Seed) -> Bool {
 pub type Game {
   pub readonly calls: List<Call> = [],  // the most urgent first, and then the oldest
   pub readonly answers: List<Answer> = [],
-  pub is_behind: Bool = false,  // with its reading, so that its commands have to wait
 }
   claim every i in 0..@calls.size {
     every j in 0..i {
@@ -54,10 +53,6 @@ spec fn nobody_overtakes(before: [Call], after: [Call]) -> Bool {
 // How many calls for `chunk` are open, or have an answer that's yet to be sent.
 spec fn Game.owed(self, chunk: Chunk) -> Int {
   @calls.count(call => call.chunk == chunk) + @answers.count(answer => answer.chunk == chunk)
-}
-
-pub spec fn Game.is_owed_the_same_as(self, other: Game) -> Bool {
-  @calls == other.calls and @answers == other.answers
 }
 
 pub fn Game.new() -> Game { Game {} }

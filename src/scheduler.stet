@@ -56,6 +56,8 @@ pub type Scheduler {
   workshop: Workshop,
   games: Table<GameId, Game> = Table(),
   turns: Turns = Turns {},
+  // the games whose work is paused until they catch up with their reading
+  behind: List<GameId> = [],
   next_id: Int = 0,
   jobs_started: Int = 0,
 }
@@ -72,7 +74,7 @@ pub type Scheduler {
   // The games in line are just those that have open calls and aren't behind.
   claim every id: GameId {
     @turns.line.has(id)
-      == (@games.get(id) is some(game) and not game.calls.is_empty() and not game.is_behind)
+      == (@games.get(id) is some(game) and not game.calls.is_empty() and not @behind.has(id))
   }
 
   // It serves one world for as long as it runs.
@@ -100,7 +102,10 @@ pub fn Scheduler.new(seed: Seed, max_pieces: Int) -> Scheduler {
 // Whether every game but `id` is just as it was `before`.
 spec fn Scheduler.has_same_games_but(self, id: GameId, before: Scheduler) -> Bool {
   every other: GameId {
-    other == id or identical(@games.get(other), before.games.get(other))
+    if other != id {
+      identical(@games.get(other), before.games.get(other))
+        and @behind.has(other) == before.behind.has(other)
+    }
   }
 }
 
@@ -118,6 +123,7 @@ pub fn Scheduler.leave(edit self, id: GameId) {
   claim not @games.has(id) and @has_same_games_but(id, old self)
 
   @games.remove(id)
+  @behind.retain(other => other != id)
   @turns.remove(id)
 }
 
@@ -126,7 +132,7 @@ pub fn Scheduler.request(edit self, edit tx: Tx, id: GameId, call: Call) {
 
   edit game = @games.at_to_edit(id)
   game.request(call, @workshop.piece(Job.last(call.chunk)))
-  if game.is_waiting_for(call.chunk) and not game.is_behind {
+  if game.is_waiting_for(call.chunk) and not @behind.has(id) {
     @turns.add(id)
     tx.wake_all(work_may_be_ready)
   }
@@ -156,25 +162,18 @@ pub fn Scheduler.cancel(edit self, edit tx: Tx, id: GameId, chunk: Chunk) {
 
 // Pauses the work on a game's calls, and leaves them open.
 pub fn Scheduler.fall_behind(edit self, id: GameId) {
-  claim @has_same_games_but(id, old self)
-  claim if (old @games).get(id) is some(was) {
-    @games.get(id) is some(game) and game.is_behind and game.is_owed_the_same_as(was)
-  }
+  claim @behind.has(id) and identical(@games, old @games) and @has_same_games_but(id, old self)
 
-  @games.at_to_edit(id).is_behind = true
+  _ = @behind.push_unique(id)
   @turns.remove(id)
 }
 
 // Lets the work on a game's calls go on, from the back of the line.
 pub fn Scheduler.catch_up(edit self, edit tx: Tx, id: GameId) {
-  claim @has_same_games_but(id, old self)
-  claim if (old @games).get(id) is some(was) {
-    @games.get(id) is some(game) and not game.is_behind and game.is_owed_the_same_as(was)
-  }
+  claim not @behind.has(id) and identical(@games, old @games) and @has_same_games_but(id, old self)
 
-  edit game = @games.at_to_edit(id)
-  game.is_behind = false
-  if not game.calls.is_empty() {
+  @behind.retain(other => other != id)
+  if not @games.at(id).calls.is_empty() {
     @turns.add(id)
     tx.wake_all(work_may_be_ready)
   }
@@ -195,7 +194,7 @@ pub data Status { games: Int, open_calls: Int, jobs_running: Int, jobs_started: 
 pub fn Scheduler.status(self) -> Status {
   Status {
     games: @games.size(),
-    open_calls: @games.keys().sum(id => @games.at(id).calls.size),
+    open_calls: (@turns.line + @behind).sum(id => @games.at(id).calls.size),
     jobs_running: @workshop.running_count(),
     jobs_started: @jobs_started,
     pieces: @workshop.piece_count(),
@@ -238,14 +237,9 @@ pub fn Scheduler.start_job(edit self) -> Assignment? {
   }
 
   // No job starts for a game that's behind, and no worker is left idle if another game can use it.
-  claim if result is some(started) and (old @games).get(started.game) is some(game) {
-    not game.is_behind
-  }
-
+  claim if result is some(started) { not (old @behind).has(started.game) }
   claim every id: GameId {
-    if result is none and @games.get(id) is some(game) and not game.is_behind {
-      @has_no_work_for(id)
-    }
+    if result is none and not @behind.has(id) { @has_no_work_for(id) }
   }
 
   // None of that game's more urgent calls could have used the worker.
@@ -294,7 +288,7 @@ pub fn Scheduler.finish_job(edit self, edit tx: Tx, done: Assignment, piece: Fro
   tx.wake_all(work_may_be_ready)
   if job != Job.last(job.chunk) { return }
 
-  ids = @ids_by_turn()
+  ids = @turns.line + @behind
   for at, id in ids {
     invariant every other: GameId {
       if @games.get(other) is some(game) and game.is_waiting_for(job.chunk) { ids[at..].has(other) }
@@ -302,20 +296,6 @@ pub fn Scheduler.finish_job(edit self, edit tx: Tx, done: Assignment, piece: Fro
 
     @close_call(edit tx, id, job.chunk, :built(piece))
   }
-}
-
-// Every game, beginning with those that are in line.
-fn Scheduler.ids_by_turn(self) -> List<GameId> {
-  claim every id: GameId {
-    if @games.has(id) { result.has(id) }
-  }
-
-  ids = @games.keys()
-  prove every id: GameId {
-    if @games.has(id) { ids.has(id) }
-  }
-
-  @turns.line + ids.filter(id => not @turns.line.has(id))
 }
 
 // Fails the call that the job was started for. Any other call that needs the job tries it again, so

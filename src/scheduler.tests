@@ -291,9 +291,8 @@ fn Class.work(edit self, workers: Size) -> Bool {
 // NOTES.md gives a turn 1,000 jobs, and no wait may take more than one turn for each game.
 fn Class.count_waits(edit self) {
   for at, id in @ids {
-    game = @scheduler.games.at(id)
-    if game.is_behind { continue }
-    chunk = game.calls.first()?.chunk
+    if @scheduler.behind.has(id) { continue }
+    chunk = @scheduler.games.at(id).calls.first()?.chunk
     edit wait = @waits[at]
     if chunk is none or chunk != wait.chunk { wait = Wait { chunk } }
     wait.jobs += 1
