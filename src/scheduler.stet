@@ -56,8 +56,7 @@ pub type Scheduler {
   workshop: Workshop,
   games: Table<GameId, Game> = Table(),
   turns: Turns = Turns {},
-  // the games whose work is paused until they catch up with their reading
-  behind: List<GameId> = [],
+  behind: List<GameId> = [],  // the games whose work is paused until they've read their answers
   next_id: Int = 0,
   jobs_started: Int = 0,
 }
