@@ -8,24 +8,32 @@ None.
 2. A chunk that I've been sent is final. Nothing that's built next to it later belongs in it.
 3. Paths and buildings meet exactly across the borders of chunks.
 4. No house stands in water.
-5. The server starts no work that no open call needs, and none that it already has or is doing.
+5. The server starts no work that no open call or view needs, and none that it already has or is doing.
 6. Each of my calls gets exactly one answer, and nobody else's calls or cancels can take it away or hold it up for ever.
 7. My most urgent chunk is worked on first.
 8. Work on the calls that I cancel stops, however far behind I am with my reading.
 9. However often I fall behind, once I read on, each of my calls gets exactly one answer.
 10. A game that's behind holds up nobody else.
+11. Every chunk that I'm shown is the nearest one missing from my view, and `complete` comes only when none is missing.
+12. If I stand still and keep reading, my view gets complete, whatever other games do.
+13. No work starts for a place that I've left, once the server has read my new view, unless something else needs it.
 
 ## Other rules
 - Priorities count only within a game.
-- A job in progress is finished and kept, even if no call needs it any more.
+- A job in progress is finished and kept, even if no call or view needs it any more.
 - Among a game's calls of equal priority, the one that has had that priority longest goes first.
 - Priority decides what's worked on, and not the order of answers. A chunk that's in memory is sent at once, and spare workers may finish a less urgent one first.
-- A game's turn also ends after 1,000 jobs without its most urgent chunk.
+- A game's turn also ends after 1,000 jobs without its most urgent chunk, however its view moves meanwhile.
+- A game whose new view, or `view off`, leaves it nothing to build keeps its place in the line until its turn comes. If it still has nothing to build then, it leaves the line.
+- A view's chunks give way to the game's commands that have arrived, and to its open calls of priority 0 or more, even if the chunks are in memory. After 200 ms of that, the next command or answer is followed by up to 60 chunks, so a game that never stops sending is still shown its view.
+- A view with nothing missing gets `complete` straight after `viewing`, even if the game is behind or its next view has already arrived.
+- A missing chunk that has been built is kept for its view until it's shown or leaves the view, beyond `--max-pieces`. It counts in `calls` until then.
+- If a job fails for a chunk that a game wants both ways, both its call and its view get `failed`.
 - A game that catches up stays paused until the server has carried out all of its commands that have arrived, or has spent five seconds on them. It then joins the back of the line.
-- When memory for pieces is full, the oldest is dropped, even if an open call still needs it. It's then built again, which costs time and never changes a tile.
-- A game that closes its sending side has left, and its calls are dropped.
+- When memory for pieces is full, the oldest is dropped, even if an open call or a view still needs it. It's then built again, which costs time and never changes a tile.
+- A game that closes its sending side has left, and its calls and view are dropped.
 - A game may be silent for any length of time, even when the server is full and turns newcomers away. It's disconnected if it stalls for a minute partway through a line. While the server waits to send, it reads nothing from that game, so it only notices half a line or a closed sending side afterwards.
 - A line over 256 bytes, a blank line or a number out of range is a bad command.
-- A shutdown doesn't wait for open calls.
+- A shutdown doesn't wait for open calls or views.
 - A village has 3 to 10 houses, on grass or in forest.
 - A road joins two villages whose wells are at most two chunks apart, unless a third well within two chunks of the road's middle is nearer to each of them than they are to each other. The middle is the chunk halfway between theirs, rounded to the north-west. A well further out doesn't count, however near it is to both. A remote village may have no road.
