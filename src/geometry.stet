@@ -96,6 +96,9 @@ pub fn Area.points(self) -> List<Point> {
   points
 }
 
+// The world has no edge, but a chunk's position has to fit in an Int, with its surroundings.
+pub const max_coordinate = 1_000_000_000_000_000
+
 // A square of tiles. Chunk 0 0 has the tiles from 0 0 to 31 31.
 pub data Chunk { x: Int, y: Int }
 

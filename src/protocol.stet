@@ -1,14 +1,11 @@
 // The lines that a game and the server send each other. README.md describes them.
 import ./game { Answer, Call, Outcome }
-import ./geometry { Chunk, chunk_size }
+import ./geometry { Chunk, chunk_size, max_coordinate }
 import ./noise { Seed }
 import ./scheduler { Status }
 import ./tiles
 
 pub const max_line_size = 256
-
-// The world has no edge, but a position has to fit in an Int, along with its surroundings.
-pub const max_coordinate = 1_000_000_000_000_000
 
 pub type Command = get(Call) | priority(Call) | cancel(Chunk) | status
 

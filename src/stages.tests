@@ -1,7 +1,6 @@
 // Tests of the whole world, on regions of several chunks.
 import splitmix
-import ./geometry { Area, Point, chunk_size }
-import ./protocol { max_coordinate }
+import ./geometry { Area, Point, chunk_size, max_coordinate }
 import ./reference { World }
 
 const origin = Chunk { x: 0, y: 0 }
