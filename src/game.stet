@@ -1,7 +1,9 @@
-// One connected game: its open calls, and the answers that it has yet to be sent.
+// One connected game: its view, its open calls, and the answers that it has yet to be sent.
 import ./geometry { Chunk }
 import ./noise { Seed }
 import ./stages { Job, Piece }
+import ./view { Sight, Update, View }
+import ./workshop { Workshop }
 import ./world { is_piece_of }
 
 pub const max_open_calls = 4096
@@ -11,6 +13,9 @@ pub const max_open_calls = 4096
 pub data Call { chunk: Chunk, priority: Int = 0 }
 
 pub type Outcome = built(Frozen<Piece>) | canceled | failed | already_open | too_many_calls
+
+// Whether this call ranks above the chunks of its game's view.
+pub fn Call.is_urgent(self) -> Bool { @priority >= 0 }
 
 // Every call gets exactly one.
 pub data Answer { chunk: Chunk, outcome: Outcome }
@@ -27,6 +32,7 @@ pub spec fn are_true(answers: [Answer], seed: Seed) -> Bool {
 pub type Game {
   pub readonly calls: List<Call> = [],  // the most urgent first, and then the oldest
   pub readonly answers: List<Answer> = [],
+  pub readonly view: Frozen<View> = Frozen.of(View.off()),  // Commands for calls don't copy it.
 }
   claim every i in 0..@calls.size {
     every j in 0..i {
@@ -58,6 +64,33 @@ spec fn Game.owed(self, chunk: Chunk) -> Int {
 pub fn Game.new() -> Game { Game {} }
 
 pub fn Game.is_waiting_for(self, chunk: Chunk) -> Bool { @calls.any(call => call.chunk == chunk) }
+
+// The chunk to work on first. It's none if the game has nothing left to build.
+pub fn Game.most_urgent(self) -> Chunk? {
+  call = @calls.first() else return @view.nearest_unbuilt()
+  if call.is_urgent() { call.chunk } else { @view.nearest_unbuilt() else call.chunk }
+}
+
+pub fn Game.has_work(self) -> Bool { @most_urgent() is not none }
+
+// Finds a job that can start for the most urgent chunk that has one, and returns both.
+pub fn Game.find_job(self, workshop: Workshop, edit blocked: Set<Job>) -> (Chunk, Job)? {
+  urgent_count = @calls.find_where(call => not call.is_urgent()) else @calls.size
+  find_job_for(@calls[..urgent_count], workshop, edit blocked)
+    else @view.find_job(workshop, edit blocked)
+    else find_job_for(@calls[urgent_count..], workshop, edit blocked)
+}
+
+fn find_job_for(calls: [Call], workshop: Workshop, edit blocked: Set<Job>) -> (Chunk, Job)? {
+  for at, call in calls {
+    invariant every earlier in calls[..at] { workshop.has_no_work_for(Job.last(earlier.chunk)) }
+
+    job = workshop.find_job(Job.last(call.chunk), edit blocked) else continue
+    return (call.chunk, job)
+  }
+
+  none
+}
 
 // Opens a call, or else answers it at once. `built` is the chunk, if it's finished already.
 pub fn Game.request(edit self, call: Call, built: Frozen<Piece>?) {
@@ -98,6 +131,18 @@ pub fn Game.close(edit self, chunk: Chunk, take outcome: Outcome) {
 }
 
 pub fn Game.take_answers(edit self) -> List<Answer> { replace(edit @answers, []) }
+
+// Replaces the view, or with none, ends it.
+pub fn Game.look(edit self, sight: Sight?, workshop: Workshop) {
+  if sight == @view.sight { return }  // Games repeat themselves, and it would come out the same.
+  @view = Frozen.of(if sight is some(next) { @view.moved_to(next, workshop) } else { View.off() })
+}
+
+pub fn Game.settle_view(edit self, chunk: Chunk, outcome: Outcome) {
+  @view.edit_value(view => view.settle(chunk, outcome))
+}
+
+pub fn Game.show(edit self, limit: Size) -> Update { @view.edit_value(view => view.show(limit)) }
 
 fn Game.insert(edit self, call: Call) {
   proved require not @is_waiting_for(call.chunk) and @calls.size < max_open_calls

@@ -6,13 +6,14 @@ import ./game { Answer, Call, Game, Outcome, are_true }
 import ./geometry { Chunk }
 import ./noise { Seed }
 import ./stages { Job, Piece }
+import ./view { Sight, Update }
 import ./workshop { Workshop }
 import ./world { are_inputs_of, is_piece_of }
 
 // Games take turns at the workers. A turn ends with the game's most urgent chunk, or after this
-// many jobs, so that a game can't keep it by canceling just in time. It's enough to build a chunk
-// from nothing: with short turns, many games could push each other's pieces out of memory before
-// any got a chunk.
+// many jobs, so that a game can't keep it by canceling or moving just in time. It's enough to build
+// a chunk from nothing: with short turns, many games could push each other's pieces out of memory
+// before any got a chunk.
 const max_jobs_per_turn = 1000
 
 pub locked port Shared = SharedState<Scheduler>
@@ -70,10 +71,14 @@ pub type Scheduler {
     if @games.has(id) { Int(id) < @next_id }
   }
 
-  // The games in line are just those that have open calls and aren't behind.
+  // A game with work to do is in line, unless it's behind. One that has none may be in line too,
+  // since `look` leaves it its place.
   claim every id: GameId {
-    @turns.line.has(id)
-      == (@games.get(id) is some(game) and not game.calls.is_empty() and not @behind.has(id))
+    if @games.get(id) is some(game) and not @behind.has(id) {
+      if game.has_work() { @turns.line.has(id) }
+    } else {
+      not @turns.line.has(id)
+    }
   }
 
   // It serves one world for as long as it runs.
@@ -117,7 +122,7 @@ pub fn Scheduler.join(edit self) -> GameId {
   id
 }
 
-// Forgets a game, along with its calls.
+// Forgets a game, along with its calls and its view.
 pub fn Scheduler.leave(edit self, id: GameId) {
   claim not @games.has(id) and @has_same_games_but(id, old self)
 
@@ -156,10 +161,33 @@ pub fn Scheduler.cancel(edit self, edit tx: Tx, id: GameId, chunk: Chunk) {
     }
   }
 
-  @close_call(edit tx, id, chunk, :canceled)
+  @answer(edit tx, id, chunk, :canceled)
 }
 
-// Pauses the work on a game's calls, and leaves them open.
+// Replaces a game's view, or with none, ends it. The update says whether it's complete already.
+pub fn Scheduler.look(edit self, edit tx: Tx, id: GameId, sight: Sight?) -> Update {
+  edit game = @games.at_to_edit(id)
+  game.look(sight, @workshop)
+
+  // A game that's left with no work stays in line, since its next view may have some.
+  if game.has_work() and not @behind.has(id) {
+    @turns.add(id)
+    tx.wake_all(work_may_be_ready)
+  }
+
+  Update { completed: game.view.completed() }
+}
+
+// A game that's behind is shown nothing, since it may have sent a new view meanwhile.
+pub fn Scheduler.can_show(self, id: GameId) -> Bool {
+  not @behind.has(id) and @games.at(id).view.can_show()
+}
+
+pub fn Scheduler.show(edit self, id: GameId, limit: Size) -> Update {
+  if @can_show(id) { @games.at_to_edit(id).show(limit) } else { Update {} }
+}
+
+// Pauses the work on a game's calls and view, and leaves them open.
 pub fn Scheduler.fall_behind(edit self, id: GameId) {
   claim @behind.has(id) and identical(@games, old @games) and @has_same_games_but(id, old self)
 
@@ -167,12 +195,12 @@ pub fn Scheduler.fall_behind(edit self, id: GameId) {
   @turns.remove(id)
 }
 
-// Lets the work on a game's calls go on, from the back of the line.
+// Lets the work on a game's calls and view go on, from the back of the line.
 pub fn Scheduler.catch_up(edit self, edit tx: Tx, id: GameId) {
   claim not @behind.has(id) and identical(@games, old @games) and @has_same_games_but(id, old self)
 
   @behind.retain(other => other != id)
-  if not @games.at(id).calls.is_empty() {
+  if @games.at(id).has_work() {
     @turns.add(id)
     tx.wake_all(work_may_be_ready)
   }
@@ -191,17 +219,19 @@ pub fn Scheduler.take_answers(edit self, id: GameId) -> List<Answer> {
 pub data Status { games: Int, open_calls: Int, jobs_running: Int, jobs_started: Int, pieces: Int }
 
 pub fn Scheduler.status(self) -> Status {
+  var open_calls = 0
+  @games.each((_, game) => { open_calls += game.calls.size + game.view.missing.size })
   Status {
     games: @games.size(),
-    open_calls: (@turns.line + @behind).sum(id => @games.at(id).calls.size),
+    open_calls,
     jobs_running: @workshop.running_count(),
     jobs_started: @jobs_started,
     pieces: @workshop.piece_count(),
   }
 }
 
-// A job that a worker has been given. It was found for the call of `game` for `chunk`, though
-// other calls may need it too.
+// A job that a worker has been given. It was found because `game` is waiting for `chunk`, though
+// other chunks and games may need it too.
 pub type Assignment {
   pub readonly seed: Seed,
   pub readonly job: Job,
@@ -224,14 +254,14 @@ spec fn Scheduler.has_no_work_for(self, id: GameId) -> Bool {
   }
 }
 
-// Serves the most urgent call of the game whose turn it is. While that can only wait for work in
-// progress, spare workers go to its other calls, and then to the next games.
-// Returns none if every open call is waiting for work that's in progress, or its game is behind.
+// Serves the most urgent chunk of the game whose turn it is. While that can only wait for work in
+// progress, spare workers go to its other chunks, and then to the next games.
+// Returns none if every chunk is waiting for work that's in progress, or its game is behind.
 pub fn Scheduler.start_job(edit self) -> Assignment? {
-  // Work is only started for a call that's open and can't do without it.
+  // Work is only started for an open call or a view that can't do without it.
   claim if result is some(started) {
     (old @games).get(started.game) is some(game)
-      and game.is_waiting_for(started.chunk)
+      and (game.is_waiting_for(started.chunk) or game.view.is_waiting_for(started.chunk))
       and (old @workshop).lacks(Job.last(started.chunk), started.job)
   }
 
@@ -245,27 +275,28 @@ pub fn Scheduler.start_job(edit self) -> Assignment? {
   claim if result is some(started) and (old @games).get(started.game) is some(game) {
     every served in game.calls {
       every call in game.calls {
-        if served.chunk == started.chunk and call.priority > served.priority {
+        if served.chunk == started.chunk
+            and call.priority > served.priority
+            and (call.priority >= 0 or not game.view.is_waiting_for(started.chunk)) {
           (old @workshop).has_no_work_for(Job.last(call.chunk))
         }
       }
     }
   }
 
+  while @turns.line.first() is some(first) and not @games.at(first).has_work() {
+    @turns.remove(first)
+  }
+
   var blocked = Set<Job>()
   for place, id in @turns.line {
     invariant every earlier in @turns.line[..place] { @has_no_work_for(earlier) }
 
-    calls = @games.at(id).calls
-    for at, call in calls {
-      invariant every earlier in calls[..at] { @workshop.has_no_work_for(Job.last(earlier.chunk)) }
-
-      job = @workshop.find_job(Job.last(call.chunk), edit blocked) else continue
-      @jobs_started += 1
-      @turns.count_job(id)
-      inputs = @workshop.start(job)
-      return Assignment { seed: @workshop.seed, job, inputs, game: id, chunk: call.chunk }
-    }
+    (chunk, job) = @games.at(id).find_job(@workshop, edit blocked) else continue
+    @jobs_started += 1
+    @turns.count_job(id)
+    inputs = @workshop.start(job)
+    return Assignment { seed: @workshop.seed, job, inputs, game: id, chunk }
   }
 
   none
@@ -293,32 +324,36 @@ pub fn Scheduler.finish_job(edit self, edit tx: Tx, done: Assignment, piece: Fro
       if @games.get(other) is some(game) and game.is_waiting_for(job.chunk) { ids[at..].has(other) }
     }
 
-    @close_call(edit tx, id, job.chunk, :built(piece))
+    @answer(edit tx, id, job.chunk, :built(piece))
   }
 }
 
-// Fails the call that the job was started for. Any other call that needs the job tries it again, so
-// a job that always panics costs one try for each call, and isn't retried for ever.
+// Fails the game's chunk that the job was started for. Any other that needs the job tries it again,
+// so a job that always panics costs one try for each, and isn't retried for ever.
 pub fn Scheduler.fail_job(edit self, edit tx: Tx, assignment: Assignment) {
   claim @has_same_games_but(assignment.game, old self)
 
   @workshop.abandon(assignment.job)
   tx.wake_all(work_may_be_ready)
-  @close_call(edit tx, assignment.game, assignment.chunk, :failed)
+  @answer(edit tx, assignment.game, assignment.chunk, :failed)
 }
 
-// Does nothing if the game has left, or has no such call.
-fn Scheduler.close_call(edit self, edit tx: Tx, id: GameId, chunk: Chunk, outcome: Outcome) {
+// Gives a chunk's outcome to the game's call and view, if they're waiting for it. A cancel is only
+// for the call. Does nothing if the game has left.
+fn Scheduler.answer(edit self, edit tx: Tx, id: GameId, chunk: Chunk, outcome: Outcome) {
   proved require outcome.is_true_of(@workshop.seed, chunk)
 
-  if not (@games.get(id)?.is_waiting_for(chunk) else false) { return }
+  waiting = @games.get(id) else return
+  is_for_view = outcome is not :canceled and waiting.view.is_waiting_for(chunk)
+  if not is_for_view and not waiting.is_waiting_for(chunk) { return }
   edit game = @games.at_to_edit(id)
 
   // A less urgent chunk may come from another game's work, so it doesn't use up a turn.
-  was_most_urgent = game.calls[0].chunk == chunk
+  was_most_urgent = game.most_urgent() == chunk
+  if is_for_view { game.settle_view(chunk, outcome) }
   game.close(chunk, outcome)
   tx.wake_all(answer_added_for(id))
-  if game.calls.is_empty() {
+  if not game.has_work() {
     @turns.remove(id)
   } else if outcome is :built(_) and was_most_urgent {
     @turns.end_turn(id)

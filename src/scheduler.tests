@@ -1,5 +1,6 @@
 // These tests are about which jobs run, so their pieces are stand-ins.
 import random
+import ./view { Radius }
 
 const origin = Chunk { x: 0, y: 0 }
 const far_away = Chunk { x: 100, y: 0 }
@@ -14,6 +15,11 @@ fn Scheduler.ask(edit self, id: GameId, chunk: Chunk, priority: Int = 0) {
 fn Scheduler.withdraw(edit self, id: GameId, chunk: Chunk) {
   var tx = Tx.for_test()
   @cancel(edit tx, id, chunk)
+}
+
+fn Scheduler.stand_at(edit self, id: GameId, center: Chunk?, radius: Radius = 0) {
+  var tx = Tx.for_test()
+  _ = @look(edit tx, id, center.map(chunk => Sight { center: chunk, radius }))
 }
 
 fn Scheduler.read_on(edit self, id: GameId) {
@@ -215,6 +221,92 @@ test "spare workers serve the next game" {
   expect served == List.filled(land_count, ann) + List.filled(land_count, bob)
 }
 
+// The chunks that a game's view has ready to show.
+fn Scheduler.shown(edit self, id: GameId) -> List<Chunk> {
+  @show(id, 4000).shown.map(answer => answer.chunk)
+}
+
+test "a view ranks below calls of priority 0, and above negative ones" {
+  var scheduler = empty_scheduler()
+  (ann, urgent) = (scheduler.join(), Chunk { x: 200, y: 0 })
+  scheduler.ask(ann, far_away, priority: -1)
+  scheduler.stand_at(ann, origin)
+  scheduler.ask(ann, urgent)
+  expect scheduler.run() == jobs_for(urgent) + jobs_for(origin) + jobs_for(far_away)
+}
+
+test "a chunk that's wanted both ways is built once, and a cancel leaves the view" {
+  var scheduler = empty_scheduler()
+  ann = scheduler.join()
+  scheduler.stand_at(ann, origin)
+  scheduler.ask(ann, origin)
+  scheduler.withdraw(ann, origin)
+  scheduler.ask(ann, origin)
+  expect scheduler.status().open_calls == 2
+  expect scheduler.run() == jobs_for(origin)
+  expect scheduler.received(ann) == [origin] and scheduler.status().open_calls == 1
+  expect scheduler.shown(ann) == [origin] and scheduler.status().open_calls == 0
+}
+
+test "a view doesn't count towards the limit on calls" {
+  var scheduler = empty_scheduler()
+  ann = scheduler.join()
+  scheduler.stand_at(ann, origin, radius: 31)
+  for x in 0..4096 { scheduler.ask(ann, Chunk { x, y: 0 }) }
+  expect scheduler.take_answers(ann) == [] and scheduler.status().open_calls == 3969 + 4096
+}
+
+test "a job that fails is shown, and the view goes on" {
+  var scheduler = empty_scheduler(), tx = Tx.for_test()
+  ann = scheduler.join()
+  scheduler.stand_at(ann, origin, radius: 1)
+  scheduler.fail_job(edit tx, scheduler.start_job() else panic("no job"))
+  expect scheduler.show(ann, 9) == Update { shown: [Answer { chunk: origin, outcome: :failed }] }
+  expect not scheduler.run().has(Job.last(origin))
+  expect scheduler.show(ann, 9).completed == Sight { center: origin, radius: 1 }
+}
+
+test "a view's turn ends with its nearest chunk" {
+  var scheduler = empty_scheduler()
+  (ann, bob) = (scheduler.join(), scheduler.join())
+  scheduler.stand_at(ann, origin, radius: 4)
+  scheduler.stand_at(bob, far_away, radius: 4)
+  expect scheduler.run(860) == jobs_for(origin) + jobs_for(far_away)
+}
+
+// Sends a view, which may be none, and then one that has work to do.
+fn Scheduler.pace(edit self, id: GameId, via: Chunk?) {
+  @stand_at(id, via)
+  @stand_at(id, origin)
+}
+
+test "sending a view neither lengthens a game's turn nor costs it its place" {
+  var scheduler = empty_scheduler(), served = List<GameId>()
+  (ann, built) = (scheduler.join(), Chunk { x: -100, y: 0 })
+  scheduler.ask(ann, built)
+  _ = scheduler.run()
+
+  via: Chunk? = each(origin, far_away, built, none)
+  bob = scheduler.join_with_calls(100)
+  scheduler.stand_at(ann, origin)
+  cat = scheduler.join_with_calls(200)
+  for _ in 0..3000 {
+    scheduler.pace(ann, via)
+    served.extend(scheduler.next_served(1))
+  }
+
+  expect served == [bob, ann, cat].flat_map(id => List.filled(1000, id))
+}
+
+test "a game with nothing left to build gives up its turn when that comes" {
+  var scheduler = empty_scheduler()
+  ann = scheduler.join()
+  scheduler.stand_at(ann, origin)
+  [bob, cat] = [100, 200].map(y => scheduler.join_with_calls(y)) else panic("two games")
+  scheduler.stand_at(ann, none)
+  expect scheduler.next_served(1001) == List.filled(1000, bob) + [cat]
+}
+
 type Student = ann | bob | cat
 
 // A row of chunks that are too far apart to share any work.
@@ -229,6 +321,7 @@ type Move =
   | ask(Place, priority: i8)
   | reprioritize(Place, priority: i8)
   | cancel(Place)
+  | view(Place?, is_wide: Bool)
   | reconnect
   | fall_behind
   | catch_up
@@ -264,6 +357,8 @@ fn Class.play(edit self, student: Student, move: Move) {
     :reprioritize(place, priority) =>
       @scheduler.reprioritize(id, Call { chunk: chunk_at(place), priority })
     :cancel(place) => @scheduler.withdraw(id, chunk_at(place))
+    :view(place, is_wide) =>
+      @scheduler.stand_at(id, place.map(chunk_at), if is_wide { 1 } else { 0 })
     :reconnect => {
       @scheduler.leave(id)
       @ids[Int(student)] = @scheduler.join()
@@ -292,7 +387,7 @@ fn Class.work(edit self, workers: Size) -> Bool {
 fn Class.count_waits(edit self) {
   for at, id in @ids {
     if @scheduler.behind.has(id) { continue }
-    chunk = @scheduler.games.at(id).calls.first()?.chunk
+    chunk = @scheduler.games.at(id).most_urgent()
     edit wait = @waits[at]
     if chunk is none or chunk != wait.chunk { wait = Wait { chunk } }
     wait.jobs += 1
@@ -324,5 +419,6 @@ test "a game's most urgent chunk comes within one round of turns, whatever the o
 
   for student in Student.all { class.play(student, :catch_up) }
   while class.work(workers) {}
+  for id in class.ids { _ = class.scheduler.shown(id) }
   expect class.scheduler.status().open_calls == 0
 }

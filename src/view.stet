@@ -75,6 +75,21 @@ pub fn View.is_waiting_for(self, chunk: Chunk) -> Bool {
   @missing.any(each => each.chunk == chunk and each.outcome is none)
 }
 
+pub fn View.nearest_unbuilt(self) -> Chunk? {
+  @missing.first_where(each => each.outcome is none)?.chunk
+}
+
+// Finds a job that can start for the nearest chunk that has one, and returns both.
+pub fn View.find_job(self, workshop: Workshop, edit blocked: Set<Job>) -> (Chunk, Job)? {
+  for each in @missing {
+    if each.outcome is not none { continue }
+    job = workshop.find_job(Job.last(each.chunk), edit blocked) else continue
+    return (each.chunk, job)
+  }
+
+  none
+}
+
 // Records a chunk's outcome, if the view is waiting for it.
 pub fn View.settle(edit self, chunk: Chunk, take outcome: Outcome) {
   at = @missing.find_where(each => each.chunk == chunk and each.outcome is none) else return
