@@ -1,5 +1,5 @@
-// Runs the scheduler through generated orders of requests, cancels and finishing workers, beside a
-// plain model of what it may do.
+// Runs the scheduler through generated orders of requests, cancels, views and finishing workers,
+// beside a plain model of what it may do.
 import graph
 import random
 import shared_state { Tx }
@@ -9,6 +9,7 @@ import ./noise { Seed }
 import ./reference { World }
 import ./scheduler { Assignment, GameId, Scheduler }
 import ./stages { Job, Piece }
+import ./view { Sight, Update }
 
 // Less than the places below need together, so that pieces get dropped.
 const max_pieces = 600
@@ -23,15 +24,71 @@ table Place | chunk: Chunk {
 
 type Student = ann | bob
 
+type SmallRadius = Int where 0 <= it <= 1
+
 type Step =
   | get(Student, Place, priority: i8)
   | reprioritize(Student, Place, priority: i8)
   | cancel(Student, Place)
+  | view(Student, Place?, SmallRadius)
+  | show(Student, limit: u8)
   | reconnect(Student)
   | fall_behind(Student)
   | catch_up(Student)
   | work(jobs: u8, order: u8)
   | crash_job
+
+// A view, in the words of README.md.
+type ModelView {
+  sight: Sight? = none,
+  held: List<Chunk> = [],
+  outcomes: Map<Chunk, Outcome> = Map(),  // of the missing chunks that are built or have failed
+}
+
+fn steps_between(a: Chunk, b: Chunk) -> Int { max((a.x - b.x).abs(), (a.y - b.y).abs()) }
+
+// The nearest first.
+fn ModelView.missing(self) -> List<Chunk> {
+  Sight { center, radius } = @sight else return []
+  center.within(radius)
+    .filter(chunk => not @held.has(chunk))
+    .sorted_by(
+      chunk => ((chunk.x - center.x).pow(2) + (chunk.y - center.y).pow(2), chunk.y, chunk.x)
+    )
+}
+
+fn ModelView.unbuilt(self) -> List<Chunk> { @missing().filter(chunk => not @outcomes.has(chunk)) }
+
+fn ModelView.completed(self) -> Sight? {
+  if @missing().is_empty() { @sight } else { none }
+}
+
+fn ModelView.look(edit self, sight: Sight?, built: Set<Job>) {
+  @sight = sight
+  @held.retain(chunk => sight is some(new) and steps_between(new.center, chunk) <= new.radius + 1)
+  missing = @missing()
+  @outcomes.retain((chunk, _) => missing.has(chunk))
+  for chunk in missing {
+    if built.has(Job.last(chunk)) { @settle(chunk, :built(label(Job.last(chunk)))) }
+  }
+}
+
+fn ModelView.settle(edit self, chunk: Chunk, outcome: Outcome) {
+  if @unbuilt().has(chunk) { @outcomes[chunk] = outcome }
+}
+
+fn ModelView.show(edit self, limit: Size) -> Update {
+  var update = Update {}
+  while update.shown.size < limit
+      and @missing().first() is some(chunk)
+      and @outcomes.swap_remove(chunk) is some(outcome) {
+    @held.push(chunk)
+    update.shown.push(Answer { chunk, outcome })
+    update.completed = @completed()
+  }
+
+  update
+}
 
 type Trial {
   scheduler: Scheduler,
@@ -40,6 +97,7 @@ type Trial {
 
   // The model.
   calls: Map<(Student, Chunk), Int> = Map(),
+  views: List<ModelView> = [ModelView {}, ModelView {}],
   behind: Set<Student> = Set(),
   answers: List<(Student, Answer)> = [],
   built: Set<Job> = Set(),
@@ -80,7 +138,19 @@ fn Trial.take_step(edit self, step: Step) {
       @scheduler.cancel(edit tx, @ids[Int(student)], place.chunk)
       @close(student, place.chunk, :canceled)
     }
+    :view(student, place, radius) => {
+      sight = place.map(each => Sight { center: each.chunk, radius })
+      edit model = @views[Int(student)]
+      model.look(sight, @built)
+      update = @scheduler.look(edit tx, @ids[Int(student)], sight)
+      expect update == Update { completed: model.completed() }
+    }
+    :show(student, limit) => {
+      expected = if @behind.has(student) { Update {} } else { @views[Int(student)].show(limit) }
+      expect @scheduler.show(@ids[Int(student)], limit) == expected
+    }
     :reconnect(student) => {
+      @views[Int(student)] = ModelView {}
       @scheduler.leave(@ids[Int(student)])
       @ids[Int(student)] = @scheduler.join()
       @calls.retain(((owner, _), _) => owner != student)
@@ -103,6 +173,7 @@ fn Trial.take_step(edit self, step: Step) {
       @scheduler.fail_job(edit tx, assignment)
       if @ids.find(assignment.game) is some(at) {
         @close(Student.all[at], assignment.chunk, :failed)
+        @views[at].settle(assignment.chunk, :failed)
       }
     }
   }
@@ -123,7 +194,8 @@ fn Trial.expect_same_answers(edit self) {
 
   @answers.clear()
   status = @scheduler.status()
-  expect (status.open_calls, status.pieces) == (@calls.size, @built.size)
+  missing = @views.sum(model => model.missing().size)
+  expect (status.open_calls, status.pieces) == (@calls.size + missing, @built.size)
 }
 
 // Keeps the workers busy, and then has one of them finish.
@@ -143,24 +215,40 @@ fn Trial.work(edit self, worker: Size) {
 
   if job.stage != :tiles { return }
   for student in Student.all { @close(student, job.chunk, :built(label(job))) }
+  for edit model in @views { model.settle(job.chunk, :built(label(job))) }
+}
+
+// Each chunk that a student is waiting for, with its rank. A higher one is more urgent.
+fn Trial.wants(self, student: Student) -> List<(Chunk, (Int, Int))> {
+  var wants = List<(Chunk, (Int, Int))>()
+  for (owner, chunk), priority in @calls {
+    if owner == student { wants.push((chunk, (priority, 0))) }
+  }
+
+  for at, chunk in @views[Int(student)].unbuilt() { wants.push((chunk, (0, -1 - at))) }
+  wants
 }
 
 fn Trial.start_job(edit self) -> Bool {
   assignment = @scheduler.start_job() else {
-    for (owner, chunk), _ in @calls {
-      expect @behind.has(owner) or @startable_for(chunk).is_empty()
+    for student in Student.all {
+      for (chunk, _) in @wants(student) {
+        expect @behind.has(student) or @startable_for(chunk).is_empty()
+      }
     }
 
     return false
   }
 
   student = Student.all[@ids.find(assignment.game) else panic("its game has left")]
-  priority = @calls.get((student, assignment.chunk)) else panic("its call isn't open")
+  wants = @wants(student)
+  ranks = wants.filter(want => want.0 == assignment.chunk).map(want => want.1)
+  rank = ranks.sorted().last() else panic("its game isn't waiting for that chunk")
   expect not @behind.has(student)
   expect @startable_for(assignment.chunk).has(assignment.job)
   expect assignment.inputs == assignment.job.inputs().map(label)
-  for (owner, chunk), other in @calls {
-    if owner == student and other > priority { expect @startable_for(chunk).is_empty() }
+  for (chunk, other) in wants {
+    if other > rank { expect @startable_for(chunk).is_empty() }
   }
 
   @running.push(assignment)
@@ -188,7 +276,8 @@ test "only needed work starts, the most urgent first, and each call gets one ans
   for step in steps { trial.take_step(step) }
   for student in Student.all { trial.take_step(:catch_up(student)) }
   for _ in 0..10 { trial.take_step(:work(255, 0)) }
-  expect trial.calls.is_empty()
+  for student in Student.all { trial.take_step(:show(student, 255)) }
+  expect trial.scheduler.status().open_calls == 0 and trial.calls.is_empty()
 }
 
 test "real tiles are the same in any order, even when pieces are dropped and rebuilt" {
