@@ -129,8 +129,105 @@ test "games that ask, cancel and leave at once leave no calls behind" with scena
   })
 }
 
+// The lines that a game should get for `view SIGHT`, if it's missing those places.
+fn World.view_lines(edit self, sight: Str, missing: [(Int, Int)]) -> List<Text> {
+  shown = missing.map(((x, y)) => "show {x} {y} {@symbols(Chunk { x, y })}")
+  ["viewing {sight}"] + shown + ["complete {sight}"]
+}
+
+const first_nine: List<(Int, Int)> = [
+  (0, 0),
+  (0, -1),
+  (-1, 0),
+  (1, 0),
+  (0, 1),
+  (-1, -1),
+  (1, -1),
+  (-1, 1),
+  (1, 1),
+]
+
+test "a view is shown what it's missing, nearest first, as its student walks" with scenarios {
+  var world = World.new(7)
+  with_server(() => {
+    connect("ann")
+    connect("bob")
+    expect send("ann", "view 0 0 1\n") == world.view_lines("0 0 1", first_nine)
+    expect send("ann", "status\n") == ["status games=2 calls=0 running=0 started=630 pieces=630"]
+    for (x, y) in first_nine { expect send("bob", "get {x} {y}\n") == [world.line(x, y)] }
+
+    expect send("ann", "view 1 0 1\n") == world.view_lines("1 0 1", [(2, 0), (2, -1), (2, 1)])
+    expect send("ann", "view 0 0 1\n") == world.view_lines("0 0 1", [])
+    expect send("ann", "view 2 0 1\n") == world.view_lines("2 0 1", [(3, 0), (3, -1), (3, 1)])
+    expect send("ann", "view 0 0 1\n") == world.view_lines("0 0 1", [(-1, 0), (-1, -1), (-1, 1)])
+    expect send("ann", "view 0 0 0\n") == world.view_lines("0 0 0", [])
+    expect send("ann", "view 0 0 1\n") == world.view_lines("0 0 1", [])
+    expect send("ann", "view off\n") == ["viewing off"]
+    expect send("ann", "view 0 0 1\n") == world.view_lines("0 0 1", first_nine)
+    expect send("ann", "status\n") == ["status games=2 calls=0 running=0 started=742 pieces=742"]
+  })
+}
+
+test "a view at the furthest corner has four chunks, and no view can be turned off" with scenarios {
+  var world = World.new(7)
+  far = 1_000_000_000_000_000
+  corner = [(far, -far), (far - 1, -far), (far, 1 - far), (far - 1, 1 - far)]
+  with_server(() => {
+    connect("ann")
+    expect send("ann", "view off\n") == ["viewing off"]
+    expect send("ann", "view {far} {-far} 1\n") == world.view_lines("{far} {-far} 1", corner)
+  })
+}
+
+test "an answer to `get` isn't held, and each view that has all its chunks is complete"
+    with scenarios {
+  var world = World.new(7)
+  with_server(() => {
+    connect("ann")
+    expect send("ann", "get 0 0\n") == [world.line(0, 0)]
+    expect send("ann", "view 0 0 0\n") == world.view_lines("0 0 0", [(0, 0)])
+
+    again = world.view_lines("0 0 0", [])
+    expect send("ann", "view 0 0 0\nview 0 0 0\n") == again + again
+  })
+}
+
+test "games that view and ask at once share the work, however the tasks interleave" with scenarios {
+  var world = World.new(7)
+  expected = world.view_lines("0 0 1", first_nine)
+  requests = ["view 0 0 1\n", "view 0 0 1\ncancel 0 0\n", "get 1 1\n"]
+  with_server(() => {
+    for i in 0..3 { connect("game-{i}") }
+    replies = simulate(only: [], () => tasks.map_index(3, i => send("game-{i}", requests[i])))
+
+    // `send` returns at the first pause, which may come straight after `viewing`.
+    wait(10s)
+    lines = List.filled_by(3, i => replies[i] + send("game-{i}", ""))
+    expect lines == [expected, expected, [world.line(1, 1)]]
+    expect jobs_started(send("game-0", "status\n")[0]) == 630
+  })
+}
+
+test "the work for a view stops when it's turned off, or its connection ends" with scenarios {
+  with_server(() => {
+    connect("ann")
+    connect("bob")
+    expect send("ann", "view 0 0 31\nview off\n") == ["viewing 0 0 31", "viewing off"]
+    expect send("bob", "view 0 0 31\nquit\n") == ["viewing 0 0 31", "bye bad-command"]
+    _ = expect_work_has_stopped("ann")
+  })
+}
+
 test "a bad or overlong line closes the connection" with scenarios {
-  line = each("dig 0 0", "get 0 {"0".repeat(300)}")
+  line = each(
+    "dig 0 0",
+    "get 0 {"0".repeat(300)}",
+    "view 0 0 32",
+    "view 0 0 -1",
+    "view 0 0",
+    "view 1000000000000001 0 0",
+  )
+
   with_server(() => {
     connect("ann")
     reply = write_bytes("ann", "{line}\nget 0 0\n", 1s)

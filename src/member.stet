@@ -7,19 +7,25 @@ import shared_state
 import server/listener
 import ./protocol
 import ./scheduler { GameId, Scheduler, Shared }
+import ./view { Sight }
 
 // Answers to a burst of commands are sent together, up to about this many bytes.
 const batch_size = 64 << 10
+
+// A view is shown this many chunks at a time, which is about one batch. Once they're taken, a new
+// view or an answer has to wait behind them.
+const chunks_per_batch = 60
 
 // This is enough for the megabytes of commands that TCP can hold. With no limit, a game that never
 // stops sending would never have its work go on.
 const max_catch_up_time = 5s
 
-// However a connection ends, this is dropped, and that cancels the game's calls.
+// However a connection ends, this is dropped, and that ends the game's calls and its view.
 pub unique type Member {
   pub readonly id: GameId,
   unsent: List<u8> = [],
   wait_ended_at: MonotonicTime? = none,  // It's none unless the game is behind.
+  has_view: Bool = false,                // This spares other games the cost of looking.
 } cleanup leave(id)
 
 pub fn Member.new() -> Member {
@@ -49,6 +55,21 @@ pub fn Member.flush(edit self, edit connection: listener.Connection) {
   connection.send(batch[sent..])
   connection.flush()
   @wait_ended_at = Clock.monotonic()
+}
+
+pub fn Member.look(edit self, edit connection: listener.Connection, sight: Sight?) {
+  @has_view = sight is not none
+  update = shared_state.change(Shared, (state, tx) => state.look(edit tx, @id, sight))
+  @send(edit connection, concat([protocol.viewing_line(sight), protocol.update_lines(update)]))
+}
+
+// Sends the next few chunks of the view, if they're ready.
+pub fn Member.show_more(edit self, edit connection: listener.Connection) {
+  if not @has_view { return }
+
+  // They go in one send, so that none is left over to follow a wait.
+  update = shared_state.change(Shared, (state, _) => state.show(@id, chunks_per_batch))
+  @send(edit connection, protocol.update_lines(update))
 }
 
 // Call this before each read. A game that's behind catches up here, but only after the commands

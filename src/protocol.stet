@@ -4,10 +4,11 @@ import ./geometry { Chunk, chunk_size, max_coordinate }
 import ./noise { Seed }
 import ./scheduler { Status }
 import ./tiles
+import ./view { Radius, Sight, Update }
 
 pub const max_line_size = 256
 
-pub type Command = get(Call) | priority(Call) | cancel(Chunk) | status
+pub type Command = get(Call) | priority(Call) | cancel(Chunk) | view(Sight?) | status
 
 pub fn parse_command(line: [u8]) -> Command? {
   match (try line.utf8()).words().list() {
@@ -15,6 +16,8 @@ pub fn parse_command(line: [u8]) -> Command? {
     ["get", x, y, priority] => :get(try parse_call(x, y, priority))
     ["priority", x, y, priority] => :priority(try parse_call(x, y, priority))
     ["cancel", x, y] => :cancel(try parse_chunk(x, y))
+    ["view", x, y, radius] => :view(try parse_sight(x, y, radius))
+    ["view", "off"] => :view(none)
     ["status"] => :status
     else => none
   }
@@ -22,6 +25,10 @@ pub fn parse_command(line: [u8]) -> Command? {
 
 fn parse_call(x: Str, y: Str, priority: Str) -> Call? {
   Call { chunk: try parse_chunk(x, y), priority: try priority.to_int() }
+}
+
+fn parse_sight(x: Str, y: Str, radius: Str) -> Sight? {
+  Sight { center: try parse_chunk(x, y), radius: try Radius.of(try radius.to_int()) }
 }
 
 fn parse_chunk(x: Str, y: Str) -> Chunk? {
@@ -53,6 +60,27 @@ pub fn answer_line(answer: Answer) -> List<u8> {
   }
 }
 
+pub fn viewing_line(sight: Sight?) -> Text {
+  if sight is some(next) { "viewing {sight_words(next)}\n" } else { "viewing off\n" }
+}
+
+fn sight_words(sight: Sight) -> Text { "{sight.center.x} {sight.center.y} {sight.radius}" }
+
+pub fn update_lines(update: Update) -> List<u8> {
+  var lines = update.shown.flat_map(show_line)
+  if update.completed is some(sight) { lines.extend("complete {sight_words(sight)}\n") }
+  lines
+}
+
+fn show_line(answer: Answer) -> List<u8> {
+  place = "{answer.chunk.x} {answer.chunk.y}"
+  match answer.outcome {
+    :built(piece) => concat(["show {place} ", piece.finished_tiles().cells.map(tiles.symbol), "\n"])
+    :failed => "show {place} failed\n".bytes
+    :canceled | :already_open | :too_many_calls => panic("only a call is canceled or refused")
+  }
+}
+
 pub fn status_line(status: Status) -> Text {
   "status games={status.games} calls={status.open_calls} running={status.jobs_running}"
     + " started={status.jobs_started} pieces={status.pieces}\n"
@@ -64,12 +92,19 @@ test "each command is read" {
   expect parse_command("get -3 4 -9") == :get(Call { chunk, priority: -9 })
   expect parse_command("priority -3 4 2") == :priority(Call { chunk, priority: 2 })
   expect parse_command("cancel -3 4") == :cancel(chunk)
+  expect parse_command("view -3 4 31") == :view(Sight { center: chunk, radius: 31 })
+  expect parse_command("view off") == :view(none)
   expect parse_command("status") == :status
 }
 
 test "a line that isn't a command is rejected" {
   line = each("", "get", "get 1", "get 1 x", "GET 1 2", "get 1.5 2", "get 0 -1000000000000001")
   expect parse_command(line) is none
+}
+
+test "any other form of view is rejected" {
+  rest = each("", "on", "off 1", "0 0", "0 0 32", "0 0 -1", "0 0 1 1", "1000000000000001 0 0")
+  expect parse_command("view {rest}") is none
 }
 
 expect parse_command("get 1000000000000000 -1000000000000000") is not none
@@ -86,6 +121,16 @@ test "each answer without tiles has its own line" {
   )
 
   expect answer_line(Answer { chunk: Chunk { x: -3, y: 4 }, outcome }) == line
+}
+
+test "a chunk that failed is shown, and can complete a view" {
+  chunk = Chunk { x: -3, y: 4 }
+  update = Update {
+    shown: [Answer { chunk, outcome: :failed }],
+    completed: Sight { center: chunk, radius: 0 },
+  }
+
+  expect update_lines(update) == "show -3 4 failed\ncomplete -3 4 0\n"
 }
 
 test "a status names each of its counts" {

@@ -1,4 +1,5 @@
-// Handles one game's connection: it reads commands, and sends answers as they become ready.
+// Handles one game's connection: it reads commands, and sends answers and its view's chunks as they
+// become ready.
 import net
 import shared_state
 import tasks
@@ -32,12 +33,16 @@ pub fn handle_connection(edit connection: listener.Connection, seed: Seed) {
       member.send(edit connection, protocol.answer_line(answer))
     }
 
+    member.show_more(edit connection)
     member.prepare_to_read(edit connection)
     connection.mark_idle()  // A shutdown doesn't wait for open calls.
     line = connection.read_line_or(
       protocol.max_line_size,
       scheduler.answer_added_for(member.id),
-      () => shared_state.read(Shared, state => state.has_answers(member.id)),
+      () => shared_state.read(
+        Shared,
+        state => state.has_answers(member.id) or state.can_show(member.id),
+      ),
     ) else continue
 
     // A bad line closes the connection, since the client may be speaking some other protocol.
@@ -55,6 +60,7 @@ fn run_command(edit connection: listener.Connection, edit member: Member, comman
     :get(call) => shared_state.change(Shared, (state, tx) => state.request(edit tx, id, call))
     :priority(call) => shared_state.change(Shared, (state, _) => state.reprioritize(id, call))
     :cancel(chunk) => shared_state.change(Shared, (state, tx) => state.cancel(edit tx, id, chunk))
+    :view(sight) => member.look(edit connection, sight)
     :status => {
       status = shared_state.read(Shared, Scheduler.status)
       member.send(edit connection, protocol.status_line(status))
