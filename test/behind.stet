@@ -78,10 +78,10 @@ fn leaving_ends_the_calls(port: net.Port) {
 fn an_urgent_chunk_comes_soon(port: net.Port) {
   var ann = Laptop(port)
   ann.ask(square(0, 64))
-  for _ in 0..3 * 60 { _ = read_slowly(edit ann) }
+  for _ in 0..3 * 60 { _ = ann.read_slowly() }
   ann.send("get -500 -500 99\n")
   for _ in 0..1000 {
-    if place_in(read_slowly(edit ann)) == (-500, -500) { return }
+    if place_in(ann.read_slowly()) == (-500, -500) { return }
   }
 
   panic("1,000 chunks came before the urgent one")
@@ -97,12 +97,6 @@ fn endless_commands_dont_stop_the_work(port: net.Port) {
     () => { _ = ann.read_answers(near.size) },
     () => while Net.write(socket, commands) is :sent {},
   )
-}
-
-// It reads about 60 a second.
-fn read_slowly(edit ann: Laptop) -> Text {
-  _ = tasks.sleep(16ms)
-  ann.read_line()
 }
 
 // The cases mostly wait, so they run side by side, each on a server of its own.

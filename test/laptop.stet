@@ -11,9 +11,9 @@ pub fn square(left: Int, side: Int) -> List<Place> {
 }
 
 // Runs `play` against a fresh server with seed 7.
-pub fn with_server(play: fn(net.Port) fails error.Error) {
+pub fn with_server(play: fn(net.Port) fails error.Error, flags: List<Text> = []) {
   program = Env.get("PROGRAM") else panic("PROGRAM isn't set")
-  command = exec.any_program(program, ["--listen", "127.0.0.1:0", "--seed", "7"])
+  command = exec.any_program(program, ["--listen", "127.0.0.1:0", "--seed", "7"] + flags)
   :started(server) = exec.start(command, exec.Start { output: :pipe, error: :inherit })
     else panic("the server didn't start")
   listening = Exec.stream(server, :output)?.next() else panic("the server didn't start")
@@ -64,6 +64,12 @@ pub fn Laptop.read_answers(edit self, count: Size) -> Map<Place, Text> {
 pub fn place_in(answer: Str) -> Place {
   [_, x, y, ..] = answer.words().list() else panic("not an answer")
   (x.to_int() else panic("bad x"), y.to_int() else panic("bad y"))
+}
+
+// It reads about 60 a second.
+pub fn Laptop.read_slowly(edit self) -> Text {
+  _ = tasks.sleep(16ms)
+  @read_line()
 }
 
 pub fn Laptop.status(edit self) -> Text {

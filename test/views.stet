@@ -1,0 +1,172 @@
+// Runs the built server with the largest views, slow laptops and a whole class.
+import net
+import tasks
+import ./laptop { Laptop, Place, count_in, place_in, with_server }
+
+fn nearest_first(x: Int, y: Int, radius: Size) -> List<Place> {
+  side = 2 * radius + 1
+  List
+    .filled_by(side * side, i => (i % side - radius, i / side - radius))
+    .sorted_by(((dx, dy)) => (dx * dx + dy * dy, dy, dx))
+    .map(((dx, dy)) => (x + dx, y + dy))
+}
+
+fn expect_line(edit game: Laptop, expected: Str) {
+  line = game.read_line()
+  if line != expected { panic("{line.first_bytes(40)} came in place of {expected}") }
+}
+
+// Returns the lines before the next `complete`, which has to be for `sight`.
+fn read_to_complete(edit game: Laptop, sight: Str) -> List<Text> {
+  var lines = List<Text>()
+  loop {
+    line = game.read_line()
+    if line == "complete {sight}" { return lines }
+    if line.starts_with("complete ") { panic("{line}") }
+    lines.push(line)
+  }
+}
+
+fn is_show(line: Str) -> Bool {
+  line.words().list() is ["show", _, _, tiles] and tiles.size == 1024
+}
+
+fn expect_shown(lines: [Text], places: [Place]) {
+  if not lines.all(line => is_show(line)) { panic("a line isn't a chunk of the view") }
+  if lines.map(line => place_in(line)) != places { panic("the wrong chunks were shown") }
+}
+
+fn see_all(edit game: Laptop, x: Int, y: Int, radius: Size) {
+  game.send("view {x} {y} {radius}\n")
+  expect_line(edit game, "viewing {x} {y} {radius}")
+  expect_shown(read_to_complete(edit game, "{x} {y} {radius}"), nearest_first(x, y, radius))
+}
+
+fn expect_all_done(edit game: Laptop, jobs: Int) {
+  status = game.status()
+  if count_in(status, "calls") != 0 or count_in(status, "started") != jobs { panic("{status}") }
+}
+
+fn calls_rank_around_the_view(port: net.Port) {
+  var ann = Laptop(port), shown = List<Text>(), shown_before = Map<Place, Int>()
+  ann.send("view 0 0 31\nget 500 500\nget 900 900 -1\nget 31 31\ncancel 0 0\n")
+  expect_line(edit ann, "viewing 0 0 31")
+  for _ in 0..3969 + 1 + 3 {
+    line = ann.read_line()
+    if line.starts_with("chunk ") {
+      shown_before[place_in(line)] = shown.size
+    } else {
+      shown.push(line)
+    }
+  }
+
+  if shown.pop() != "complete 0 0 31" { panic("the view isn't complete") }
+  expect_shown(shown, nearest_first(0, 0, 31))
+  if shown_before[(500, 500)] >= 1000
+      or shown_before[(900, 900)] < 2000
+      or not shown_before.has((31, 31)) {
+    panic("the calls came at the wrong times: {shown_before}")
+  }
+
+  expect_all_done(edit ann, 29_810)
+}
+
+// A game that has read the largest view slowly for three seconds, with all its chunks in memory.
+fn slow_viewer(port: net.Port) -> Laptop {
+  var ann = Laptop(port), bob = Laptop(port)
+  see_all(edit bob, 0, 0, 31)
+  ann.send("view 0 0 31\n")
+  for _ in 0..3 * 60 { _ = ann.read_slowly() }
+  ann
+}
+
+// Returns the first line that isn't a chunk of the view. It has to come within 1,000.
+fn read_past_the_view(edit game: Laptop) -> Text {
+  for _ in 0..1000 {
+    line = game.read_slowly()
+    if not is_show(line) { return line }
+  }
+
+  panic("it waited behind 1,000 chunks")
+}
+
+fn a_new_view_comes_soon(port: net.Port) {
+  var ann = slow_viewer(port)
+  ann.send("view 100 0 4\n")
+  if read_past_the_view(edit ann) != "viewing 100 0 4" { panic("the view wasn't replaced") }
+  expect_shown([ann.read_line()], [(100, 0)])
+}
+
+fn only_the_last_view_is_built(port: net.Port) {
+  var ann = Laptop(port), bob = Laptop(port)
+  ann.send("view 0 0 31\n")
+  _ = tasks.sleep(3s)
+  status = bob.status()
+  _ = tasks.sleep(1s)
+  if bob.status() != status or count_in(status, "running") != 0 { panic("work went on") }
+  if count_in(status, "calls") <= 2000 { panic("too few chunks are missing: {status}") }
+
+  ann.send(List.filled_by(50, i => "view {1000 * (i + 1)} 0 4\n").join(""))
+  expect_line(edit ann, "viewing 0 0 31")
+  var line = ann.read_line()
+  while is_show(line) { line = ann.read_line() }
+  if line != "viewing 1000 0 4" { panic("{line}") }
+  for i in 2..=50 { expect_line(edit ann, "viewing {1000 * i} 0 4") }
+  expect_shown(read_to_complete(edit ann, "50000 0 4"), nearest_first(50_000, 0, 4))
+  expect_all_done(edit bob, count_in(status, "started") + 1518)
+}
+
+fn dropped_pieces_are_still_held(port: net.Port) {
+  var ann = Laptop(port), bob = Laptop(port)
+  see_all(edit ann, 500, 500, 1)
+  see_all(edit bob, 0, 0, 31)
+  jobs = count_in(bob.status(), "started")
+  ann.send("view 500 500 1\n")
+  expect_line(edit ann, "viewing 500 500 1")
+  expect_line(edit ann, "complete 500 500 1")
+  expect_all_done(edit ann, jobs)
+}
+
+fn repeat_until_complete(port: net.Port, x: Int) {
+  var game = Laptop(port), sent = 0, lines = List<Text>()
+  (socket, sight) = (game.socket.id(), "{x} 0 4")
+  tasks.cancel_when_with(
+    edit sent,
+    () => { lines = read_to_complete(edit game, sight) },
+    count => {
+      while Net.write(socket, "view {sight}\n") is :sent {
+        count += 1
+        if tasks.sleep(20ms) is not :woke { return }
+      }
+    },
+  )
+
+  expect_shown(lines.filter(line => line != "viewing {sight}"), nearest_first(x, 0, 4))
+
+  // The lines that crossed the first `complete` have nothing left to show.
+  for _ in lines.count(line => line == "viewing {sight}")..sent {
+    expect_line(edit game, "viewing {sight}")
+    expect_line(edit game, "complete {sight}")
+  }
+
+  if not game.status().starts_with("status ") { panic("a line too many") }
+}
+
+fn a_class_repeats_its_views(port: net.Port) {
+  _ = tasks.map_index(30, i => repeat_until_complete(port, 1000 * (i + 1)))
+  var teacher = Laptop(port)
+  expect_all_done(edit teacher, 45_540)
+}
+
+// The cases that mostly wait run side by side, each on a server of its own.
+fn main() {
+  with_server(calls_rank_around_the_view)
+  _ = tasks.all(
+    () => with_server(a_new_view_comes_soon),
+    () => {
+      with_server(only_the_last_view_is_built)
+      with_server(dropped_pieces_are_still_held, ["--max-pieces", "10000"])
+      with_server(a_class_repeats_its_views)
+    },
+  )
+}
