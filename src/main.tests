@@ -192,6 +192,30 @@ test "an answer to `get` isn't held, and each view that has all its chunks is co
   })
 }
 
+test "a new view doesn't wait behind the old one's chunks, even if they're in memory"
+    with scenarios {
+  var world = World.new(7)
+  with_server(() => {
+    connect("ann")
+    expect send("ann", "view 0 0 1\n").size == 11
+    lines = send("ann", "view off\nview 0 0 1\ncancel 0 0\nview 1 1 0\n")
+    expect lines == ["viewing off", "viewing 0 0 1"] + world.view_lines("1 1 0", [(1, 1)])
+  })
+}
+
+test "chunks in memory give way to an urgent call, and not to a negative one" with scenarios {
+  var world = World.new(7)
+  with_server(() => {
+    connect("ann")
+    expect send("ann", "get 0 0\n").size == 1
+
+    view = world.view_lines("0 0 0", [(0, 0)])
+    expect send("ann", "view 0 0 0\nget 50 0\n") == view[..1] + [world.line(50, 0)] + view[1..]
+    expect send("ann", "view off\nview 0 0 0\nget 90 0 -1\n")
+      == ["viewing off"] + view + [world.line(90, 0)]
+  })
+}
+
 test "games that view and ask at once share the work, however the tasks interleave" with scenarios {
   var world = World.new(7)
   expected = world.view_lines("0 0 1", first_nine)

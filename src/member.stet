@@ -20,12 +20,17 @@ const chunks_per_batch = 60
 // stops sending would never have its work go on.
 const max_catch_up_time = 5s
 
+// How long a view's chunks give way to commands and calls. With no limit, a game that never stops
+// sending would never be shown them.
+const max_time_to_give_way = 200ms
+
 // However a connection ends, this is dropped, and that ends the game's calls and its view.
 pub unique type Member {
   pub readonly id: GameId,
   unsent: List<u8> = [],
   wait_ended_at: MonotonicTime? = none,  // It's none unless the game is behind.
   has_view: Bool = false,                // This spares other games the cost of looking.
+  giving_way_since: MonotonicTime? = none,
 } cleanup leave(id)
 
 pub fn Member.new() -> Member {
@@ -65,11 +70,26 @@ pub fn Member.look(edit self, edit connection: listener.Connection, sight: Sight
 
 // Sends the next few chunks of the view, if they're ready.
 pub fn Member.show_more(edit self, edit connection: listener.Connection) {
-  if not @has_view { return }
+  if not @has_view or @gives_way(edit connection) { return }
 
   // They go in one send, so that none is left over to follow a wait.
   update = shared_state.change(Shared, (state, _) => state.show(@id, chunks_per_batch))
   @send(edit connection, protocol.update_lines(update))
+}
+
+// A command that has arrived goes first, since it may be a new view. So does an urgent call, since
+// the view's chunks could keep a slow game behind, and then no job would start for that call.
+fn Member.gives_way(edit self, edit connection: listener.Connection) -> Bool {
+  // The next read may find that the game has left, so it's sent its replies first.
+  if not has_line(connection) { @flush(edit connection) }
+  take_in_next_line(edit connection)
+
+  now = Clock.monotonic()
+  since = @giving_way_since.take() else now
+  is_outranked =
+    has_line(connection) or shared_state.read(Shared, state => state.has_urgent_call(@id))
+  if is_outranked and now - since < max_time_to_give_way { @giving_way_since = since }
+  @giving_way_since is not none
 }
 
 // Call this before each read. A game that's behind catches up here, but only after the commands

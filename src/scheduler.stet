@@ -179,8 +179,12 @@ pub fn Scheduler.look(edit self, edit tx: Tx, id: GameId, sight: Sight?) -> Upda
 }
 
 // A game that's behind is shown nothing, since it may have sent a new view meanwhile.
-pub fn Scheduler.can_show(self, id: GameId) -> Bool {
+fn Scheduler.can_show(self, id: GameId) -> Bool {
   not @behind.has(id) and @games.at(id).view.can_show()
+}
+
+pub fn Scheduler.has_urgent_call(self, id: GameId) -> Bool {
+  @games.at(id).calls.first() is some(call) and call.is_urgent()
 }
 
 pub fn Scheduler.show(edit self, id: GameId, limit: Size) -> Update {
@@ -206,7 +210,10 @@ pub fn Scheduler.catch_up(edit self, edit tx: Tx, id: GameId) {
   }
 }
 
-pub fn Scheduler.has_answers(self, id: GameId) -> Bool { not @games.at(id).answers.is_empty() }
+// Whether a game's connection has to wake. A view that gives way to a call waits for its answer.
+pub fn Scheduler.has_news(self, id: GameId) -> Bool {
+  not @games.at(id).answers.is_empty() or (@can_show(id) and not @has_urgent_call(id))
+}
 
 pub fn Scheduler.take_answers(edit self, id: GameId) -> List<Answer> {
   // With `world.is_always_the_same`, a chunk's tiles don't depend on anything that came before.

@@ -39,10 +39,7 @@ pub fn handle_connection(edit connection: listener.Connection, seed: Seed) {
     line = connection.read_line_or(
       protocol.max_line_size,
       scheduler.answer_added_for(member.id),
-      () => shared_state.read(
-        Shared,
-        state => state.has_answers(member.id) or state.can_show(member.id),
-      ),
+      () => shared_state.read(Shared, state => state.has_news(member.id)),
     ) else continue
 
     // A bad line closes the connection, since the client may be speaking some other protocol.

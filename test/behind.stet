@@ -31,10 +31,7 @@ fn canceled_calls_are_not_built(port: net.Port) {
 
 // Returns the status, which has to show open calls and no work.
 fn expect_pause(edit bob: Laptop) -> Text {
-  _ = tasks.sleep(3s)
-  status = bob.status()
-  _ = tasks.sleep(1s)
-  if bob.status() != status or count_in(status, "running") != 0 { panic("work went on") }
+  status = bob.status_at_rest()
   if count_in(status, "calls") < 280 { panic("too few calls are open: {status}") }
   status
 }

@@ -77,6 +77,19 @@ pub fn Laptop.status(edit self) -> Text {
   @read_line()
 }
 
+// Returns the status, once no job is running and it has been the same for a second. That takes
+// three seconds, unless the machine is so busy that a game's buffers are still filling.
+pub fn Laptop.status_at_rest(edit self) -> Text {
+  _ = tasks.sleep(3s)
+  for _ in 0..30 {
+    status = @status()
+    _ = tasks.sleep(1s)
+    if @status() == status and count_in(status, "running") == 0 { return status }
+  }
+
+  panic("work went on")
+}
+
 pub fn count_in(status: Str, name: Str) -> Int {
   count = status.words().filter_map(word => word.strip_prefix("{name}=")).first()
   count?.to_int() else panic("not a status")

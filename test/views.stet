@@ -71,10 +71,9 @@ fn calls_rank_around_the_view(port: net.Port) {
   expect_all_done(edit ann, 29_810)
 }
 
-// A game that has read the largest view slowly for three seconds, with all its chunks in memory.
+// A game that has read the largest view slowly for three seconds.
 fn slow_viewer(port: net.Port) -> Laptop {
-  var ann = Laptop(port), bob = Laptop(port)
-  see_all(edit bob, 0, 0, 31)
+  var ann = Laptop(port)
   ann.send("view 0 0 31\n")
   for _ in 0..3 * 60 { _ = ann.read_slowly() }
   ann
@@ -97,13 +96,40 @@ fn a_new_view_comes_soon(port: net.Port) {
   expect_shown([ann.read_line()], [(100, 0)])
 }
 
+// If the view's chunks kept the game behind, no job would start for its calls.
+fn answers_come_soon(port: net.Port) {
+  var ann = slow_viewer(port)
+  places = List.filled_by(5, i => (1000 * (i + 1), 5000))
+  ann.ask(places)
+  var lines = List<Text>()
+  while lines.count(line => line.starts_with("chunk ")) < places.size {
+    lines.push(ann.read_slowly())
+    if lines.size == 1000 { panic("the answers waited behind 1,000 chunks") }
+  }
+}
+
+fn chunks_in_memory_hold_nothing_up(port: net.Port) {
+  var bob = Laptop(port)
+  see_all(edit bob, 0, 0, 31)
+  _ = tasks.all(() => a_new_view_comes_soon(port), () => answers_come_soon(port))
+}
+
+fn endless_commands_dont_stop_the_view(port: net.Port) {
+  var ann = Laptop(port)
+  ann.send("view 0 0 10\n")
+  expect_line(edit ann, "viewing 0 0 10")
+  socket = ann.socket.id()
+  commands = "cancel 0 0\n".repeat(1000)
+  tasks.cancel_when(
+    () => expect_shown(read_to_complete(edit ann, "0 0 10"), nearest_first(0, 0, 10)),
+    () => while Net.write(socket, commands) is :sent {},
+  )
+}
+
 fn only_the_last_view_is_built(port: net.Port) {
   var ann = Laptop(port), bob = Laptop(port)
   ann.send("view 0 0 31\n")
-  _ = tasks.sleep(3s)
-  status = bob.status()
-  _ = tasks.sleep(1s)
-  if bob.status() != status or count_in(status, "running") != 0 { panic("work went on") }
+  status = bob.status_at_rest()
   if count_in(status, "calls") <= 2000 { panic("too few chunks are missing: {status}") }
 
   ann.send(List.filled_by(50, i => "view {1000 * (i + 1)} 0 4\n").join(""))
@@ -158,15 +184,11 @@ fn a_class_repeats_its_views(port: net.Port) {
   expect_all_done(edit teacher, 45_540)
 }
 
-// The cases that mostly wait run side by side, each on a server of its own.
 fn main() {
   with_server(calls_rank_around_the_view)
-  _ = tasks.all(
-    () => with_server(a_new_view_comes_soon),
-    () => {
-      with_server(only_the_last_view_is_built)
-      with_server(dropped_pieces_are_still_held, ["--max-pieces", "10000"])
-      with_server(a_class_repeats_its_views)
-    },
-  )
+  with_server(chunks_in_memory_hold_nothing_up)
+  with_server(only_the_last_view_is_built)
+  with_server(dropped_pieces_are_still_held, ["--max-pieces", "10000"])
+  with_server(a_class_repeats_its_views)
+  with_server(endless_commands_dont_stop_the_view)
 }
