@@ -67,8 +67,8 @@ pub fn Game.is_waiting_for(self, chunk: Chunk) -> Bool { @calls.any(call => call
 
 // The chunk to work on first. It's none if the game has nothing left to build.
 pub fn Game.most_urgent(self) -> Chunk? {
-  call = @calls.first() else return @view.nearest_unbuilt()
-  if call.is_urgent() { call.chunk } else { @view.nearest_unbuilt() else call.chunk }
+  call = @calls.first() else return @view.unbuilt.first()
+  if call.is_urgent() { call.chunk } else { @view.unbuilt.first() else call.chunk }
 }
 
 pub fn Game.has_work(self) -> Bool { @most_urgent() is not none }

@@ -1,6 +1,7 @@
 // Where a game's student is: the chunks that the game holds, and those that it has yet to be shown.
 import ./game { Answer, Outcome }
 import ./geometry { Chunk, max_coordinate }
+import ./outcomes { Outcomes }
 import ./stages { Job }
 import ./workshop { Workshop }
 
@@ -34,36 +35,38 @@ fn Sight.missing_from(self, held: Set<Chunk>) -> List<Chunk> {
   chunks
 }
 
-// A chunk's outcome is kept here until the nearer ones have been shown, since the workshop may drop
-// its piece before then. It's none until the chunk is built or has failed.
-pub data Missing { chunk: Chunk, outcome: Outcome? }
-
 // What to send a game next: a `show` for each answer, and then `complete` if there's a sight.
 pub data Update { shown: List<Answer> = [], completed: Sight? = none }
 
+// Each missing chunk is either in `unbuilt` or in `ready`. Its outcome is kept until it's shown,
+// since the workshop may drop its piece first. The Frozen fields aren't copied when a chunk is
+// built.
 pub type View {
   pub readonly sight: Sight? = none,
-  pub readonly held: Set<Chunk> = Set(),
-  pub readonly missing: List<Missing> = [],  // the nearest first
+  held: Frozen<Set<Chunk>> = Frozen.of(Set()),
+  pub readonly missing: Frozen<List<Chunk>> = Frozen.of([]),  // the nearest first
+  pub readonly unbuilt: List<Chunk> = [],                     // in the same order
+  ready: Outcomes = Outcomes.new(),
 }
 
 pub fn View.off() -> View { View {} }
 
 // The view that replaces this one.
 pub fn View.moved_to(self, sight: Sight, workshop: Workshop) -> View {
-  var held = copy @held, outcomes = Map<Chunk, Outcome>()
+  var held = copy @held.value, unbuilt = List<Chunk>(), ready = Outcomes.new()
   held.retain(chunk => sight.keeps(chunk))
-  for each in @missing {
-    if each.outcome is some(outcome) { outcomes[each.chunk] = outcome }
+  missing = sight.missing_from(held)
+  for chunk in missing {
+    if @ready.get(chunk) is some(outcome) {
+      ready.put(chunk, outcome)
+    } else if workshop.piece(Job.last(chunk)) is some(piece) {
+      ready.put(chunk, :built(piece))
+    } else {
+      unbuilt.push(chunk)
+    }
   }
 
-  missing = sight.missing_from(held).map(chunk => Missing {
-    chunk,
-    outcome: outcomes.get(chunk)
-      else workshop.piece(Job.last(chunk)).map(piece => Outcome.built(piece)),
-  })
-
-  View { sight, held, missing }
+  View { sight, held: Frozen.of(held), missing: Frozen.of(missing), unbuilt, ready }
 }
 
 // The view's sight, if nothing is missing from it.
@@ -71,45 +74,40 @@ pub fn View.completed(self) -> Sight? {
   if @missing.is_empty() { @sight } else { none }
 }
 
-pub fn View.is_waiting_for(self, chunk: Chunk) -> Bool {
-  @missing.any(each => each.chunk == chunk and each.outcome is none)
-}
-
-pub fn View.nearest_unbuilt(self) -> Chunk? {
-  @missing.first_where(each => each.outcome is none)?.chunk
-}
+pub fn View.is_waiting_for(self, chunk: Chunk) -> Bool { @unbuilt.has(chunk) }
 
 // Finds a job that can start for the nearest chunk that has one, and returns both.
 pub fn View.find_job(self, workshop: Workshop, edit blocked: Set<Job>) -> (Chunk, Job)? {
-  for each in @missing {
-    if each.outcome is not none { continue }
-    job = workshop.find_job(Job.last(each.chunk), edit blocked) else continue
-    return (each.chunk, job)
+  for chunk in @unbuilt {
+    job = workshop.find_job(Job.last(chunk), edit blocked) else continue
+    return (chunk, job)
   }
 
   none
 }
 
 // Records a chunk's outcome, if the view is waiting for it.
-pub fn View.settle(edit self, chunk: Chunk, take outcome: Outcome) {
-  at = @missing.find_where(each => each.chunk == chunk and each.outcome is none) else return
-  @missing[at].outcome = outcome
+pub fn View.settle(edit self, chunk: Chunk, outcome: Outcome) {
+  at = @unbuilt.find(chunk) else return
+  _ = @unbuilt.remove(at)
+  @ready.put(chunk, outcome)
 }
 
 pub fn View.can_show(self) -> Bool {
-  @missing.first() is some(nearest) and nearest.outcome is not none
+  @missing.first() is some(nearest) and @ready.get(nearest) is not none
 }
 
 // Takes the nearest missing chunks, as far as they're ready. The game holds them from now on.
 pub fn View.show(edit self, limit: Size) -> Update {
   var shown = List<Answer>()
-  for each in @missing.first_items(limit) {
-    outcome = each.outcome else break
-    shown.push(Answer { chunk: each.chunk, outcome })
-    @held.add(each.chunk)
+  for chunk in @missing.first_items(limit) {
+    outcome = @ready.get(chunk) else break
+    shown.push(Answer { chunk, outcome })
+    @ready.remove(chunk)
+    @held.edit_value(held => { _ = held.add(chunk) })
   }
 
   if shown.is_empty() { return Update {} }
-  @missing.remove_range(0, shown.size)
+  @missing = Frozen.of(copy @missing[shown.size..])
   Update { shown, completed: @completed() }
 }

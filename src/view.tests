@@ -16,7 +16,7 @@ fn places_in(update: Update) -> List<Place> {
 // Moves the view, and returns all that it then shows.
 fn View.walk(edit self, x: Int, y: Int, radius: Radius) -> List<Place> {
   @look(x, y, radius)
-  for each in copy @missing { @settle(each.chunk, :failed) }
+  for chunk in copy @unbuilt { @settle(chunk, :failed) }
   update = @show(@missing.size)
   expect @completed() == sight_at(x, y, radius)
   places_in(update)
@@ -55,7 +55,7 @@ test "a view stops at the furthest chunk that a game can ask for" {
 test "a chunk that's ready waits for the nearer ones, and the last brings `complete`" {
   var view = View.off()
   view.look(0, 0, 1)
-  for each in copy view.missing[1..] { view.settle(each.chunk, :failed) }
+  for chunk in copy view.unbuilt[1..] { view.settle(chunk, :failed) }
   expect not view.can_show() and view.show(9) == Update {}
 
   view.settle(Chunk { x: 0, y: 0 }, :failed)

@@ -1,0 +1,21 @@
+// A map from chunks to their outcomes that's cheap to copy. Each change to a view copies it, while
+// every other game and worker waits, and a plain Map would count thousands of references each time.
+import ./game { Outcome }
+import ./geometry { Chunk }
+
+pub type Outcomes { rows: Map<Int, Frozen<Map<Int, Outcome>>> = Map() }  // by y, and then by x
+
+pub fn Outcomes.new() -> Outcomes { Outcomes {} }
+
+pub fn Outcomes.get(self, chunk: Chunk) -> Outcome? { (try @rows.get(chunk.y)).get(chunk.x) }
+
+pub fn Outcomes.put(edit self, chunk: Chunk, outcome: Outcome) {
+  @rows
+    .get_or_insert_by(chunk.y, () => Frozen.of(Map()))
+    .edit_value(row => { row[chunk.x] = outcome })
+}
+
+pub fn Outcomes.remove(edit self, chunk: Chunk) {
+  edit shared_row = @rows.get(chunk.y) else return
+  shared_row.edit_value(row => { _ = row.swap_remove(chunk.x) })
+}
