@@ -66,12 +66,48 @@ fn chunk_at(place: Place) -> Chunk { Chunk { x: 100 * place, y: 0 } }
 // Each test begins by building it, so it's sent at once.
 const home: Place = 0
 
+// What a game knows of its view, from the lines that it has read. Each view has a radius of 1.
+type Screen {
+  unconfirmed: List<Chunk?> = [],  // the views that it has sent, and read no `viewing` for
+  center: Chunk? = none,
+  held: List<Chunk> = [],
+  is_complete: Bool = true,
+}
+
+fn Screen.nearest_missing(self) -> Chunk? {
+  center = try @center
+  missing = center.within(1).filter(chunk => not @held.has(chunk))
+  missing.min_by(chunk => ((chunk.x - center.x).pow(2) + chunk.y.pow(2), chunk.y, chunk.x))
+}
+
+fn view_words(center: Chunk?) -> Text {
+  if center is some(chunk) { "{chunk.x} 0 1" } else { "off" }
+}
+
+fn Screen.read(edit self, line: Str) {
+  if line.starts_with("viewing ") {
+    center = @unconfirmed.remove(0)
+    expect line == "viewing {view_words(center)}"
+    @center = center
+    @held.retain(chunk => center is some(new) and new.within(2).has(chunk))
+    @is_complete = center is none
+  } else if @nearest_missing() is some(chunk) {
+    expect line.starts_with("show {chunk.x} {chunk.y} +")
+    @held.push(chunk)
+  } else {
+    expect line == "complete {view_words(@center)}" and not @is_complete
+    @is_complete = true
+  }
+}
+
 type Laptop {
   id: GameId,
   socket: net.Conn,
   input: List<u8> = [],
   wanted: Set<Chunk> = Set(),  // what it has asked for, and not canceled since
   owed: List<Text> = [],       // the place of each `get` whose answer it hasn't read
+  standing_at: Chunk? = none,  // the last view that it sent
+  screen: Screen = Screen {},
 }
 
 // Ids count up, so this is the one that the next connection gets.
@@ -104,12 +140,23 @@ fn Laptop.cancel(edit self, place: Place) {
   @send("cancel {chunk.x} 0\n")
 }
 
+fn Laptop.look(edit self, center: Chunk?) {
+  @standing_at = center
+  @screen.unconfirmed.push(center)
+  @send("view {view_words(center)}\n")
+}
+
+fn Laptop.wants(self, chunk: Chunk) -> Bool {
+  @wanted.has(chunk) or (@standing_at is some(center) and center.within(1).has(chunk))
+}
+
 // Reads until it has `count` lines, or the server has been silent for `patience`.
 fn Laptop.read(edit self, count: Int, patience: Duration) {
   for _ in 0..count {
     line = @read_line(patience) else return
     match line.words().list() {
       ["status", ..] => {}
+      ["viewing" | "show" | "complete", ..] => @screen.read(line)
       ["chunk" | "canceled" | "refused", x, "0", ..] =>
         _ = @owed.remove(@owed.find_where(each => each == x) else panic("an answer too many"))
       else => panic("not an answer")
@@ -134,7 +181,7 @@ fn Laptop.read_line(edit self, patience: Duration) -> Text? {
 // A chunk takes 430 jobs, so this is time enough for all the places.
 fn Laptop.expect_every_answer(edit self) {
   _ = jobs_during(() => @read(Int.max_value(), 2000 * job_time))
-  expect @owed == []
+  expect @owed == [] and @screen.unconfirmed == [] and @screen.is_complete
 }
 
 fn with_laptops(play: fn(edit List<Laptop>)) {
@@ -153,9 +200,13 @@ const many_statuses = 1300
 
 type Student = Int where 0 <= it < 2
 
+type Steps = Int where 0 <= it <= 3
+
 type Move =
   | ask(Place)
   | cancel(Place)
+  | view(Place, steps_east: Steps)
+  | view_off
   | ask_for_home_many_times
   | ask_for_status_many_times
   | read(lines: u8)
@@ -167,6 +218,8 @@ fn Laptop.play(edit self, move: Move, pause: Duration) -> List<Assignment> {
   match move {
     :ask(place) => @ask(place)
     :cancel(place) => @cancel(place)
+    :view(place, steps_east) => @look(Chunk { x: chunk_at(place).x + steps_east, y: 0 })
+    :view_off => @look(none)
     :ask_for_home_many_times => @ask(home, many_gets)
     :ask_for_status_many_times => @send("status\n".repeat(many_statuses))
     :read(count) => lines = count
@@ -194,7 +247,7 @@ test "no job is done for a canceled call, and each call is answered once, howeve
 
     for (student, move, pause) in moves {
       for job in laptops[student].play(move, pause * job_time) {
-        expect laptops.any(laptop => laptop.id == job.game and laptop.wanted.has(job.chunk))
+        expect laptops.any(laptop => laptop.id == job.game and laptop.wants(job.chunk))
       }
     }
 
@@ -222,6 +275,25 @@ test "the commands that a game sent while it was behind are carried out before i
     jobs = jobs_during(() => ann.read(Int.max_value(), 1s))
     expect jobs.map(job => job.chunk) == List.filled(430, chunk_at(2))
     expect ann.owed == []
+  })
+}
+
+test "a game that catches up is only shown, and only has work done for, the last view that it sent"
+    with scenarios {
+  with_laptops(laptops => {
+    edit ann = laptops[0]
+    ann.ask(home, many_gets)
+    scenarios.wait(1s)
+    ann.look(chunk_at(home))
+    ann.send("priority 100 0 1\n".repeat(3000))
+    ann.look(chunk_at(1))
+    ann.look(chunk_at(2))
+    ann.read(many_gets, 1s)
+    lines = List.filled_by(3, _ => ann.read_line(1s))
+    expect lines == ["viewing 0 0 1", "viewing 100 0 1", "viewing 200 0 1"]
+
+    jobs = jobs_during(() => scenarios.wait(1000 * job_time))
+    expect jobs.size == 630 and jobs.all(job => ann.wants(job.chunk))
   })
 }
 
