@@ -198,8 +198,11 @@ test "a new view doesn't wait behind the old one's chunks, even if they're in me
   with_server(() => {
     connect("ann")
     expect send("ann", "view 0 0 1\n").size == 11
-    lines = send("ann", "view off\nview 0 0 1\ncancel 0 0\nview 1 1 0\n")
-    expect lines == ["viewing off", "viewing 0 0 1"] + world.view_lines("1 1 0", [(1, 1)])
+    expect send("ann", "cancel 0 0\nview off\n") == ["viewing off"]
+    wait(1s)  // No time that passes with nothing to show counts as giving way.
+
+    lines = send("ann", "view 0 0 1\ncancel 0 0\nview 1 1 0\n")
+    expect lines == ["viewing 0 0 1"] + world.view_lines("1 1 0", [(1, 1)])
   })
 }
 

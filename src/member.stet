@@ -70,7 +70,12 @@ pub fn Member.look(edit self, edit connection: listener.Connection, sight: Sight
 
 // Sends the next few chunks of the view, if they're ready.
 pub fn Member.show_more(edit self, edit connection: listener.Connection) {
-  if not @has_view or @gives_way(edit connection) { return }
+  if not (@has_view and shared_state.read(Shared, state => state.can_show(@id))) {
+    @giving_way_since = none
+    return
+  }
+
+  if @gives_way(edit connection) { return }
 
   // They go in one send, so that none is left over to follow a wait.
   update = shared_state.change(Shared, (state, _) => state.show(@id, chunks_per_batch))

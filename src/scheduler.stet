@@ -179,7 +179,7 @@ pub fn Scheduler.look(edit self, edit tx: Tx, id: GameId, sight: Sight?) -> Upda
 }
 
 // A game that's behind is shown nothing, since it may have sent a new view meanwhile.
-fn Scheduler.can_show(self, id: GameId) -> Bool {
+pub fn Scheduler.can_show(self, id: GameId) -> Bool {
   not @behind.has(id) and @games.at(id).view.can_show()
 }
 
