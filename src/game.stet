@@ -73,8 +73,45 @@ pub fn Game.most_urgent(self) -> Chunk? {
 
 pub fn Game.has_work(self) -> Bool { @most_urgent() is not none }
 
+// Whether it has a call open for `chunk`, or its view is waiting for it.
+pub spec fn Game.needs(self, chunk: Chunk) -> Bool {
+  @is_waiting_for(chunk) or @view.is_waiting_for(chunk)
+}
+
+// Whether a call or the view wants `a` more urgently than any of them wants `b`.
+pub spec fn Game.ranks_above(self, a: Chunk, b: Chunk) -> Bool {
+  (any call in @calls {
+    call.chunk == a
+      and (every other in @calls {
+        if other.chunk == b { call.priority > other.priority }
+      })
+      and (call.priority >= 0 or not @view.is_waiting_for(b))
+  })
+    or (@view.is_waiting_for(a)
+      and (every other in @calls {
+        if other.chunk == b { other.priority < 0 }
+      })
+      and (@view.is_nearer(a, b) or not @view.is_waiting_for(b)))
+}
+
 // Finds a job that can start for the most urgent chunk that has one, and returns both.
 pub fn Game.find_job(self, workshop: Workshop, edit blocked: Set<Job>) -> (Chunk, Job)? {
+  proved require every job in blocked { workshop.has_no_work_for(job) }
+  claim every job in blocked { workshop.has_no_work_for(job) }
+  claim if result is some((chunk, job)) {
+    @needs(chunk) and workshop.lacks(Job.last(chunk), job) and workshop.can_start(job)
+  }
+
+  claim every other: Chunk {
+    if result is none and @needs(other) { workshop.has_no_work_for(Job.last(other)) }
+  }
+
+  claim every other: Chunk {
+    if result is some((chunk, _)) and @ranks_above(other, chunk) {
+      workshop.has_no_work_for(Job.last(other))
+    }
+  }
+
   urgent_count = @calls.find_where(call => not call.is_urgent()) else @calls.size
   find_job_for(@calls[..urgent_count], workshop, edit blocked)
     else @view.find_job(workshop, edit blocked)
@@ -82,6 +119,8 @@ pub fn Game.find_job(self, workshop: Workshop, edit blocked: Set<Job>) -> (Chunk
 }
 
 fn find_job_for(calls: [Call], workshop: Workshop, edit blocked: Set<Job>) -> (Chunk, Job)? {
+  proved require every job in blocked { workshop.has_no_work_for(job) }
+
   for at, call in calls {
     invariant every earlier in calls[..at] { workshop.has_no_work_for(Job.last(earlier.chunk)) }
 

@@ -137,9 +137,17 @@ pub spec fn Chunk.is_within(self, radius: Int, other: Chunk) -> Bool {
   @x - radius <= other.x <= @x + radius and @y - radius <= other.y <= @y + radius
 }
 
+// Whether this comes before `other`, row by row from the north-west.
+pub spec fn Chunk.precedes(self, other: Chunk) -> Bool {
+  @y < other.y or @y == other.y and @x < other.x
+}
+
 // The chunks that are at most `radius` steps away, including diagonal steps and this chunk.
 pub fn Chunk.within(self, radius: Size) -> List<Chunk> {
   claim every chunk: Chunk { result.has(chunk) == @is_within(radius, chunk) }
+  claim every i in 0..result.size {
+    every j in 0..i { result[j].precedes(result[i]) }
+  }
 
   var chunks = List<Chunk>()
   for y in @y - radius..@y + radius + 1 {

@@ -10,12 +10,20 @@ pub fn Outcomes.new() -> Outcomes { Outcomes {} }
 pub fn Outcomes.get(self, chunk: Chunk) -> Outcome? { (try @rows.get(chunk.y)).get(chunk.x) }
 
 pub fn Outcomes.put(edit self, chunk: Chunk, outcome: Outcome) {
+  claim every other: Chunk {
+    identical(@get(other), if other == chunk { some(outcome) } else { (old self).get(other) })
+  }
+
   @rows
     .get_or_insert_by(chunk.y, () => Frozen.of(Map()))
     .edit_value(row => { row[chunk.x] = outcome })
 }
 
 pub fn Outcomes.remove(edit self, chunk: Chunk) {
+  claim every other: Chunk {
+    identical(@get(other), if other == chunk { none } else { (old self).get(other) })
+  }
+
   edit shared_row = @rows.get(chunk.y) else return
   shared_row.edit_value(row => { _ = row.swap_remove(chunk.x) })
 }

@@ -73,6 +73,11 @@ pub fn update_lines(update: Update) -> List<u8> {
 }
 
 fn show_line(answer: Answer) -> List<u8> {
+  claim if answer.outcome is :built(piece) and piece is :tiles(drawn) {
+    result
+      == "show {answer.chunk.x} {answer.chunk.y} ".bytes + drawn.cells.map(tiles.symbol) + ['\n']
+  }
+
   place = "{answer.chunk.x} {answer.chunk.y}"
   match answer.outcome {
     :built(piece) => concat(["show {place} ", piece.finished_tiles().cells.map(tiles.symbol), "\n"])

@@ -61,9 +61,11 @@ pub type Scheduler {
   next_id: Int = 0,
   jobs_started: Int = 0,
 }
-  // A call is answered with the piece of its own chunk.
+  // A call is answered, and a view is shown, with the piece of its own chunk.
   claim every id: GameId {
-    if @games.get(id) is some(game) { are_true(game.answers, @workshop.seed) }
+    if @games.get(id) is some(game) {
+      are_true(game.answers, @workshop.seed) and game.view.is_true_of(@workshop.seed)
+    }
   }
 
   // No id is given to two games.
@@ -113,6 +115,10 @@ spec fn Scheduler.has_same_games_but(self, id: GameId, before: Scheduler) -> Boo
   }
 }
 
+spec fn Scheduler.has_same_views(self, before: Scheduler) -> Bool {
+  every id: GameId { identical(@games.get(id)?.view, before.games.get(id)?.view) }
+}
+
 pub fn Scheduler.join(edit self) -> GameId {
   claim not (old @games).has(result) and @has_same_games_but(result, old self)
 
@@ -132,7 +138,7 @@ pub fn Scheduler.leave(edit self, id: GameId) {
 }
 
 pub fn Scheduler.request(edit self, edit tx: Tx, id: GameId, call: Call) {
-  claim @has_same_games_but(id, old self)
+  claim @has_same_games_but(id, old self) and @has_same_views(old self)
 
   edit game = @games.at_to_edit(id)
   game.request(call, @workshop.piece(Job.last(call.chunk)))
@@ -143,7 +149,7 @@ pub fn Scheduler.request(edit self, edit tx: Tx, id: GameId, call: Call) {
 }
 
 pub fn Scheduler.reprioritize(edit self, id: GameId, call: Call) {
-  claim @has_same_games_but(id, old self)
+  claim @has_same_games_but(id, old self) and @has_same_views(old self)
   claim if (old @games).get(id) is some(was) and was.is_waiting_for(call.chunk) {
     @games.get(id) is some(game) and game.calls.has(call)
   }
@@ -152,7 +158,7 @@ pub fn Scheduler.reprioritize(edit self, id: GameId, call: Call) {
 }
 
 pub fn Scheduler.cancel(edit self, edit tx: Tx, id: GameId, chunk: Chunk) {
-  claim @has_same_games_but(id, old self)
+  claim @has_same_games_but(id, old self) and @has_same_views(old self)
 
   // It ends that call, and none of the game's others.
   claim if (old @games).get(id) is some(was) {
@@ -166,6 +172,19 @@ pub fn Scheduler.cancel(edit self, edit tx: Tx, id: GameId, chunk: Chunk) {
 
 // Replaces a game's view, or with none, ends it. The update says whether it's complete already.
 pub fn Scheduler.look(edit self, edit tx: Tx, id: GameId, sight: Sight?) -> Update {
+  claim @has_same_games_but(id, old self)
+  claim (old @games).get(id) is some(was)
+    and @games.get(id) is some(game)
+    and game.view.follows(was.view, sight)
+    and game.view.is_completed_by(result)
+    and result.shown.is_empty()
+    and game.calls == was.calls
+    and identical(game.answers, was.answers)
+
+  // No game loses its place in line, and the turn's count goes on.
+  claim @turns.line == old @turns.line or @turns.line == old @turns.line + [id]
+  claim @turns.jobs_this_turn == old @turns.jobs_this_turn
+
   edit game = @games.at_to_edit(id)
   game.look(sight, @workshop)
 
@@ -188,6 +207,18 @@ pub fn Scheduler.has_urgent_call(self, id: GameId) -> Bool {
 }
 
 pub fn Scheduler.show(edit self, id: GameId, limit: Size) -> Update {
+  claim are_true(result.shown, @workshop.seed) and @has_same_games_but(id, old self)
+  claim if @behind.has(id) { result.shown.is_empty() }
+  claim if (old @games).get(id) is some(was) {
+    @games.get(id) is some(game)
+      and game.view.has_shown(was.view, result)
+      and if result.shown.is_empty() {
+        result.completed is none
+      } else {
+        game.view.is_completed_by(result)
+      }
+  }
+
   if @can_show(id) { @games.at_to_edit(id).show(limit) } else { Update {} }
 }
 
@@ -257,7 +288,9 @@ pub fn Assignment.build(self) -> Frozen<Piece> {
 
 spec fn Scheduler.has_no_work_for(self, id: GameId) -> Bool {
   if @games.get(id) is some(game) {
-    every call in game.calls { @workshop.has_no_work_for(Job.last(call.chunk)) }
+    every chunk: Chunk {
+      if game.needs(chunk) { @workshop.has_no_work_for(Job.last(chunk)) }
+    }
   }
 }
 
@@ -268,7 +301,7 @@ pub fn Scheduler.start_job(edit self) -> Assignment? {
   // Work is only started for an open call or a view that can't do without it.
   claim if result is some(started) {
     (old @games).get(started.game) is some(game)
-      and (game.is_waiting_for(started.chunk) or game.view.is_waiting_for(started.chunk))
+      and game.needs(started.chunk)
       and (old @workshop).lacks(Job.last(started.chunk), started.job)
   }
 
@@ -278,16 +311,10 @@ pub fn Scheduler.start_job(edit self) -> Assignment? {
     if result is none and not @behind.has(id) { @has_no_work_for(id) }
   }
 
-  // None of that game's more urgent calls could have used the worker.
+  // None of that game's more urgent chunks could have used the worker.
   claim if result is some(started) and (old @games).get(started.game) is some(game) {
-    every served in game.calls {
-      every call in game.calls {
-        if served.chunk == started.chunk
-            and call.priority > served.priority
-            and (call.priority >= 0 or not game.view.is_waiting_for(started.chunk)) {
-          (old @workshop).has_no_work_for(Job.last(call.chunk))
-        }
-      }
+    every other: Chunk {
+      if game.ranks_above(other, started.chunk) { (old @workshop).has_no_work_for(Job.last(other)) }
     }
   }
 
@@ -313,11 +340,9 @@ pub fn Scheduler.finish_job(edit self, edit tx: Tx, done: Assignment, piece: Fro
   require done.seed == @workshop.seed
   proved require is_piece_of(done.seed, done.job, piece)
 
-  // A chunk answers every call for it, even of a game that's behind.
+  // A chunk reaches every call and view that's waiting for it, even of a game that's behind.
   claim every id: GameId {
-    if done.job.stage is :tiles and @games.get(id) is some(game) {
-      not game.is_waiting_for(done.job.chunk)
-    }
+    if done.job.stage is :tiles and @games.get(id) is some(game) { not game.needs(done.job.chunk) }
   }
 
   job = done.job
@@ -328,7 +353,7 @@ pub fn Scheduler.finish_job(edit self, edit tx: Tx, done: Assignment, piece: Fro
   ids = @turns.line + @behind
   for at, id in ids {
     invariant every other: GameId {
-      if @games.get(other) is some(game) and game.is_waiting_for(job.chunk) { ids[at..].has(other) }
+      if @games.get(other) is some(game) and game.needs(job.chunk) { ids[at..].has(other) }
     }
 
     @answer(edit tx, id, job.chunk, :built(piece))
