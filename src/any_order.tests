@@ -267,17 +267,28 @@ fn Trial.missing_inputs(self, job: Job) -> List<Job> {
 
 fn Trial.is_running(self, job: Job) -> Bool { @running.any(assignment => assignment.job == job) }
 
+fn expect_every_answer(steps: [Step]) {
+  var trial = Trial.new()
+  for step in steps { trial.take_step(step) }
+  for student in Student.all { trial.take_step(:catch_up(student)) }
+
+  // With so few pieces, a view's chunks share little work, so each is allowed about one turn.
+  unbuilt = trial.views.sum(model => model.unbuilt().size)
+  for _ in 0..10 + 4 * unbuilt { trial.take_step(:work(255, 0)) }
+  for student in Student.all { trial.take_step(:show(student, 255)) }
+  expect trial.scheduler.status().open_calls == 0 and trial.calls.is_empty()
+}
+
 type Steps = List<Step> where it.size <= 12
 
 test "only needed work starts, the most urgent first, and each call gets one answer" (
   steps: Steps,
 ) {
-  var trial = Trial.new()
-  for step in steps { trial.take_step(step) }
-  for student in Student.all { trial.take_step(:catch_up(student)) }
-  for _ in 0..10 { trial.take_step(:work(255, 0)) }
-  for student in Student.all { trial.take_step(:show(student, 255)) }
-  expect trial.scheduler.status().open_calls == 0 and trial.calls.is_empty()
+  expect_every_answer(steps)
+}
+
+test "views get complete even if they push each other's pieces out of memory" {
+  expect_every_answer([:get(:ann, :far, 0), :view(:ann, :home, 1), :view(:bob, :nearby, 1)])
 }
 
 test "real tiles are the same in any order, even when pieces are dropped and rebuilt" {
