@@ -112,7 +112,7 @@ pub fn Game.find_job(self, workshop: Workshop, edit blocked: Set<Job>) -> (Chunk
     }
   }
 
-  urgent_count = @calls.find_where(call => not call.is_urgent()) else @calls.size
+  urgent_count = @calls.partition_point(call => call.is_urgent())
   find_job_for(@calls[..urgent_count], workshop, edit blocked)
     else @view.find_job(workshop, edit blocked)
     else find_job_for(@calls[urgent_count..], workshop, edit blocked)
