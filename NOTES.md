@@ -22,7 +22,7 @@ None.
 - Priorities count only within a game.
 - A job in progress is finished and kept, even if no call or view needs it any more.
 - Among a game's calls of equal priority, the one that has had that priority longest goes first.
-- Priority decides what's worked on, and not the order of answers. A chunk that's in memory is sent at once, and spare workers may finish a less urgent one first.
+- Priority decides what's worked on, and not the order of answers. A call for a chunk that's in memory is answered at once, and spare workers may finish a less urgent one first.
 - A game's turn also ends after 1,000 jobs without its most urgent chunk, however its view moves meanwhile.
 - A game whose new view, or `view off`, leaves it nothing to build keeps its place in the line until its turn comes. If it still has nothing to build then, it leaves the line.
 - A view's chunks give way to the game's commands that have arrived, and to its open calls of priority 0 or more, even if the chunks are in memory. After 200 ms of that, the next command or answer is followed by up to 60 chunks, so a game that never stops sending is still shown its view.
