@@ -1,7 +1,7 @@
 # Notes
 
 ## Open questions
-None.
+- How far ahead should the leader go? If its work always went first, a leader that never stops asking would hold up everyone else for ever, against rules 6 and 12. So the other games still get a turn between its turns, which rule 15 allows.
 
 ## Rules that must always hold
 1. I see the same tiles as everyone else with this seed, whatever any of us asked for, reordered or canceled before.
@@ -17,6 +17,9 @@ None.
 11. Every chunk that I'm shown is the nearest one missing from my view, and `complete` comes only when none is missing.
 12. If I stand still and keep reading, my view gets complete, whatever other games do.
 13. No work starts for a place that I've left, once the server has read my new view, unless something else needs it.
+14. There's never more than one leader.
+15. While I lead and keep up with my reading, my most urgent chunk waits for one other game's turn at most.
+16. Taking or giving up the lead loses none of my calls, and leaves my view as it was.
 
 ## Other rules
 - Priorities count only within a game.
@@ -25,6 +28,9 @@ None.
 - Priority decides what's worked on, and not the order of answers. A call for a chunk that's in memory is answered at once, and spare workers may finish a less urgent one first.
 - A game's turn also ends after 1,000 jobs without its most urgent chunk, however its view moves meanwhile.
 - A game whose new view, or `view off`, leaves it nothing to build keeps its place in the line until its turn comes. If it still has nothing to build then, it leaves the line.
+- The leader gets an extra turn whenever another game's turn ends, and can save up one. It takes that as soon as it has work, even partway through another game's turn, which then carries on.
+- An extra turn ends with the leader's most urgent chunk, or after 1,000 jobs for whichever chunk was its most urgent. Jobs that spare workers do for its other chunks don't count.
+- Taking or giving up the lead moves nobody in the line, and brings no new extra turn, so games can't hold up the others by passing the lead around.
 - A view's chunks give way to the game's commands that have arrived, and to its open calls of priority 0 or more, even if the chunks are in memory. After 200 ms of that, the next command or answer is followed by up to 60 chunks, so a game that never stops sending is still shown its view.
 - A view with nothing missing gets `complete` straight after `viewing`, even if the game is behind or its next view has already arrived.
 - A missing chunk that has been built is kept for its view until it's shown or leaves the view, beyond `--max-pieces`. It counts in `calls` until then.
