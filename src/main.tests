@@ -245,6 +245,52 @@ test "the work for a view stops when it's turned off, or its connection ends" wi
   })
 }
 
+test "one game leads at a time, and only it can give up the lead" with scenarios {
+  with_server(() => {
+    for game in ["ann", "bob", "cy"] { connect(game) }
+    expect send("ann", "lead on\nlead on\n") == ["leading on", "leading on"]
+    expect send("bob", "lead on\nlead off\nlead on\n")
+      == ["leading taken", "leading off", "leading taken"]
+    expect send("ann", "lead off\n") == ["leading off"]
+    expect send("cy", "lead on\n") == ["leading on"]
+  })
+}
+
+test "of the games that ask for the lead at once, just one gets it" with scenarios {
+  with_server(() => {
+    for i in 0..3 { connect("game-{i}") }
+    replies = simulate(only: [], () => tasks.map_index(3, i => send("game-{i}", "lead on\n")))
+    expect replies.sorted() == [["leading on"], ["leading taken"], ["leading taken"]]
+  })
+}
+
+test "the lead ends with its connection, and passes to nobody" with scenarios {
+  with_server(() => {
+    connect("ann")
+    connect("bob")
+    expect send("ann", "lead on\n") == ["leading on"]
+    expect send("bob", "lead on\n") == ["leading taken"]
+    expect send("ann", "quit\n") == ["bye bad-command"]
+    expect game_count("bob") == 1
+
+    connect("cy")
+    expect send("cy", "lead on\n") == ["leading on"]
+  })
+}
+
+test "taking and giving up the lead leave a game's view and calls as they were" with scenarios {
+  var world = World.new(7)
+  with_server(() => {
+    connect("ann")
+    expect send("ann", "lead on\nview 0 0 1\n")
+      == ["leading on"] + world.view_lines("0 0 1", first_nine)
+    expect send("ann", "lead off\nview 0 0 1\n") == ["leading off"] + world.view_lines("0 0 1", [])
+    expect send("ann", "status\n") == ["status games=1 calls=0 running=0 started=630 pieces=630"]
+    expect send("ann", "get 50 0\nlead on\nlead off\n")
+      == ["leading on", "leading off", world.line(50, 0)]
+  })
+}
+
 test "a bad or overlong line closes the connection" with scenarios {
   line = each(
     "dig 0 0",
@@ -253,6 +299,11 @@ test "a bad or overlong line closes the connection" with scenarios {
     "view 0 0 -1",
     "view 0 0",
     "view 1000000000000001 0 0",
+    "lead",
+    "lead ON",
+    "lead 1",
+    "lead on 1",
+    "lead off 1",
   )
 
   with_server(() => {

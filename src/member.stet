@@ -24,7 +24,7 @@ const max_catch_up_time = 5s
 // sending would never be shown them.
 const max_time_to_give_way = 200ms
 
-// However a connection ends, this is dropped, and that ends the game's calls and its view.
+// However a connection ends, this is dropped, and that ends the game's calls, view and lead.
 pub unique type Member {
   pub readonly id: GameId,
   unsent: List<u8> = [],

@@ -8,7 +8,14 @@ import ./view { Radius, Sight, Update }
 
 pub const max_line_size = 256
 
-pub type Command = get(Call) | priority(Call) | cancel(Chunk) | view(Sight?) | status
+pub type Command =
+  | get(Call)
+  | priority(Call)
+  | cancel(Chunk)
+  | view(Sight?)
+  | lead_on
+  | lead_off
+  | status
 
 pub fn parse_command(line: [u8]) -> Command? {
   match (try line.utf8()).words().list() {
@@ -18,6 +25,8 @@ pub fn parse_command(line: [u8]) -> Command? {
     ["cancel", x, y] => :cancel(try parse_chunk(x, y))
     ["view", x, y, radius] => :view(try parse_sight(x, y, radius))
     ["view", "off"] => :view(none)
+    ["lead", "on"] => :lead_on
+    ["lead", "off"] => :lead_off
     ["status"] => :status
     else => none
   }
@@ -86,6 +95,12 @@ fn show_line(answer: Answer) -> List<u8> {
   }
 }
 
+pub fn lead_on_line(is_leader: Bool) -> Str {
+  if is_leader { "leading on\n" } else { "leading taken\n" }
+}
+
+pub const lead_off_line = "leading off\n"
+
 pub fn status_line(status: Status) -> Text {
   "status games={status.games} calls={status.open_calls} running={status.jobs_running}"
     + " started={status.jobs_started} pieces={status.pieces}\n"
@@ -99,6 +114,8 @@ test "each command is read" {
   expect parse_command("cancel -3 4") == :cancel(chunk)
   expect parse_command("view -3 4 31") == :view(Sight { center: chunk, radius: 31 })
   expect parse_command("view off") == :view(none)
+  expect parse_command("lead on") == :lead_on
+  expect parse_command("lead off") == :lead_off
   expect parse_command("status") == :status
 }
 

@@ -26,7 +26,7 @@ pub type GameId = distinct Int
 pub fn answer_added_for(id: GameId) -> tasks.Notify { answer_added.derive(Int(id)) }
 
 // The games that are in line for the workers. It's the first's turn.
-type Turns { line: List<GameId> = [], jobs_this_turn: Int = 0 }
+type Turns { line: List<GameId> = [], jobs_this_turn: Int = 0, leader: GameId? = none }
 
 // A game that's in line already keeps its place.
 fn Turns.add(edit self, id: GameId) { _ = @line.push_unique(id) }
@@ -128,13 +128,24 @@ pub fn Scheduler.join(edit self) -> GameId {
   id
 }
 
-// Forgets a game, along with its calls and its view.
+// Forgets a game, along with its calls, its view and its lead.
 pub fn Scheduler.leave(edit self, id: GameId) {
   claim not @games.has(id) and @has_same_games_but(id, old self)
 
+  @give_up_lead(id)
   @games.remove(id)
   @behind.retain(other => other != id)
   @turns.remove(id)
+}
+
+// Makes a game the leader, unless another is. Returns whether it leads.
+pub fn Scheduler.take_lead(edit self, id: GameId) -> Bool {
+  if @turns.leader is none { @turns.leader = id }
+  @turns.leader == id
+}
+
+pub fn Scheduler.give_up_lead(edit self, id: GameId) {
+  if @turns.leader == id { @turns.leader = none }
 }
 
 pub fn Scheduler.request(edit self, edit tx: Tx, id: GameId, call: Call) {

@@ -58,6 +58,14 @@ fn run_command(edit connection: listener.Connection, edit member: Member, comman
     :priority(call) => shared_state.change(Shared, (state, _) => state.reprioritize(id, call))
     :cancel(chunk) => shared_state.change(Shared, (state, tx) => state.cancel(edit tx, id, chunk))
     :view(sight) => member.look(edit connection, sight)
+    :lead_on => {
+      is_leader = shared_state.change(Shared, (state, _) => state.take_lead(id))
+      member.send(edit connection, protocol.lead_on_line(is_leader))
+    }
+    :lead_off => {
+      shared_state.change(Shared, (state, _) => state.give_up_lead(id))
+      member.send(edit connection, protocol.lead_off_line)
+    }
     :status => {
       status = shared_state.read(Shared, Scheduler.status)
       member.send(edit connection, protocol.status_line(status))
