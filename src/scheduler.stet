@@ -26,13 +26,36 @@ pub type GameId = distinct Int
 pub fn answer_added_for(id: GameId) -> tasks.Notify { answer_added.derive(Int(id)) }
 
 // The games that are in line for the workers. It's the first's turn.
-type Turns { line: List<GameId> = [], jobs_this_turn: Int = 0, leader: GameId? = none }
+//
+// The leader has its place in line like any other, and an extra turn after each other game's. If it
+// always went first, or if taking the lead moved it up the line, the others could wait for ever.
+type Turns {
+  line: List<GameId> = [],
+  jobs_this_turn: Int = 0,
+  leader: GameId? = none,
+  extra_jobs_left: Size = max_jobs_per_turn,  // in the extra turn, whoever leads
+}
+
+// The line, in the order that a free worker tries it. The leader is first during its extra turn,
+// and otherwise no later than second.
+fn Turns.serving_order(self) -> List<GameId> {
+  var order = @line
+  if @leader is some(leader) and order.find(leader) is some(at) and at > 0 {
+    order.insert(if @extra_jobs_left > 0 { 0 } else { 1 }, order.remove(at))
+  }
+
+  order
+}
 
 // A game that's in line already keeps its place.
 fn Turns.add(edit self, id: GameId) { _ = @line.push_unique(id) }
 
 fn Turns.remove(edit self, id: GameId) {
-  if @line.first() == id { @jobs_this_turn = 0 }
+  if @line.first() == id {
+    @jobs_this_turn = 0
+    if @leader != id { @extra_jobs_left = max_jobs_per_turn }
+  }
+
   @line.retain(other => other != id)
 }
 
@@ -45,12 +68,19 @@ fn Turns.end_turn(edit self, id: GameId) {
   @add(id)
 }
 
-fn Turns.count_job(edit self, id: GameId) {
+// Only jobs for the most urgent chunk use up an extra turn. Otherwise spare workers could do so
+// while that chunk waits for a slow job, and it would have to wait for a second game's turn.
+fn Turns.count_job(edit self, id: GameId, is_most_urgent: Bool) {
   claim every other: GameId { @line.has(other) == (old @line).has(other) }
 
+  if @leader == id and is_most_urgent and @extra_jobs_left > 0 { @extra_jobs_left -= 1 }
   if @line.first() != id { return }
   @jobs_this_turn += 1
   if @jobs_this_turn == max_jobs_per_turn { @end_turn(id) }
+}
+
+fn Turns.end_extra_turn(edit self, id: GameId) {
+  if @leader == id { @extra_jobs_left = 0 }
 }
 
 pub type Scheduler {
@@ -334,12 +364,14 @@ pub fn Scheduler.start_job(edit self) -> Assignment? {
   }
 
   var blocked = Set<Job>()
-  for place, id in @turns.line {
-    invariant every earlier in @turns.line[..place] { @has_no_work_for(earlier) }
+  order = @turns.serving_order()
+  for place, id in order {
+    invariant every earlier in order[..place] { @has_no_work_for(earlier) }
 
-    (chunk, job) = @games.at(id).find_job(@workshop, edit blocked) else continue
+    game = @games.at(id)
+    (chunk, job) = game.find_job(@workshop, edit blocked) else continue
     @jobs_started += 1
-    @turns.count_job(id)
+    @turns.count_job(id, is_most_urgent: game.most_urgent() == chunk)
     inputs = @workshop.start(job)
     return Assignment { seed: @workshop.seed, job, inputs, game: id, chunk }
   }
@@ -392,13 +424,11 @@ fn Scheduler.answer(edit self, edit tx: Tx, id: GameId, chunk: Chunk, outcome: O
   edit game = @games.at_to_edit(id)
 
   // A less urgent chunk may come from another game's work, so it doesn't use up a turn.
-  was_most_urgent = game.most_urgent() == chunk
+  ends_turn = outcome is :built(_) and game.most_urgent() == chunk
   if is_for_view { game.settle_view(chunk, outcome) }
   game.close(chunk, outcome)
   tx.wake_all(answer_added_for(id))
-  if not game.has_work() {
-    @turns.remove(id)
-  } else if outcome is :built(_) and was_most_urgent {
-    @turns.end_turn(id)
-  }
+  if not game.has_work() { @turns.remove(id) } else if ends_turn { @turns.end_turn(id) }
+
+  if ends_turn { @turns.end_extra_turn(id) }
 }

@@ -1,4 +1,5 @@
 // These tests are about which jobs run, so their pieces are stand-ins.
+import arrays
 import random
 import ./view { Radius }
 
@@ -305,6 +306,123 @@ test "a game with nothing left to build gives up its turn when that comes" {
   [bob, cat] = [100, 200].map(y => scheduler.join_with_calls(y)) else panic("two games")
   scheduler.stand_at(ann, none)
   expect scheduler.next_served(1001) == List.filled(1000, bob) + [cat]
+}
+
+// Four games with calls that share no work. The last in line leads.
+fn Scheduler.join_class_with_leader(edit self) -> [GameId; 4] {
+  ids = arrays.map([0, 100, 200, 300], y => @join_with_calls(y))
+  expect @take_lead(ids[3])
+  ids
+}
+
+// Whose each of the next chunks is, with one worker.
+fn Scheduler.next_built_for(edit self, count: Size) -> List<GameId> {
+  var games = List<GameId>()
+  while games.size < count {
+    assignment = @start_job() else panic("no job")
+    @finish(assignment)
+    if assignment.job.stage is :tiles { games.push(assignment.game) }
+  }
+
+  games
+}
+
+test "the leader has a turn after each other game's, until it gives up the lead" {
+  var scheduler = empty_scheduler()
+  [ann, bob, cat, leader] = scheduler.join_class_with_leader()
+  for x in 3..9 {
+    scheduler.ask(leader, Chunk { x: 100 * x, y: 300 }, priority: -9)
+  }
+
+  expect scheduler.next_built_for(8) == [leader, ann, leader, bob, leader, cat, leader, ann]
+
+  scheduler.give_up_lead(leader)
+  expect scheduler.next_built_for(4) == [bob, cat, leader, ann]
+}
+
+test "a leader's view goes ahead too, and a turn that it interrupts carries on" {
+  var scheduler = empty_scheduler()
+  [ann, bob] = [100, 200].map(y => scheduler.join_with_calls(y)) else panic("two games")
+  leader = scheduler.join()
+  expect scheduler.take_lead(leader)
+  expect scheduler.next_served(700) == List.filled(700, ann)
+
+  scheduler.stand_at(leader, origin, radius: 1)
+  expect scheduler.run(430) == jobs_for(origin)
+  expect scheduler.next_served(1301) == List.filled(300, ann) + List.filled(1000, leader) + [bob]
+}
+
+test "spare workers serve the leader before the rest of the line" {
+  var scheduler = empty_scheduler(), served = List<GameId>()
+  [ann, bob, cat, leader] = scheduler.join_class_with_leader()
+  expect scheduler.next_built_for(1) == [leader]
+  while scheduler.start_job() is some(assignment) { served.push(assignment.game) }
+  served.dedup()
+  expect served == [ann, leader, bob, cat]
+}
+
+test "a leader doesn't lose its turn while its most urgent chunk waits for a slow job" {
+  var scheduler = empty_scheduler()
+  [_, _, _, leader] = scheduler.join_class_with_leader()
+  for x in 3..9 { scheduler.ask(leader, Chunk { x: 100 * x, y: 300 }) }
+  slow = scheduler.start_job() else panic("no job")
+  _ = scheduler.run(2000)
+  scheduler.finish(slow)
+  expect scheduler.start_job()?.chunk == slow.chunk
+}
+
+test "a leader that's behind keeps the lead, and has no job started until it catches up" {
+  var scheduler = empty_scheduler()
+  [ann, bob, cat, leader] = scheduler.join_class_with_leader()
+  scheduler.fall_behind(leader)
+  expect not scheduler.take_lead(ann)
+  expect scheduler.next_built_for(2) == [ann, bob]
+
+  scheduler.read_on(leader)
+  expect scheduler.next_built_for(3) == [leader, cat, leader]
+}
+
+type Trick = cancels | hops | falls_behind | takes_the_lead_again | reconnects
+
+test "a leader can't keep the workers, whatever it does between jobs" {
+  var scheduler = empty_scheduler()
+  var leader = scheduler.join()
+  expect scheduler.take_lead(leader)
+  [ann, bob] = [100, 200].map(y => scheduler.join_with_calls(y)) else panic("two games")
+  trick = each(Trick.all)
+  for step in 1..=2 * (1000 + 430) {
+    chunk = Chunk { x: -100 * step, y: 0 }
+    match trick {
+      :cancels => scheduler.withdraw(leader, Chunk { x: chunk.x + 100, y: 0 })
+      :hops => scheduler.stand_at(leader, chunk)
+      :falls_behind => scheduler.fall_behind(leader)
+      :takes_the_lead_again => scheduler.give_up_lead(leader)
+      :reconnects => {
+        scheduler.leave(leader)
+        leader = scheduler.join()
+      }
+    }
+
+    scheduler.read_on(leader)
+    expect scheduler.take_lead(leader)
+    scheduler.ask(leader, chunk, priority: -1)
+    _ = scheduler.run(1)
+  }
+
+  for id in [ann, bob] { expect not scheduler.received(id).is_empty() }
+}
+
+test "games that pass the lead around hold up nobody, and keep their own places" {
+  var scheduler = empty_scheduler()
+  ids = List.filled_by(4, i => scheduler.join_with_calls(100 * i))
+  for step in 0..ids.size * (430 + 1000) {
+    passer = ids[2 * (step % 2)]
+    expect scheduler.take_lead(passer)
+    _ = scheduler.run(1)
+    scheduler.give_up_lead(passer)
+  }
+
+  for id in ids { expect not scheduler.received(id).is_empty() }
 }
 
 type Student = ann | bob | cat
