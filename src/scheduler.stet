@@ -34,6 +34,7 @@ type Turns {
   jobs_this_turn: Int = 0,
   leader: GameId? = none,
   extra_jobs_left: Size = max_jobs_per_turn,  // in the extra turn, whoever leads
+  jobs_to_match: Int = 0,                     // until it has had as many as the turn before it
 }
 
 // The line, in the order that a free worker tries it. The leader is first during its extra turn,
@@ -52,8 +53,12 @@ fn Turns.add(edit self, id: GameId) { _ = @line.push_unique(id) }
 
 fn Turns.remove(edit self, id: GameId) {
   if @line.first() == id {
+    if @leader != id {
+      @extra_jobs_left = max_jobs_per_turn
+      @jobs_to_match = @jobs_this_turn
+    }
+
     @jobs_this_turn = 0
-    if @leader != id { @extra_jobs_left = max_jobs_per_turn }
   }
 
   @line.retain(other => other != id)
@@ -73,14 +78,21 @@ fn Turns.end_turn(edit self, id: GameId) {
 fn Turns.count_job(edit self, id: GameId, is_most_urgent: Bool) {
   claim every other: GameId { @line.has(other) == (old @line).has(other) }
 
-  if @leader == id and is_most_urgent and @extra_jobs_left > 0 { @extra_jobs_left -= 1 }
+  if @leader == id and @extra_jobs_left > 0 {
+    @jobs_to_match -= 1
+    if is_most_urgent { @extra_jobs_left -= 1 }
+  }
+
   if @line.first() != id { return }
   @jobs_this_turn += 1
   if @jobs_this_turn == max_jobs_per_turn { @end_turn(id) }
 }
 
-fn Turns.end_extra_turn(edit self, id: GameId) {
-  if @leader == id { @extra_jobs_left = 0 }
+// An extra turn ends with a chunk, but not before it has matched the turn before it. Most chunks of
+// a view take a few jobs, and each would otherwise wait for the hundreds of another game's lone
+// chunk.
+fn Turns.count_most_urgent_chunk(edit self, id: GameId) {
+  if @leader == id and @jobs_to_match <= 0 { @extra_jobs_left = 0 }
 }
 
 pub type Scheduler {
@@ -430,5 +442,5 @@ fn Scheduler.answer(edit self, edit tx: Tx, id: GameId, chunk: Chunk, outcome: O
   tx.wake_all(answer_added_for(id))
   if not game.has_work() { @turns.remove(id) } else if ends_turn { @turns.end_turn(id) }
 
-  if ends_turn { @turns.end_extra_turn(id) }
+  if ends_turn { @turns.count_most_urgent_chunk(id) }
 }

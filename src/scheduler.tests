@@ -352,6 +352,33 @@ test "a leader's view goes ahead too, and a turn that it interrupts carries on" 
   expect scheduler.next_served(1301) == List.filled(300, ann) + List.filled(1000, leader) + [bob]
 }
 
+test "a leader whose chunks take few jobs gets as many as the other game's turn had" {
+  var scheduler = empty_scheduler()
+  [ann, bob] = [100, 200].map(y => scheduler.join_with_calls(y)) else panic("two games")
+  leader = scheduler.join()
+  expect scheduler.take_lead(leader)
+  for x in 0..20 { scheduler.ask(leader, Chunk { x, y: 0 }) }
+
+  // After the first, each takes 44 jobs, so it takes ten to match a lone chunk's 430.
+  expect scheduler.next_built_for(13) == [leader, ann] + List.filled(10, leader) + [bob]
+}
+
+test "a leader can't keep the workers by having spare ones build its chunks" {
+  var scheduler = empty_scheduler(), running = List<Assignment>()
+  (ann, leader) = (scheduler.join(), scheduler.join())
+  expect scheduler.take_lead(leader)
+  for x in 1..=3 { scheduler.ask(ann, Chunk { x: 100 * x, y: 0 }) }
+  scheduler.stand_at(leader, origin, radius: 31)
+
+  // Each of Ann's chunks takes a turn of hers and one of the leader's, of about 500 jobs each.
+  for _ in 0..4000 {
+    while running.size < 15 and scheduler.start_job() is some(next) { running.push(next) }
+    scheduler.finish(running.remove(0))
+  }
+
+  expect scheduler.received(ann).size == 3
+}
+
 test "spare workers serve the leader before the rest of the line" {
   var scheduler = empty_scheduler(), served = List<GameId>()
   [ann, bob, cat, leader] = scheduler.join_class_with_leader()
