@@ -32,6 +32,8 @@ type Step =
   | cancel(Student, Place)
   | view(Student, Place?, SmallRadius)
   | show(Student, limit: u8)
+  | lead_on(Student)
+  | lead_off(Student)
   | reconnect(Student)
   | fall_behind(Student)
   | catch_up(Student)
@@ -99,6 +101,7 @@ type Trial {
   calls: Map<(Student, Chunk), Int> = Map(),
   views: List<ModelView> = [ModelView {}, ModelView {}],
   behind: Set<Student> = Set(),
+  leader: Student? = none,
   answers: List<(Student, Answer)> = [],
   built: Set<Job> = Set(),
   build_order: Deque<Job> = Deque(),
@@ -149,7 +152,17 @@ fn Trial.take_step(edit self, step: Step) {
       expected = if @behind.has(student) { Update {} } else { @views[Int(student)].show(limit) }
       expect @scheduler.show(@ids[Int(student)], limit) == expected
     }
+    :lead_on(student) => {
+      is_taken = @leader is some(leader) and leader != student
+      expect @scheduler.take_lead(@ids[Int(student)]) == not is_taken
+      if not is_taken { @leader = student }
+    }
+    :lead_off(student) => {
+      @scheduler.give_up_lead(@ids[Int(student)])
+      if @leader == student { @leader = none }
+    }
     :reconnect(student) => {
+      if @leader == student { @leader = none }
       @views[Int(student)] = ModelView {}
       @scheduler.leave(@ids[Int(student)])
       @ids[Int(student)] = @scheduler.join()

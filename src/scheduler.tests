@@ -472,7 +472,8 @@ type Move =
   | catch_up
 
 // How many jobs have started since `chunk` became a game's most urgent call, or it caught up.
-data Wait { chunk: Chunk? = none, jobs: Int = 0 }
+// For a leader, `passed_by` has the game of each job that took a worker that its chunk could use.
+data Wait { chunk: Chunk? = none, jobs: Int = 0, passed_by: List<GameId> = [] }
 
 type Class {
   scheduler: Scheduler,
@@ -480,6 +481,8 @@ type Class {
   waits: List<Wait> = [],
   running: List<Assignment> = [],
   rng: random.Rng,
+  leader: Student? = none,
+  turns_per_game: Int = 1,  // in one round
 }
 
 fn Class.new(order: u64) -> Class {
@@ -507,6 +510,7 @@ fn Class.play(edit self, student: Student, move: Move) {
     :reconnect => {
       @scheduler.leave(id)
       @ids[Int(student)] = @scheduler.join()
+      if @leader == student { @leader = none }
     }
     :fall_behind => {
       @scheduler.fall_behind(id)
@@ -516,19 +520,52 @@ fn Class.play(edit self, student: Student, move: Move) {
   }
 }
 
+fn Class.lead(edit self, student: Student, is_on: Bool) {
+  id = @ids[Int(student)]
+  if not is_on {
+    @scheduler.give_up_lead(id)
+    if @leader == student { @leader = none }
+  } else if @scheduler.take_lead(id) and @leader != student {
+    expect @leader is none
+    @leader = student
+    @waits[Int(student)].passed_by.clear()
+  }
+}
+
 // Keeps the workers busy, and then has any one of them finish. Returns false if all are idle.
 fn Class.work(edit self, workers: Size) -> Bool {
-  while @running.size < workers and @scheduler.start_job() is some(assignment) {
-    @running.push(assignment)
-    @count_waits()
-  }
-
+  while @running.size < workers and @start_job() {}
   if @running.is_empty() { return false }
   @scheduler.finish(@running.remove(@rng.below(@running.size)))
   true
 }
 
-// NOTES.md gives a turn 1,000 jobs, and no wait may take more than one turn for each game.
+fn Class.start_job(edit self) -> Bool {
+  ready_leader = @ready_leader()
+  assignment = @scheduler.start_job() else return false
+  @running.push(assignment)
+  @count_waits()
+  if ready_leader is some(leader) and assignment.game != @ids[Int(leader)] {
+    edit passed_by = @waits[Int(leader)].passed_by
+    passed_by.push(assignment.game)
+    expect passed_by[0] == assignment.game and passed_by.size <= 1000
+  }
+
+  true
+}
+
+// The leader, if it isn't behind and its most urgent chunk could use a worker.
+fn Class.ready_leader(self) -> Student? {
+  leader = try @leader
+  id = @ids[Int(leader)]
+  if @scheduler.behind.has(id) { return none }
+
+  var blocked = Set<Job>()
+  chunk = try @scheduler.games.at(id).most_urgent()
+  @scheduler.workshop.find_job(Job.last(chunk), edit blocked).map(_ => leader)
+}
+
+// NOTES.md gives a turn 1,000 jobs, and no wait may take more than one round of turns.
 fn Class.count_waits(edit self) {
   for at, id in @ids {
     if @scheduler.behind.has(id) { continue }
@@ -536,8 +573,22 @@ fn Class.count_waits(edit self) {
     edit wait = @waits[at]
     if chunk is none or chunk != wait.chunk { wait = Wait { chunk } }
     wait.jobs += 1
-    expect wait.jobs <= 1000 * @ids.size
+    expect wait.jobs <= 1000 * @turns_per_game * @ids.size
   }
+}
+
+fn Class.ask_for_all(edit self, standing_at: [Place]) {
+  for at, student in Student.all {
+    @play(student, :ask(standing_at[at], 1))
+    @play(student, :ask_for_the_row(0))
+  }
+}
+
+fn Class.expect_all_done(edit self, workers: Size) {
+  for student in Student.all { @play(student, :catch_up) }
+  while @work(workers) {}
+  for id in @ids { _ = @scheduler.shown(id) }
+  expect @scheduler.status().open_calls == 0
 }
 
 // Each move is followed by that many jobs.
@@ -552,18 +603,38 @@ test "a game's most urgent chunk comes within one round of turns, whatever the o
   order: u64,
 ) {
   var class = Class.new(order)
-  for at, student in Student.all {
-    class.play(student, :ask(standing_at[at], 1))
-    class.play(student, :ask_for_the_row(0))
-  }
-
+  class.ask_for_all(standing_at)
   for (student, move, jobs) in moves {
     class.play(student, move)
     for _ in 0..jobs { _ = class.work(workers) }
   }
 
-  for student in Student.all { class.play(student, :catch_up) }
-  while class.work(workers) {}
-  for id in class.ids { _ = class.scheduler.shown(id) }
-  expect class.scheduler.status().open_calls == 0
+  class.expect_all_done(workers)
+}
+
+type MoveWithLead = lead_on | lead_off | other(Move)
+
+type MovesWithLead = List<(Student, MoveWithLead, u8)> where it.size <= 12
+
+test "the leader's most urgent chunk waits for one other game's turn, and the rest get theirs" (
+  standing_at: [Place; 3],
+  first_leader: Student,
+  moves: MovesWithLead,
+  workers: Workers,
+  order: u64,
+) {
+  var class = Class { ..Class.new(order), turns_per_game: 2 }
+  class.ask_for_all(standing_at)
+  class.lead(first_leader, is_on: true)
+  for (student, move, jobs) in moves {
+    match move {
+      :lead_on => class.lead(student, is_on: true)
+      :lead_off => class.lead(student, is_on: false)
+      :other(other) => class.play(student, other)
+    }
+
+    for _ in 0..jobs { _ = class.work(workers) }
+  }
+
+  class.expect_all_done(workers)
 }
