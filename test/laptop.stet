@@ -94,3 +94,47 @@ pub fn count_in(status: Str, name: Str) -> Int {
   count = status.words().filter_map(word => word.strip_prefix("{name}=")).first()
   count?.to_int() else panic("not a status")
 }
+
+pub fn nearest_first(x: Int, y: Int, radius: Size) -> List<Place> {
+  side = 2 * radius + 1
+  List
+    .filled_by(side * side, i => (i % side - radius, i / side - radius))
+    .sorted_by(((dx, dy)) => (dx * dx + dy * dy, dy, dx))
+    .map(((dx, dy)) => (x + dx, y + dy))
+}
+
+pub fn expect_line(edit game: Laptop, expected: Str) {
+  line = game.read_line()
+  if line != expected { panic("{line.first_bytes(40)} came in place of {expected}") }
+}
+
+// Returns the lines before the next `complete`, which has to be for `sight`.
+pub fn read_to_complete(edit game: Laptop, sight: Str) -> List<Text> {
+  var lines = List<Text>()
+  loop {
+    line = game.read_line()
+    if line == "complete {sight}" { return lines }
+    if line.starts_with("complete ") { panic("{line}") }
+    lines.push(line)
+  }
+}
+
+pub fn is_show(line: Str) -> Bool {
+  line.words().list() is ["show", _, _, tiles] and tiles.size == 1024
+}
+
+pub fn expect_shown(lines: [Text], places: [Place]) {
+  if not lines.all(line => is_show(line)) { panic("a line isn't a chunk of the view") }
+  if lines.map(line => place_in(line)) != places { panic("the wrong chunks were shown") }
+}
+
+pub fn see_all(edit game: Laptop, x: Int, y: Int, radius: Size) {
+  game.send("view {x} {y} {radius}\n")
+  expect_line(edit game, "viewing {x} {y} {radius}")
+  expect_shown(read_to_complete(edit game, "{x} {y} {radius}"), nearest_first(x, y, radius))
+}
+
+pub fn expect_all_done(edit game: Laptop, jobs: Int) {
+  status = game.status()
+  if count_in(status, "calls") != 0 or count_in(status, "started") != jobs { panic("{status}") }
+}

@@ -1,50 +1,9 @@
 // Runs the built server with the largest views, slow laptops and a whole class.
 import net
 import tasks
-import ./laptop { Laptop, Place, count_in, place_in, with_server }
-
-fn nearest_first(x: Int, y: Int, radius: Size) -> List<Place> {
-  side = 2 * radius + 1
-  List
-    .filled_by(side * side, i => (i % side - radius, i / side - radius))
-    .sorted_by(((dx, dy)) => (dx * dx + dy * dy, dy, dx))
-    .map(((dx, dy)) => (x + dx, y + dy))
-}
-
-fn expect_line(edit game: Laptop, expected: Str) {
-  line = game.read_line()
-  if line != expected { panic("{line.first_bytes(40)} came in place of {expected}") }
-}
-
-// Returns the lines before the next `complete`, which has to be for `sight`.
-fn read_to_complete(edit game: Laptop, sight: Str) -> List<Text> {
-  var lines = List<Text>()
-  loop {
-    line = game.read_line()
-    if line == "complete {sight}" { return lines }
-    if line.starts_with("complete ") { panic("{line}") }
-    lines.push(line)
-  }
-}
-
-fn is_show(line: Str) -> Bool {
-  line.words().list() is ["show", _, _, tiles] and tiles.size == 1024
-}
-
-fn expect_shown(lines: [Text], places: [Place]) {
-  if not lines.all(line => is_show(line)) { panic("a line isn't a chunk of the view") }
-  if lines.map(line => place_in(line)) != places { panic("the wrong chunks were shown") }
-}
-
-fn see_all(edit game: Laptop, x: Int, y: Int, radius: Size) {
-  game.send("view {x} {y} {radius}\n")
-  expect_line(edit game, "viewing {x} {y} {radius}")
-  expect_shown(read_to_complete(edit game, "{x} {y} {radius}"), nearest_first(x, y, radius))
-}
-
-fn expect_all_done(edit game: Laptop, jobs: Int) {
-  status = game.status()
-  if count_in(status, "calls") != 0 or count_in(status, "started") != jobs { panic("{status}") }
+import ./laptop {
+  Laptop, Place, count_in, expect_all_done, expect_line, expect_shown, is_show, nearest_first,
+  place_in, read_to_complete, see_all, with_server,
 }
 
 fn calls_rank_around_the_view(port: net.Port) {
