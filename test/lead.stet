@@ -1,0 +1,134 @@
+// Runs the built server with a leader, and a whole class that's loading beside it.
+import net
+import tasks
+import ./laptop {
+  Laptop, count_in, expect_all_done, expect_line, expect_shown, nearest_first, read_to_complete,
+  see_all, with_server,
+}
+
+fn lead(edit game: Laptop) {
+  game.send("lead on\n")
+  expect_line(edit game, "leading on")
+}
+
+fn jobs_started(status: Str) -> Int { count_in(status, "started") }
+
+// Runs `action` while the games read all that they're sent.
+fn while_reading<E>(games: [Laptop], action: fn() fails E) {
+  sockets = games.map(game => game.socket.id())
+  tasks.cancel_when(action, () => {
+    _ = tasks.map(sockets, socket => {
+      var input = List<u8>()
+      while Net.read(socket, edit input, 64 << 10) is :ok(_) { input.clear() }
+    })
+  })
+}
+
+// Thirty games, which have each sent their commands and then read that many lines.
+fn start_class(port: net.Port, lines: Size, commands: fn(Int) -> Text) -> List<Laptop> {
+  var class = List<Laptop>()
+  for _ in 0..30 { class.push(Laptop(port)) }
+  for at, game in class { game.send(commands(1000 * (at + 1))) }
+  tasks.each(edit class, (_, game) => for _ in 0..lines { _ = game.read_line() })
+  class
+}
+
+// Calls for chunks that are too far apart to share any work.
+fn lone_calls(x: Int, count: Size) -> Text {
+  List.filled_by(count, i => "get {x} {100 * (i + 1)}\n").join("")
+}
+
+fn expect_chunk(edit game: Laptop, place: Str) {
+  if not game.read_line().starts_with("chunk {place} ") { panic("chunk {place} didn't come") }
+}
+
+fn the_lead_ends_with_its_connection(port: net.Port) {
+  var ann = Laptop(port), bob = Laptop(port)
+  lead(edit ann)
+  bob.send("lead on\n")
+  expect_line(edit bob, "leading taken")
+  ann.close()
+  for _ in 0..1000 {
+    if count_in(bob.status(), "games") == 1 { break }
+    _ = tasks.sleep(10ms)
+  }
+
+  var cy = Laptop(port)
+  lead(edit cy)
+}
+
+fn a_view_goes_ahead(port: net.Port, radius: Size, max_jobs: Int) {
+  var ann = Laptop(port)
+  while_reading(start_class(port, 1 + 25, x => "view {x} 0 16\n"), () => {
+    sight = "-1000 0 {radius}"
+    ann.send("lead on\nstatus\nview {sight}\n")
+    expect_line(edit ann, "leading on")
+    before = jobs_started(ann.read_line())
+    expect_line(edit ann, "viewing {sight}")
+    shown = read_to_complete(edit ann, sight)
+    jobs = jobs_started(ann.status()) - before
+    if jobs >= max_jobs { panic("the leader's view took {jobs} jobs") }
+    expect_shown(shown, nearest_first(-1000, 0, radius))
+  })
+}
+
+fn a_call_goes_ahead_until_lead_off(port: net.Port) {
+  var ann = Laptop(port)
+  while_reading(start_class(port, 1, x => lone_calls(x, 100)), () => {
+    ann.send("status\nget -500 -500 -7\nlead on\n")
+    before = jobs_started(ann.read_line())
+    expect_line(edit ann, "leading on")
+    expect_chunk(edit ann, "-500 -500")
+    jobs = jobs_started(ann.status()) - before
+    if jobs >= 4000 { panic("the leader's call took {jobs} jobs") }
+
+    ann.send("lead off\nstatus\nget -900 -900\n")
+    expect_line(edit ann, "leading off")
+    at_lead_off = jobs_started(ann.read_line())
+    expect_chunk(edit ann, "-900 -900")
+    jobs_in_line = jobs_started(ann.status()) - at_lead_off
+    if jobs_in_line <= 8000 {
+      panic("a call took only {jobs_in_line} jobs after `lead off`")
+    }
+  })
+}
+
+fn a_leader_that_is_behind_keeps_the_lead(port: net.Port) {
+  var ann = Laptop(port), bob = Laptop(port)
+  ann.send("lead on\nview 0 0 31\n")
+  status = bob.status_at_rest()
+  if count_in(status, "calls") <= 2000 { panic("too few chunks are missing: {status}") }
+  bob.send("lead on\n")
+  expect_line(edit bob, "leading taken")
+
+  expect_line(edit ann, "leading on")
+  expect_line(edit ann, "viewing 0 0 31")
+  expect_shown(read_to_complete(edit ann, "0 0 31"), nearest_first(0, 0, 31))
+  expect_all_done(edit ann, 28_950)
+}
+
+fn a_greedy_leader_holds_up_nobody(port: net.Port) {
+  var ann = Laptop(port), bob = Laptop(port)
+  lead(edit ann)
+  ann.send(lone_calls(-1000, 4096))
+  expect_chunk(edit ann, "-1000 100")
+  while_reading([take ann], () => {
+    see_all(edit bob, 0, 0, 4)
+    bob.send("get 500 500 -1\n")
+    expect_chunk(edit bob, "500 500")
+    status = bob.status()
+    if count_in(status, "calls") < 3000 { panic("the leader's calls all went first: {status}") }
+  })
+}
+
+fn main() {
+  flags: List<Text> = ["--max-pieces", "300000"]
+  with_server(the_lead_ends_with_its_connection, flags)
+  with_server(port => a_view_goes_ahead(port, radius: 4, max_jobs: 8000), flags)
+
+  // The largest view takes 28,950 jobs itself, and the class has about 270,000 left.
+  with_server(port => a_view_goes_ahead(port, radius: 31, max_jobs: 100_000), flags)
+  with_server(a_call_goes_ahead_until_lead_off, flags)
+  with_server(a_leader_that_is_behind_keeps_the_lead, flags)
+  with_server(a_greedy_leader_holds_up_nobody, flags)
+}
