@@ -40,6 +40,17 @@ type Turns {
 // The line, in the order that a free worker tries it. The leader is first during its extra turn,
 // and otherwise no later than second.
 fn Turns.serving_order(self) -> List<GameId> {
+  claim every id: GameId { result.has(id) == @line.has(id) }
+  claim if @line.first() is some(first) {
+    if @leader is some(leader) and leader != first and @line.has(leader) {
+      result.size >= 2
+        and (result[0], result[1])
+          == if @extra_jobs_left > 0 { (leader, first) } else { (first, leader) }
+    } else {
+      result.first() == first
+    }
+  }
+
   var order = @line
   if @leader is some(leader) and order.find(leader) is some(at) and at > 0 {
     order.insert(if @extra_jobs_left > 0 { 0 } else { 1 }, order.remove(at))
@@ -52,6 +63,10 @@ fn Turns.serving_order(self) -> List<GameId> {
 fn Turns.add(edit self, id: GameId) { _ = @line.push_unique(id) }
 
 fn Turns.remove(edit self, id: GameId) {
+  // The end of another game's turn brings a whole extra one.
+  claim @extra_jobs_left
+    == if (old @line).first() == id and @leader != id { 1000 } else { old @extra_jobs_left }
+
   if @line.first() == id {
     if @leader != id {
       @extra_jobs_left = max_jobs_per_turn
@@ -115,6 +130,9 @@ pub type Scheduler {
     if @games.has(id) { Int(id) < @next_id }
   }
 
+  // The lead ends with its connection.
+  claim if @turns.leader is some(leader) { @games.has(leader) }
+
   // A game with work to do is in line, unless it's behind. One that has none may be in line too,
   // since `look` leaves it its place.
   claim every id: GameId {
@@ -153,8 +171,14 @@ spec fn Scheduler.has_same_games_but(self, id: GameId, before: Scheduler) -> Boo
     if other != id {
       identical(@games.get(other), before.games.get(other))
         and @behind.has(other) == before.behind.has(other)
+        and (@turns.leader == other) == (before.turns.leader == other)
     }
   }
+}
+
+// Whether all is as it was `before`, but for who leads.
+spec fn Scheduler.is_same_but_leader(self, before: Scheduler) -> Bool {
+  identical(self, Scheduler { ..before, turns: Turns { ..before.turns, leader: @turns.leader } })
 }
 
 spec fn Scheduler.has_same_views(self, before: Scheduler) -> Bool {
@@ -182,11 +206,18 @@ pub fn Scheduler.leave(edit self, id: GameId) {
 
 // Makes a game the leader, unless another is. Returns whether it leads.
 pub fn Scheduler.take_lead(edit self, id: GameId) -> Bool {
+  require @games.has(id)
+  claim @turns.leader == ((old @turns.leader) else id) and result == (@turns.leader == id)
+  claim @has_same_games_but(id, old self) and @is_same_but_leader(old self)
+
   if @turns.leader is none { @turns.leader = id }
   @turns.leader == id
 }
 
 pub fn Scheduler.give_up_lead(edit self, id: GameId) {
+  claim @turns.leader != id
+  claim @has_same_games_but(id, old self) and @is_same_but_leader(old self)
+
   if @turns.leader == id { @turns.leader = none }
 }
 
@@ -278,6 +309,7 @@ pub fn Scheduler.show(edit self, id: GameId, limit: Size) -> Update {
 // Pauses the work on a game's calls and view, and leaves them open.
 pub fn Scheduler.fall_behind(edit self, id: GameId) {
   claim @behind.has(id) and identical(@games, old @games) and @has_same_games_but(id, old self)
+  claim @turns.leader == old @turns.leader
 
   _ = @behind.push_unique(id)
   @turns.remove(id)
@@ -286,6 +318,7 @@ pub fn Scheduler.fall_behind(edit self, id: GameId) {
 // Lets the work on a game's calls and view go on, from the back of the line.
 pub fn Scheduler.catch_up(edit self, edit tx: Tx, id: GameId) {
   claim not @behind.has(id) and identical(@games, old @games) and @has_same_games_but(id, old self)
+  claim @turns.leader == old @turns.leader
 
   @behind.retain(other => other != id)
   if @games.at(id).has_work() {
@@ -348,7 +381,7 @@ spec fn Scheduler.has_no_work_for(self, id: GameId) -> Bool {
 }
 
 // Serves the most urgent chunk of the game whose turn it is. While that can only wait for work in
-// progress, spare workers go to its other chunks, and then to the next games.
+// progress, spare workers go to its other chunks, and then to the next games, the leader first.
 // Returns none if every chunk is waiting for work that's in progress, or its game is behind.
 pub fn Scheduler.start_job(edit self) -> Assignment? {
   // Work is only started for an open call or a view that can't do without it.
@@ -371,7 +404,36 @@ pub fn Scheduler.start_job(edit self) -> Assignment? {
     }
   }
 
+  // A worker that the leader could use only goes to the game whose turn it is, and only once the
+  // extra turn is over.
+  claim if result is some(started)
+      and @turns.leader is some(leader)
+      and started.game != leader
+      and not @behind.has(leader)
+      and not (old self).has_no_work_for(leader) {
+    (old @turns.line).first() == started.game and old @turns.extra_jobs_left == 0
+  }
+
+  // Only the leader takes a worker from the game whose turn it is, and that uses up its extra turn.
+  claim if result is some(started)
+      and (old @turns.line).first() is some(first)
+      and started.game != first
+      and not (old self).has_no_work_for(first) {
+    @turns.leader == started.game
+      and old @turns.extra_jobs_left > 0
+      and if (old @games).get(started.game)?.most_urgent() == started.chunk {
+        @turns.extra_jobs_left == old @turns.extra_jobs_left - 1
+      }
+  }
+
   while @turns.line.first() is some(first) and not @games.at(first).has_work() {
+    invariant @turns.leader == old @turns.leader
+    invariant identical(@turns, old @turns)
+      or ((old @turns.line).first() is some(idle) and (old self).has_no_work_for(idle))
+    invariant identical(@turns, old @turns)
+      or @turns.extra_jobs_left > 0
+      or (@turns.leader is some(idle) and (old self).has_no_work_for(idle))
+
     @turns.remove(first)
   }
 
@@ -382,6 +444,8 @@ pub fn Scheduler.start_job(edit self) -> Assignment? {
 
     game = @games.at(id)
     (chunk, job) = game.find_job(@workshop, edit blocked) else continue
+    prove if place > 0 { (old self).has_no_work_for(order[0]) }
+    prove if place > 1 { (old self).has_no_work_for(order[1]) }
     @jobs_started += 1
     @turns.count_job(id, is_most_urgent: game.most_urgent() == chunk)
     inputs = @workshop.start(job)
