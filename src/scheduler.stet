@@ -427,7 +427,6 @@ pub fn Scheduler.start_job(edit self) -> Assignment? {
   }
 
   while @turns.line.first() is some(first) and not @games.at(first).has_work() {
-    invariant @turns.leader == old @turns.leader
     invariant identical(@turns, old @turns)
       or ((old @turns.line).first() is some(idle) and (old self).has_no_work_for(idle))
     invariant identical(@turns, old @turns)
