@@ -28,7 +28,7 @@
 - Priority decides what's worked on, and not the order of answers. A call for a chunk that's in memory is answered at once, and spare workers may finish a less urgent one first.
 - A game's turn also ends after 1,000 jobs without its most urgent chunk, however its view moves meanwhile.
 - A game whose new view, or `view off`, leaves it nothing to build keeps its place in the line until its turn comes. If it still has nothing to build then, it leaves the line.
-- The leader gets an extra turn whenever another game's turn ends, and can save up one. It takes that as soon as it has work, even partway through another game's turn, which then carries on.
+- The leader gets an extra turn whenever another game's turn ends, and can save up one. It takes that as soon as it has work, even partway through another game's turn, which then carries on. Workers that another game's turn leaves spare go to the leader first.
 - An extra turn ends with the leader's most urgent chunk, once it has had as many jobs as the turn before it. It also ends after 1,000 jobs for whichever chunk is the leader's most urgent, which leaves out those that spare workers do for its others.
 - Taking or giving up the lead moves nobody in the line, and brings no new extra turn, so games can't hold up the others by passing the lead around.
 - A view's chunks give way to the game's commands that have arrived, and to its open calls of priority 0 or more, even if the chunks are in memory. After 200 ms of that, the next command or answer is followed by up to 60 chunks, so a game that never stops sending is still shown its view.
