@@ -1,5 +1,4 @@
 // These tests are about which jobs run, so their pieces are stand-ins.
-import arrays
 import random
 import ./view { Radius }
 
@@ -310,7 +309,7 @@ test "a game with nothing left to build gives up its turn when that comes" {
 
 // Four games with calls that share no work. The last in line leads.
 fn Scheduler.join_class_with_leader(edit self) -> [GameId; 4] {
-  ids = arrays.map([0, 100, 200, 300], y => @join_with_calls(y))
+  ids = [@join_with_calls(0), @join_with_calls(100), @join_with_calls(200), @join_with_calls(300)]
   expect @take_lead(ids[3])
   ids
 }
