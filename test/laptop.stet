@@ -138,3 +138,39 @@ pub fn expect_all_done(edit game: Laptop, jobs: Int) {
   status = game.status()
   if count_in(status, "calls") != 0 or count_in(status, "started") != jobs { panic("{status}") }
 }
+
+pub fn lead(edit game: Laptop) {
+  game.send("lead on\n")
+  expect_line(edit game, "leading on")
+}
+
+pub fn jobs_started(status: Str) -> Int { count_in(status, "started") }
+
+// Runs `action` while the games read all that they're sent.
+pub fn while_reading<E>(games: [Laptop], action: fn() fails E) {
+  sockets = games.map(game => game.socket.id())
+  tasks.cancel_when(action, () => {
+    _ = tasks.map(sockets, socket => {
+      var input = List<u8>()
+      while Net.read(socket, edit input, 64 << 10) is :ok(_) { input.clear() }
+    })
+  })
+}
+
+// Thirty games, which have each sent their commands and then read that many lines.
+pub fn start_class(port: net.Port, lines: Size, commands: fn(Int) -> Text) -> List<Laptop> {
+  var class = List<Laptop>()
+  for _ in 0..30 { class.push(Laptop(port)) }
+  for at, game in class { game.send(commands(1000 * (at + 1))) }
+  tasks.each(edit class, (_, game) => for _ in 0..lines { _ = game.read_line() })
+  class
+}
+
+// Calls for chunks that are too far apart to share any work.
+pub fn lone_calls(x: Int, count: Size) -> Text {
+  List.filled_by(count, i => "get {x} {100 * (i + 1)}\n").join("")
+}
+
+pub fn expect_chunk(edit game: Laptop, place: Str) {
+  if not game.read_line().starts_with("chunk {place} ") { panic("chunk {place} didn't come") }
+}

@@ -2,44 +2,8 @@
 import net
 import tasks
 import ./laptop {
-  Laptop, count_in, expect_all_done, expect_line, expect_shown, nearest_first, read_to_complete,
-  see_all, with_server,
-}
-
-fn lead(edit game: Laptop) {
-  game.send("lead on\n")
-  expect_line(edit game, "leading on")
-}
-
-fn jobs_started(status: Str) -> Int { count_in(status, "started") }
-
-// Runs `action` while the games read all that they're sent.
-fn while_reading<E>(games: [Laptop], action: fn() fails E) {
-  sockets = games.map(game => game.socket.id())
-  tasks.cancel_when(action, () => {
-    _ = tasks.map(sockets, socket => {
-      var input = List<u8>()
-      while Net.read(socket, edit input, 64 << 10) is :ok(_) { input.clear() }
-    })
-  })
-}
-
-// Thirty games, which have each sent their commands and then read that many lines.
-fn start_class(port: net.Port, lines: Size, commands: fn(Int) -> Text) -> List<Laptop> {
-  var class = List<Laptop>()
-  for _ in 0..30 { class.push(Laptop(port)) }
-  for at, game in class { game.send(commands(1000 * (at + 1))) }
-  tasks.each(edit class, (_, game) => for _ in 0..lines { _ = game.read_line() })
-  class
-}
-
-// Calls for chunks that are too far apart to share any work.
-fn lone_calls(x: Int, count: Size) -> Text {
-  List.filled_by(count, i => "get {x} {100 * (i + 1)}\n").join("")
-}
-
-fn expect_chunk(edit game: Laptop, place: Str) {
-  if not game.read_line().starts_with("chunk {place} ") { panic("chunk {place} didn't come") }
+  Laptop, count_in, expect_all_done, expect_chunk, expect_line, expect_shown, jobs_started, lead,
+  lone_calls, nearest_first, read_to_complete, see_all, start_class, while_reading, with_server,
 }
 
 fn the_lead_ends_with_its_connection(port: net.Port) {
