@@ -42,6 +42,13 @@ pub type Game {
   claim @calls.size <= max_open_calls
   claim every method { nobody_overtakes(old @calls, @calls) }
 
+  // No open call is given its tiles ahead of a more urgent chunk.
+  claim every method {
+    every call in old @calls {
+      if @has_been_given(call.chunk, old self) { not @wants_more_than(call.priority) }
+    }
+  }
+
 // Whether each call that has kept its priority is only behind those of its equals that it was
 // behind `before`.
 spec fn nobody_overtakes(before: [Call], after: [Call]) -> Bool {
@@ -94,6 +101,19 @@ pub spec fn Game.ranks_above(self, a: Chunk, b: Chunk) -> Bool {
       and (@view.is_nearer(a, b) or not @view.is_waiting_for(b)))
 }
 
+// Whether it has yet to be given a chunk that's more urgent than a call of that priority.
+spec fn Game.wants_more_than(self, priority: Int) -> Bool {
+  (any call in @calls { call.priority > priority })
+    or (priority < 0 and any chunk: Chunk { @view.is_missing(chunk) })
+}
+
+// Whether it has been given the tiles of `chunk` since it was `before`.
+spec fn Game.has_been_given(self, chunk: Chunk, before: Game) -> Bool {
+  any at in before.answers.size..@answers.size {
+    @answers[at].chunk == chunk and @answers[at].outcome is :built(_)
+  }
+}
+
 // Finds a job that can start for the most urgent chunk that has one, and returns both.
 pub fn Game.find_job(self, workshop: Workshop, edit blocked: Set<Job>) -> (Chunk, Job)? {
   proved require every job in blocked { workshop.has_no_work_for(job) }
@@ -136,6 +156,8 @@ pub fn Game.request(edit self, call: Call, built: Frozen<Piece>?) {
   claim every chunk: Chunk {
     @owed(chunk) == (old self).owed(chunk) + Int(chunk == call.chunk)
   }
+
+  claim if @has_been_given(call.chunk, old self) { not @wants_more_than(call.priority) }
 
   if @immediate_outcome(call.chunk, built) is some(outcome) {
     @answers.push(Answer { chunk: call.chunk, outcome })

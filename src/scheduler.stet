@@ -293,6 +293,12 @@ pub fn Scheduler.has_urgent_call(self, id: GameId) -> Bool {
 pub fn Scheduler.show(edit self, id: GameId, limit: Size) -> Update {
   claim are_true(result.shown, @workshop.seed) and @has_same_games_but(id, old self)
   claim if @behind.has(id) { result.shown.is_empty() }
+
+  // Nothing is shown ahead of a more urgent call, or of an answer that's ready.
+  claim if (old @games).get(id) is some(was) and not result.shown.is_empty() {
+    was.answers.is_empty() and every call in was.calls { call.priority < 0 }
+  }
+
   claim if (old @games).get(id) is some(was) {
     @games.get(id) is some(game)
       and game.view.has_shown(was.view, result)

@@ -335,3 +335,107 @@ test "a game that never stops reading for ten minutes stays, and loses nothing" 
     ann.expect_every_answer()
   })
 }
+
+// These chunks are built first. They're more than the connection holds.
+const built_row: List<Chunk> = List.filled_by(70, x => Chunk { x: -x, y: 0 })
+
+type Priority = Int where -2 <= it <= 1
+
+type Wish =
+  | ask_for_a_new_chunk(Priority)
+  | ask_for_the_built_row(Priority)
+  | cancel_the_oldest
+  | view_a_new_place
+  | view_a_built_place
+  | read(lines: u8)
+
+// A call, named by its X, or a view. A view ranks between the calls of priority 0 and -1.
+data Want { name: Text, rank: Int }
+
+// A game that checks the order in which its chunks come.
+type Wisher {
+  laptop: Laptop,
+  wants: List<Want> = [],  // what it's still waiting for, the oldest first
+  views_sent: Int = 0,
+  views_begun: Int = 0,
+}
+
+fn Wisher.ask(edit self, chunk: Chunk, priority: Priority) {
+  if @wants.any(want => want.name == "{chunk.x}") { return }
+  @wants.push(Want { name: "{chunk.x}", rank: 2 * priority })
+  @laptop.send("get {chunk.x} 0 {priority}\n")
+}
+
+fn Wisher.look(edit self, center: Chunk) {
+  @views_sent += 1
+  @wants.push(Want { name: "view {@views_sent}", rank: -1 })
+  @laptop.send("view {center.x} 0 0\n")
+}
+
+fn Wisher.forget(edit self, name: Str) { @wants.retain(want => want.name != name) }
+
+fn Wisher.expect_nothing_kept_waiting_by(self, name: Str) {
+  at = @wants.find_where(want => want.name == name) else panic("it wasn't asked for")
+  expect @wants[..at].filter(earlier => earlier.rank > @wants[at].rank) == []
+}
+
+fn Wisher.read(edit self, count: Int, patience: Duration) {
+  for _ in 0..count {
+    line = @laptop.read_line(patience) else return
+    view = "view {@views_begun}"
+    match line.words().list() {
+      ["chunk", x, ..] => {
+        @expect_nothing_kept_waiting_by(x)
+        @forget(x)
+      }
+      ["canceled", x, ..] => @forget(x)
+      ["show", ..] => @expect_nothing_kept_waiting_by(view)
+      ["complete", ..] => @forget(view)
+      ["viewing", ..] => {
+        @forget(view)
+        @views_begun += 1
+      }
+      else => panic("not an answer")
+    }
+  }
+}
+
+fn Wisher.play(edit self, step: Size, wish: Wish) {
+  new_chunk = Chunk { x: 100 * (step + 1), y: 0 }
+  match wish {
+    :ask_for_a_new_chunk(priority) => @ask(new_chunk, priority)
+    :ask_for_the_built_row(priority) => for chunk in built_row { @ask(chunk, priority) }
+    :cancel_the_oldest => if @wants.first_where(want => want.rank != -1) is some(call) {
+      @laptop.send("cancel {call.name} 0\n")
+    }
+    :view_a_new_place => @look(new_chunk)
+    :view_a_built_place => @look(built_row[2 * step])
+    :read(lines) => @read(lines, 10ms)
+  }
+}
+
+fn Wisher.expect_all_to_come(edit self) {
+  _ = jobs_during(() => @read(Int.max_value(), 2000 * job_time))
+  expect @wants == []
+}
+
+// Each wish is followed by time for that many jobs.
+type Wishes = List<(Wish, u8)> where it.size <= 8
+
+test "no chunk is sent while a more urgent one that was asked for earlier is waiting" (
+  wishes: Wishes,
+) with scenarios {
+  with_laptops(laptops => {
+    var ann = Wisher { laptop: laptops.remove(0) }
+    ann.play(0, :ask_for_the_built_row(0))
+    ann.expect_all_to_come()
+    for step, (wish, pause) in wishes {
+      _ = jobs_during(() => {
+        ann.play(step, wish)
+        scenarios.wait(pause * job_time)
+      })
+    }
+
+    ann.expect_all_to_come()
+  })
+}
