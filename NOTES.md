@@ -31,7 +31,8 @@
 - The leader gets an extra turn whenever another game's turn ends, and can save up one. It takes that as soon as it has work, even partway through another game's turn, which then carries on. Workers that another game's turn leaves spare go to the leader first.
 - An extra turn ends with the leader's most urgent chunk, once it has had as many jobs as the turn before it. It also ends after 1,000 jobs for whichever chunk is the leader's most urgent, which leaves out those that spare workers do for its others.
 - Taking or giving up the lead moves nobody in the line, and brings no new extra turn, so games can't hold up the others by passing the lead around.
-- A view's chunks give way to the game's commands that have arrived, and to its open calls of priority 0 or more, even if the chunks are in memory. After 200 ms of that, the next command or answer is followed by up to 60 chunks, so a game that never stops sending is still shown its view.
+- None of a view's chunks is shown while the game has a call of priority 0 or more open, even if they're in memory.
+- A view's chunks also give way to the game's commands that have arrived. After 200 ms of that, the next command is followed by up to 60 chunks, so a game that never stops sending is still shown its view.
 - A view with nothing missing gets `complete` straight after `viewing`, even if the game is behind or its next view has already arrived.
 - A missing chunk that has been built is kept for its view until it's shown or leaves the view, beyond `--max-pieces`. It counts in `calls` until then.
 - If a job fails for a chunk that a game wants both ways, both its call and its view get `failed`.

@@ -149,7 +149,13 @@ fn Trial.take_step(edit self, step: Step) {
       expect update == Update { completed: model.completed() }
     }
     :show(student, limit) => {
-      expected = if @behind.has(student) { Update {} } else { @views[Int(student)].show(limit) }
+      has_urgent_call = @calls.any(((owner, _), priority) => owner == student and priority >= 0)
+      expected = if @behind.has(student) or has_urgent_call {
+        Update {}
+      } else {
+        @views[Int(student)].show(limit)
+      }
+
       expect @scheduler.show(@ids[Int(student)], limit) == expected
     }
     :lead_on(student) => {

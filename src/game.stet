@@ -203,6 +203,12 @@ pub fn Game.settle_view(edit self, chunk: Chunk, outcome: Outcome) {
   @view.edit_value(view => view.settle(chunk, outcome))
 }
 
+// Whether the view has a chunk ready, and nothing more urgent has yet to be sent.
+pub fn Game.can_show(self) -> Bool {
+  has_urgent_call = @calls.first() is some(call) and call.is_urgent()
+  @answers.is_empty() and not has_urgent_call and @view.can_show()
+}
+
 pub fn Game.show(edit self, limit: Size) -> Update { @view.edit_value(view => view.show(limit)) }
 
 fn Game.insert(edit self, call: Call) {

@@ -20,8 +20,8 @@ const chunks_per_batch = 60
 // stops sending would never have its work go on.
 const max_catch_up_time = 5s
 
-// How long a view's chunks give way to commands and calls. With no limit, a game that never stops
-// sending would never be shown them.
+// How long a view's chunks give way to commands. With no limit, a game that never stops sending
+// would never be shown them.
 const max_time_to_give_way = 200ms
 
 // However a connection ends, this is dropped, and that ends the game's calls, view and lead.
@@ -82,8 +82,7 @@ pub fn Member.show_more(edit self, edit connection: listener.Connection) {
   @send(edit connection, protocol.update_lines(update))
 }
 
-// A command that has arrived goes first, since it may be a new view. So does an urgent call, since
-// the view's chunks could keep a slow game behind, and then no job would start for that call.
+// A command that has arrived goes first, since it may be a new view.
 fn Member.gives_way(edit self, edit connection: listener.Connection) -> Bool {
   // The next read may find that the game has left, so it's sent its replies first.
   if not has_line(connection) { @flush(edit connection) }
@@ -91,9 +90,7 @@ fn Member.gives_way(edit self, edit connection: listener.Connection) -> Bool {
 
   now = Clock.monotonic()
   since = @giving_way_since.take() else now
-  is_outranked =
-    has_line(connection) or shared_state.read(Shared, state => state.has_urgent_call(@id))
-  if is_outranked and now - since < max_time_to_give_way { @giving_way_since = since }
+  if has_line(connection) and now - since < max_time_to_give_way { @giving_way_since = since }
   @giving_way_since is not none
 }
 

@@ -283,11 +283,7 @@ pub fn Scheduler.look(edit self, edit tx: Tx, id: GameId, sight: Sight?) -> Upda
 
 // A game that's behind is shown nothing, since it may have sent a new view meanwhile.
 pub fn Scheduler.can_show(self, id: GameId) -> Bool {
-  not @behind.has(id) and @games.at(id).view.can_show()
-}
-
-pub fn Scheduler.has_urgent_call(self, id: GameId) -> Bool {
-  @games.at(id).calls.first() is some(call) and call.is_urgent()
+  not @behind.has(id) and @games.at(id).can_show()
 }
 
 pub fn Scheduler.show(edit self, id: GameId, limit: Size) -> Update {
@@ -333,9 +329,9 @@ pub fn Scheduler.catch_up(edit self, edit tx: Tx, id: GameId) {
   }
 }
 
-// Whether a game's connection has to wake. A view that gives way to a call waits for its answer.
+// Whether a game's connection has to wake.
 pub fn Scheduler.has_news(self, id: GameId) -> Bool {
-  not @games.at(id).answers.is_empty() or (@can_show(id) and not @has_urgent_call(id))
+  not @games.at(id).answers.is_empty() or @can_show(id)
 }
 
 pub fn Scheduler.take_answers(edit self, id: GameId) -> List<Answer> {

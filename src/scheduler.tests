@@ -586,7 +586,11 @@ fn Class.ask_for_all(edit self, standing_at: [Place]) {
 fn Class.expect_all_done(edit self, workers: Size) {
   for student in Student.all { @play(student, :catch_up) }
   while @work(workers) {}
-  for id in @ids { _ = @scheduler.shown(id) }
+  for id in @ids {
+    _ = @scheduler.received(id)
+    _ = @scheduler.shown(id)
+  }
+
   expect @scheduler.status().open_calls == 0
 }
 
