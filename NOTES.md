@@ -2,6 +2,7 @@
 
 ## Open questions
 - How far ahead should the leader go? If its work always went first, a leader that never stops asking would hold up everyone else for ever, against rules 6 and 12. So the other games still get a turn between its turns, which rule 15 allows.
+- Should replies that aren't chunks be held back too? A game that sends thousands of commands such as `status` faster than it reads their replies stays behind, and its urgent chunk waits until that stops. The server would have to keep those replies without limit, or work on calls whose cancels it hasn't read, against rule 8. So only chunks are held back.
 
 ## Rules that must always hold
 1. I see the same tiles as everyone else with this seed, whatever any of us asked for, reordered or canceled before.
@@ -20,12 +21,15 @@
 14. There's never more than one leader.
 15. While I lead and keep up with my reading, my most urgent chunk waits for one other game's turn at most.
 16. Taking or giving up the lead loses none of my calls, and leaves my view as it was.
+17. However slowly I read, less urgent chunks that I ask for later, or that my view has yet to show, can't keep my most urgent one waiting.
 
 ## Other rules
 - Priorities count only within a game.
 - A job in progress is finished and kept, even if no call or view needs it any more.
 - Among a game's calls of equal priority, the one that has had that priority longest goes first.
-- Priority decides what's worked on, and not the order of answers. A call for a chunk that's in memory is answered at once, and spare workers may finish a less urgent one first.
+- A call's chunk is sent as soon as it's built or found in memory, unless the game has a call of higher priority open, or the call is negative and the view isn't complete. Then it's held back until all that ranks above it has been answered or shown.
+- A chunk may pass older calls of its own priority, unless the game has fallen behind since it last had no calls open. Then it's held back for those too.
+- A call that's held back is still open. It can be canceled or given a new priority, a second `get` for it is refused, and it counts towards the 4,096. Its chunk is kept beyond `--max-pieces`, and it doesn't count in `calls`.
 - A game's turn also ends after 1,000 jobs without its most urgent chunk, however its view moves meanwhile.
 - A game whose new view, or `view off`, leaves it nothing to build keeps its place in the line until its turn comes. If it still has nothing to build then, it leaves the line.
 - The leader gets an extra turn whenever another game's turn ends, and can save up one. It takes that as soon as it has work, even partway through another game's turn, which then carries on. Workers that another game's turn leaves spare go to the leader first.

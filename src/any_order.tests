@@ -98,7 +98,9 @@ type Trial {
   running: List<Assignment> = [],
 
   // The model.
-  calls: Map<(Student, Chunk), Int> = Map(),
+  calls: Map<(Student, Chunk), Int> = Map(),  // in the order that they got their priorities
+  held_back: Set<(Student, Chunk)> = Set(),
+  slow: Set<Student> = Set(),
   views: List<ModelView> = [ModelView {}, ModelView {}],
   behind: Set<Student> = Set(),
   leader: Student? = none,
@@ -126,16 +128,21 @@ fn Trial.take_step(edit self, step: Step) {
     :get(student, place, priority) => {
       chunk = place.chunk
       @scheduler.request(edit tx, @ids[Int(student)], Call { chunk, priority })
+      if @calls_of(student).is_empty() { @slow.swap_remove(student) }
       if @calls.has((student, chunk)) {
         @answers.push((student, Answer { chunk, outcome: :already_open }))
       } else {
         @calls[(student, chunk)] = priority
-        if @built.has(Job.last(chunk)) { @close(student, chunk, :built(label(Job.last(chunk)))) }
+        if @built.has(Job.last(chunk)) { @give(student, chunk) }
       }
     }
     :reprioritize(student, place, priority) => {
       @scheduler.reprioritize(@ids[Int(student)], Call { chunk: place.chunk, priority })
-      if @calls.has((student, place.chunk)) { @calls[(student, place.chunk)] = priority }
+      call = (student, place.chunk)
+      if @calls.get(call) is some(was) and was != priority {
+        @calls.retain((other, _) => other != call)
+        @calls[call] = priority
+      }
     }
     :cancel(student, place) => {
       @scheduler.cancel(edit tx, @ids[Int(student)], place.chunk)
@@ -149,7 +156,7 @@ fn Trial.take_step(edit self, step: Step) {
       expect update == Update { completed: model.completed() }
     }
     :show(student, limit) => {
-      has_urgent_call = @calls.any(((owner, _), priority) => owner == student and priority >= 0)
+      has_urgent_call = @calls_of(student).any(call => call.priority >= 0)
       expected = if @behind.has(student) or has_urgent_call {
         Update {}
       } else {
@@ -173,11 +180,13 @@ fn Trial.take_step(edit self, step: Step) {
       @scheduler.leave(@ids[Int(student)])
       @ids[Int(student)] = @scheduler.join()
       @calls.retain(((owner, _), _) => owner != student)
+      @held_back.retain(((owner, _)) => owner != student)
       @behind.swap_remove(student)
     }
     :fall_behind(student) => {
       @scheduler.fall_behind(@ids[Int(student)])
       @behind.add(student)
+      @slow.add(student)
     }
     :catch_up(student) => {
       @scheduler.catch_up(edit tx, @ids[Int(student)])
@@ -191,7 +200,8 @@ fn Trial.take_step(edit self, step: Step) {
       assignment = @running.pop() else return
       @scheduler.fail_job(edit tx, assignment)
       if @ids.find(assignment.game) is some(at) {
-        @close(Student.all[at], assignment.chunk, :failed)
+        call = (Student.all[at], assignment.chunk)
+        if not @held_back.has(call) { @close(call.0, call.1, :failed) }
         @views[at].settle(assignment.chunk, :failed)
       }
     }
@@ -201,12 +211,43 @@ fn Trial.take_step(edit self, step: Step) {
 }
 
 fn Trial.close(edit self, student: Student, chunk: Chunk, outcome: Outcome) {
-  if @calls.swap_remove((student, chunk)) is none { return }
+  if not @calls.has((student, chunk)) { return }
+  @calls.retain((call, _) => call != (student, chunk))
+  @held_back.swap_remove((student, chunk))
   @answers.push((student, Answer { chunk, outcome }))
+}
+
+// The most urgent first.
+fn Trial.calls_of(self, student: Student) -> List<Call> {
+  @calls
+    .filter_map(((owner, chunk), priority) => if owner == student {
+      Call { chunk, priority }
+    } else {
+      none
+    })
+    .sorted_by(call => -call.priority)
+}
+
+// Sends a built chunk to its call, or holds it back if something more urgent is still to come.
+fn Trial.give(edit self, student: Student, chunk: Chunk) {
+  calls = @calls_of(student)
+  at = calls.find_where(call => call.chunk == chunk) else return
+  priority = calls[at].priority
+  if calls[..at].any(earlier => earlier.priority > priority or @slow.has(student))
+      or (priority < 0 and not @views[Int(student)].missing().is_empty()) {
+    @held_back.add((student, chunk))
+  } else {
+    @close(student, chunk, :built(label(Job.last(chunk))))
+  }
 }
 
 fn Trial.expect_same_answers(edit self) {
   for student in Student.all {
+    for call in @calls_of(student) {
+      if not @held_back.has((student, call.chunk)) { break }
+      @give(student, call.chunk)
+    }
+
     expected = @answers.filter(each => each.0 == student).map(each => each.1)
     expect @scheduler.take_answers(@ids[Int(student)]) == expected
   }
@@ -214,7 +255,8 @@ fn Trial.expect_same_answers(edit self) {
   @answers.clear()
   status = @scheduler.status()
   missing = @views.sum(model => model.missing().size)
-  expect (status.open_calls, status.pieces) == (@calls.size + missing, @built.size)
+  expect (status.open_calls, status.pieces)
+    == (@calls.size - @held_back.size + missing, @built.size)
 }
 
 // Keeps the workers busy, and then has one of them finish.
@@ -233,7 +275,10 @@ fn Trial.work(edit self, worker: Size) {
   }
 
   if job.stage != :tiles { return }
-  for student in Student.all { @close(student, job.chunk, :built(label(job))) }
+  for student in Student.all {
+    if not @held_back.has((student, job.chunk)) { @give(student, job.chunk) }
+  }
+
   for edit model in @views { model.settle(job.chunk, :built(label(job))) }
 }
 
@@ -241,7 +286,9 @@ fn Trial.work(edit self, worker: Size) {
 fn Trial.wants(self, student: Student) -> List<(Chunk, (Int, Int))> {
   var wants = List<(Chunk, (Int, Int))>()
   for (owner, chunk), priority in @calls {
-    if owner == student { wants.push((chunk, (priority, 0))) }
+    if owner == student and not @held_back.has((owner, chunk)) {
+      wants.push((chunk, (priority, 0)))
+    }
   }
 
   for at, chunk in @views[Int(student)].unbuilt() { wants.push((chunk, (0, -1 - at))) }

@@ -1,6 +1,7 @@
 // One connected game: its view, its open calls, and the answers that it has yet to be sent.
 import ./geometry { Chunk }
 import ./noise { Seed }
+import ./outcomes { Outcomes }
 import ./stages { Job, Piece }
 import ./view { Sight, Update, View }
 import ./workshop { Workshop }
@@ -29,8 +30,13 @@ pub spec fn are_true(answers: [Answer], seed: Seed) -> Bool {
   every answer in answers { answer.outcome.is_true_of(seed, answer.chunk) }
 }
 
+// A call whose chunk is built stays open, and is held back, while the game has a more urgent chunk
+// to come. Otherwise such chunks could keep a slow game behind, and no job would start for that
+// one.
 pub type Game {
   pub readonly calls: List<Call> = [],  // the most urgent first, and then the oldest
+  held_back: Outcomes = Outcomes.new(),
+  is_slow: Bool = false,  // whether it has fallen behind since it last had no calls open
   pub readonly answers: List<Answer> = [],
   pub readonly view: Frozen<View> = Frozen.of(View.off()),  // Commands for calls don't copy it.
 }
@@ -40,6 +46,9 @@ pub type Game {
     }
   }
   claim @calls.size <= max_open_calls
+  claim every chunk: Chunk {
+    if @held_back.has(chunk) { @has_call_for(chunk) }
+  }
   claim every method { nobody_overtakes(old @calls, @calls) }
 
   // No open call is given its tiles ahead of a more urgent chunk.
@@ -68,19 +77,57 @@ spec fn Game.owed(self, chunk: Chunk) -> Int {
   @calls.count(call => call.chunk == chunk) + @answers.count(answer => answer.chunk == chunk)
 }
 
+// Each chunk that it has yet to be sent has its own tiles.
+pub spec fn Game.is_true_of(self, seed: Seed) -> Bool {
+  are_true(@answers, seed) and @view.is_true_of(seed) and every chunk: Chunk {
+    if @held_back.get(chunk) is some(outcome) { outcome.is_true_of(seed, chunk) }
+  }
+}
+
+// Whether its calls, answers and view are just as they were `before`.
+pub spec fn Game.is_same_but_pace(self, before: Game) -> Bool {
+  identical(self, Game { ..before, is_slow: @is_slow })
+}
+
 pub fn Game.new() -> Game { Game {} }
 
-pub fn Game.is_waiting_for(self, chunk: Chunk) -> Bool { @calls.any(call => call.chunk == chunk) }
+pub fn Game.has_call_for(self, chunk: Chunk) -> Bool { @calls.any(call => call.chunk == chunk) }
+
+// Whether it has a call open for `chunk` that still needs it built.
+pub fn Game.is_waiting_for(self, chunk: Chunk) -> Bool {
+  @has_call_for(chunk) and not @held_back.has(chunk)
+}
+
+pub fn Game.unbuilt_call_count(self) -> Int { @calls.size - @held_back.size() }
+
+// How many of the calls rank above the view.
+fn Game.urgent_count(self) -> Size { @calls.partition_point(call => call.is_urgent()) }
 
 // The chunk to work on first. It's none if the game has nothing left to build.
 pub fn Game.most_urgent(self) -> Chunk? {
-  call = @calls.first() else return @view.unbuilt.first()
-  if call.is_urgent() { call.chunk } else { @view.unbuilt.first() else call.chunk }
+  claim if result is some(chunk) {
+    @needs(chunk)
+  } else {
+    every chunk: Chunk { not @needs(chunk) }
+  }
+
+  urgent_count = @urgent_count()
+  @first_unbuilt(@calls[..urgent_count])
+    else @view.unbuilt.first()
+    else @first_unbuilt(@calls[urgent_count..])
 }
 
-pub fn Game.has_work(self) -> Bool { @most_urgent() is not none }
+fn Game.first_unbuilt(self, calls: [Call]) -> Chunk? {
+  calls.first_where(call => not @held_back.has(call.chunk))?.chunk
+}
 
-// Whether it has a call open for `chunk`, or its view is waiting for it.
+pub fn Game.has_work(self) -> Bool {
+  claim result == any chunk: Chunk { @needs(chunk) }
+
+  @most_urgent() is not none
+}
+
+// Whether a call or its view is waiting for `chunk` to be built.
 pub spec fn Game.needs(self, chunk: Chunk) -> Bool {
   @is_waiting_for(chunk) or @view.is_waiting_for(chunk)
 }
@@ -89,6 +136,7 @@ pub spec fn Game.needs(self, chunk: Chunk) -> Bool {
 pub spec fn Game.ranks_above(self, a: Chunk, b: Chunk) -> Bool {
   (any call in @calls {
     call.chunk == a
+      and not @held_back.has(a)
       and (every other in @calls {
         if other.chunk == b { call.priority > other.priority }
       })
@@ -132,18 +180,26 @@ pub fn Game.find_job(self, workshop: Workshop, edit blocked: Set<Job>) -> (Chunk
     }
   }
 
-  urgent_count = @calls.partition_point(call => call.is_urgent())
-  find_job_for(@calls[..urgent_count], workshop, edit blocked)
+  urgent_count = @urgent_count()
+  @find_job_for(@calls[..urgent_count], workshop, edit blocked)
     else @view.find_job(workshop, edit blocked)
-    else find_job_for(@calls[urgent_count..], workshop, edit blocked)
+    else @find_job_for(@calls[urgent_count..], workshop, edit blocked)
 }
 
-fn find_job_for(calls: [Call], workshop: Workshop, edit blocked: Set<Job>) -> (Chunk, Job)? {
+fn Game.find_job_for(
+  self,
+  calls: [Call],
+  workshop: Workshop,
+  edit blocked: Set<Job>,
+) -> (Chunk, Job)? {
   proved require every job in blocked { workshop.has_no_work_for(job) }
 
   for at, call in calls {
-    invariant every earlier in calls[..at] { workshop.has_no_work_for(Job.last(earlier.chunk)) }
+    invariant every earlier in calls[..at] {
+      @held_back.has(earlier.chunk) or workshop.has_no_work_for(Job.last(earlier.chunk))
+    }
 
+    if @held_back.has(call.chunk) { continue }
     job = workshop.find_job(Job.last(call.chunk), edit blocked) else continue
     return (call.chunk, job)
   }
@@ -159,39 +215,91 @@ pub fn Game.request(edit self, call: Call, built: Frozen<Piece>?) {
 
   claim if @has_been_given(call.chunk, old self) { not @wants_more_than(call.priority) }
 
-  if @immediate_outcome(call.chunk, built) is some(outcome) {
+  if @calls.is_empty() { @is_slow = false }
+  if @immediate_outcome(call, built) is some(outcome) {
     @answers.push(Answer { chunk: call.chunk, outcome })
   } else {
-    @insert(call)
+    insert(edit @calls, call)
+    if built is some(piece) { @held_back.put(call.chunk, :built(piece)) }
   }
 }
 
 // Gives the open call for the same chunk, if there is one, the priority of `call`.
 pub fn Game.reprioritize(edit self, call: Call) {
   claim every chunk: Chunk { @owed(chunk) == (old self).owed(chunk) }
-  claim @calls.has(call) == (old self).is_waiting_for(call.chunk)
+  claim @calls.has(call) == (old self).has_call_for(call.chunk)
 
   if @calls.has(call) { return }  // It has that priority already, and keeps its place.
-  if @remove(call.chunk) { @insert(call) }
+  at = @find_call(call.chunk) else return
+  _ = @calls.remove(at)
+  insert(edit @calls, call)
 }
 
-fn Game.immediate_outcome(self, chunk: Chunk, built: Frozen<Piece>?) -> Outcome? {
-  if @is_waiting_for(chunk) { return :already_open }
-  if built is some(piece) { return :built(piece) }
+fn Game.immediate_outcome(self, call: Call, built: Frozen<Piece>?) -> Outcome? {
+  if @has_call_for(call.chunk) { return :already_open }
+  if built is some(piece) and not @is_outranked(call) { return :built(piece) }
   if @calls.size >= max_open_calls { :too_many_calls } else { none }
 }
 
-// Answers the open call for `chunk`, if there is one.
+// Whether a call's chunk has to wait for a more urgent one. It may pass older calls of its own
+// priority, until the game shows that it can't read them all.
+fn Game.is_outranked(self, call: Call) -> Bool {
+  if not call.is_urgent() and not @view.missing.is_empty() { return true }
+  first = @calls.first() else return false
+  first.priority > call.priority or (@is_slow and first.priority == call.priority and first != call)
+}
+
+pub fn Game.fall_behind(edit self) { @is_slow = true }
+
+// Answers the open call for `chunk`, if there is one, or else holds its tiles back.
 pub fn Game.close(edit self, chunk: Chunk, take outcome: Outcome) {
   claim every other: Chunk { @owed(other) == (old self).owed(other) }
   claim every other: Chunk {
     @is_waiting_for(other) == ((old self).is_waiting_for(other) and other != chunk)
   }
 
-  if @remove(chunk) { @answers.push(Answer { chunk, outcome }) }
+  at = @find_call(chunk) else return
+  if outcome is :built(_) and @is_outranked(@calls[at]) {
+    @held_back.put(chunk, outcome)
+    return
+  }
+
+  @held_back.remove(chunk)
+  _ = @calls.remove(at)
+  @answers.push(Answer { chunk, outcome })
 }
 
-pub fn Game.take_answers(edit self) -> List<Answer> { replace(edit @answers, []) }
+// The answer to the most urgent call, if it was held back and no longer has to be.
+fn Game.next_released(self) -> Answer? {
+  call = try @calls.first()
+  outcome = try @held_back.get(call.chunk)
+  if @is_outranked(call) { none } else { Answer { chunk: call.chunk, outcome } }
+}
+
+pub fn Game.has_answers(self) -> Bool { not @answers.is_empty() or @next_released() is not none }
+
+pub fn Game.take_answers(edit self) -> List<Answer> {
+  claim every seed: Seed {
+    if (old self).is_true_of(seed) { @is_true_of(seed) and are_true(result, seed) }
+  }
+
+  // The most urgent call is only left held back for the view.
+  claim if @calls.first() is some(call) and @held_back.has(call.chunk) {
+    @wants_more_than(call.priority)
+  }
+
+  while @next_released() is some(answer) {
+    invariant every seed: Seed {
+      if (old self).is_true_of(seed) { @is_true_of(seed) }
+    }
+
+    invariant every chunk: Chunk { @needs(chunk) == (old self).needs(chunk) }
+
+    @close(answer.chunk, answer.outcome)
+  }
+
+  replace(edit @answers, [])
+}
 
 // Replaces the view, or with none, ends it.
 pub fn Game.look(edit self, sight: Sight?, workshop: Workshop) {
@@ -211,16 +319,9 @@ pub fn Game.can_show(self) -> Bool {
 
 pub fn Game.show(edit self, limit: Size) -> Update { @view.edit_value(view => view.show(limit)) }
 
-fn Game.insert(edit self, call: Call) {
-  proved require not @is_waiting_for(call.chunk) and @calls.size < max_open_calls
+fn Game.find_call(self, chunk: Chunk) -> Size? { @calls.find_where(call => call.chunk == chunk) }
 
-  at = @calls.find_where(other => other.priority < call.priority) else @calls.size
-  @calls.insert(at, call)
-}
-
-// Returns whether there was such a call.
-fn Game.remove(edit self, chunk: Chunk) -> Bool {
-  at = @calls.find_where(call => call.chunk == chunk) else return false
-  _ = @calls.remove(at)
-  true
+// Puts a call behind all those that are at least as urgent.
+fn insert(edit calls: List<Call>, call: Call) {
+  calls.insert(calls.find_where(other => other.priority < call.priority) else calls.size, call)
 }

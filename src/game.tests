@@ -37,3 +37,62 @@ test "a call that's given the priority it already has keeps its place" {
   game.reprioritize(Call { chunk: chunk(0), priority: 1 })
   expect game.calls.map(call => call.chunk.x) == [0, 1, 2]
 }
+
+// A game never looks inside a piece.
+fn any_piece() -> Frozen<Piece> { Frozen.of(Piece.lakes(none)) }
+
+fn Game.ask_for_built(edit self, x: Int, priority: Int) {
+  @request(Call { chunk: chunk(x), priority }, any_piece())
+}
+
+fn Game.answered(edit self) -> List<Int> { @take_answers().map(answer => answer.chunk.x) }
+
+test "built chunks are held back until a more urgent call is answered, however that ends" {
+  var game = Game.new()
+  game.request(Call { chunk: chunk(0), priority: 5 }, none)
+  for x, priority in [1, 4, 1] { game.ask_for_built(1 + x, priority) }
+  game.ask_for_built(4, priority: 6)
+  expect game.answered() == [4] and not game.has_answers()
+
+  game.close(chunk(0), each(Outcome.built(any_piece()), :canceled, :failed))
+  expect game.answered() == [0, 2, 1, 3]
+}
+
+test "a call that's held back is still open, and needs no work" {
+  var game = Game.new()
+  game.request(Call { chunk: chunk(0), priority: 5 }, none)
+  for x in 1..=3 { game.ask_for_built(x, priority: 0) }
+  expect game.unbuilt_call_count() == 1
+
+  game.ask_for_built(1, priority: 0)
+  game.close(chunk(2), :canceled)
+  expect game.take_answers().map(answer => answer.outcome) == [:already_open, :canceled]
+
+  game.reprioritize(Call { chunk: chunk(3), priority: 6 })
+  expect game.most_urgent() == chunk(0)
+  expect game.has_answers() and game.answered() == [3]
+}
+
+test "calls that are held back count towards the limit, which a more urgent built chunk ignores" {
+  var game = Game.new()
+  game.request(Call { chunk: chunk(0), priority: 1 }, none)
+  for x in 1..=max_open_calls { game.ask_for_built(x, priority: 0) }
+  game.ask_for_built(-1, priority: 1)
+  expect game.take_answers().map(answer => answer.outcome) is [:too_many_calls, :built(_)]
+}
+
+test "a built chunk passes an older call of its priority, unless the game has fallen behind" {
+  var game = Game.new()
+  game.request(Call { chunk: chunk(0) }, none)
+  game.ask_for_built(1, priority: 0)
+  game.fall_behind()
+  game.ask_for_built(2, priority: 0)
+  expect game.answered() == [1]
+
+  game.close(chunk(0), :built(any_piece()))
+  expect game.answered() == [0, 2]
+
+  game.request(Call { chunk: chunk(3) }, none)
+  game.ask_for_built(4, priority: 0)
+  expect game.answered() == [4]
+}

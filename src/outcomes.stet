@@ -1,5 +1,6 @@
-// A map from chunks to their outcomes that's cheap to copy. Each change to a view copies it, while
-// every other game and worker waits, and a plain Map would count thousands of references each time.
+// A map from chunks to their outcomes that's cheap to copy. Each change to a view or a game copies
+// it, while every other game and worker waits, and a plain Map would count thousands of references
+// each time.
 import ./game { Outcome }
 import ./geometry { Chunk }
 
@@ -8,6 +9,10 @@ pub type Outcomes { rows: Map<Int, Frozen<Map<Int, Outcome>>> = Map() }  // by y
 pub fn Outcomes.new() -> Outcomes { Outcomes {} }
 
 pub fn Outcomes.get(self, chunk: Chunk) -> Outcome? { (try @rows.get(chunk.y)).get(chunk.x) }
+
+pub fn Outcomes.has(self, chunk: Chunk) -> Bool { @get(chunk) is not none }
+
+pub fn Outcomes.size(self) -> Int { @rows.values().sum(row => row.size) }
 
 pub fn Outcomes.put(edit self, chunk: Chunk, outcome: Outcome) {
   claim every other: Chunk {
@@ -26,4 +31,5 @@ pub fn Outcomes.remove(edit self, chunk: Chunk) {
 
   edit shared_row = @rows.get(chunk.y) else return
   shared_row.edit_value(row => { _ = row.swap_remove(chunk.x) })
+  if shared_row.is_empty() { _ = @rows.swap_remove(chunk.y) }
 }

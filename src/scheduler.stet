@@ -63,6 +63,8 @@ fn Turns.serving_order(self) -> List<GameId> {
 fn Turns.add(edit self, id: GameId) { _ = @line.push_unique(id) }
 
 fn Turns.remove(edit self, id: GameId) {
+  claim every other: GameId { @line.has(other) == ((old @line).has(other) and other != id) }
+
   // The end of another game's turn brings a whole extra one.
   claim @extra_jobs_left
     == if (old @line).first() == id and @leader != id { 1000 } else { old @extra_jobs_left }
@@ -120,9 +122,7 @@ pub type Scheduler {
 }
   // A call is answered, and a view is shown, with the piece of its own chunk.
   claim every id: GameId {
-    if @games.get(id) is some(game) {
-      are_true(game.answers, @workshop.seed) and game.view.is_true_of(@workshop.seed)
-    }
+    if @games.get(id) is some(game) { game.is_true_of(@workshop.seed) }
   }
 
   // No id is given to two games.
@@ -137,7 +137,9 @@ pub type Scheduler {
   // since `look` leaves it its place.
   claim every id: GameId {
     if @games.get(id) is some(game) and not @behind.has(id) {
-      if game.has_work() { @turns.line.has(id) }
+      every chunk: Chunk {
+        if game.needs(chunk) { @turns.line.has(id) }
+      }
     } else {
       not @turns.line.has(id)
     }
@@ -234,7 +236,7 @@ pub fn Scheduler.request(edit self, edit tx: Tx, id: GameId, call: Call) {
 
 pub fn Scheduler.reprioritize(edit self, id: GameId, call: Call) {
   claim @has_same_games_but(id, old self) and @has_same_views(old self)
-  claim if (old @games).get(id) is some(was) and was.is_waiting_for(call.chunk) {
+  claim if (old @games).get(id) is some(was) and was.has_call_for(call.chunk) {
     @games.get(id) is some(game) and game.calls.has(call)
   }
 
@@ -247,7 +249,7 @@ pub fn Scheduler.cancel(edit self, edit tx: Tx, id: GameId, chunk: Chunk) {
   // It ends that call, and none of the game's others.
   claim if (old @games).get(id) is some(was) {
     @games.get(id) is some(game) and every other: Chunk {
-      game.is_waiting_for(other) == (was.is_waiting_for(other) and other != chunk)
+      game.has_call_for(other) == (was.has_call_for(other) and other != chunk)
     }
   }
 
@@ -310,9 +312,13 @@ pub fn Scheduler.show(edit self, id: GameId, limit: Size) -> Update {
 
 // Pauses the work on a game's calls and view, and leaves them open.
 pub fn Scheduler.fall_behind(edit self, id: GameId) {
-  claim @behind.has(id) and identical(@games, old @games) and @has_same_games_but(id, old self)
+  claim @behind.has(id) and @has_same_games_but(id, old self)
+  claim (old @games).get(id) is some(was)
+    and @games.get(id) is some(game)
+    and game.is_same_but_pace(was)
   claim @turns.leader == old @turns.leader
 
+  @games.at_to_edit(id).fall_behind()
   _ = @behind.push_unique(id)
   @turns.remove(id)
 }
@@ -330,9 +336,7 @@ pub fn Scheduler.catch_up(edit self, edit tx: Tx, id: GameId) {
 }
 
 // Whether a game's connection has to wake.
-pub fn Scheduler.has_news(self, id: GameId) -> Bool {
-  not @games.at(id).answers.is_empty() or @can_show(id)
-}
+pub fn Scheduler.has_news(self, id: GameId) -> Bool { @games.at(id).has_answers() or @can_show(id) }
 
 pub fn Scheduler.take_answers(edit self, id: GameId) -> List<Answer> {
   // With `world.is_always_the_same`, a chunk's tiles don't depend on anything that came before.
@@ -346,7 +350,10 @@ pub data Status { games: Int, open_calls: Int, jobs_running: Int, jobs_started: 
 
 pub fn Scheduler.status(self) -> Status {
   var open_calls = 0
-  @games.each((_, game) => { open_calls += game.calls.size + game.view.missing.size })
+  @games.each((_, game) => {
+    open_calls += game.unbuilt_call_count() + game.view.missing.size
+  })
+
   Status {
     games: @games.size(),
     open_calls,
@@ -496,14 +503,21 @@ fn Scheduler.answer(edit self, edit tx: Tx, id: GameId, chunk: Chunk, outcome: O
   proved require outcome.is_true_of(@workshop.seed, chunk)
 
   waiting = @games.get(id) else return
-  is_for_view = outcome is not :canceled and waiting.view.is_waiting_for(chunk)
-  if not is_for_view and not waiting.is_waiting_for(chunk) { return }
+  is_cancel = outcome is :canceled
+  is_for_call = if is_cancel { waiting.has_call_for(chunk) } else { waiting.is_waiting_for(chunk) }
+  is_for_view = not is_cancel and waiting.view.is_waiting_for(chunk)
+  if not is_for_call and not is_for_view { return }
+  spec before = waiting
   edit game = @games.at_to_edit(id)
 
   // A less urgent chunk may come from another game's work, so it doesn't use up a turn.
   ends_turn = outcome is :built(_) and game.most_urgent() == chunk
   if is_for_view { game.settle_view(chunk, outcome) }
-  game.close(chunk, outcome)
+  if is_for_call { game.close(chunk, outcome) }
+  prove every other: Chunk {
+    if game.needs(other) { before.needs(other) }
+  }
+
   tx.wake_all(answer_added_for(id))
   if not game.has_work() { @turns.remove(id) } else if ends_turn { @turns.end_turn(id) }
 

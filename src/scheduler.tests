@@ -143,7 +143,7 @@ test "a chunk that's built in another game's turn doesn't cost a game its own" {
 
   scheduler.ask(bob, origin, priority: 1)
   _ = scheduler.run(2 * jobs_for(origin).size)
-  expect scheduler.received(bob) == [far_away, origin]
+  expect scheduler.received(bob) == [origin, far_away]
 }
 
 test "a game can't keep its turn by canceling each call before it's done" {

@@ -272,6 +272,7 @@ test "the commands that a game sent while it was behind are carried out before i
     ann.send("priority 100 0 1\n".repeat(3000))  // This takes the server several reads.
     ann.cancel(1)
     ann.ask(2)
+    scenarios.wait(100ms)  // They all arrive before she reads on.
     jobs = jobs_during(() => ann.read(Int.max_value(), 1s))
     expect jobs.map(job => job.chunk) == List.filled(430, chunk_at(2))
     expect ann.owed == []
