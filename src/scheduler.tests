@@ -641,3 +641,85 @@ test "the leader's most urgent chunk waits for one other game's turn, and the re
 
   class.expect_all_done(workers)
 }
+
+// The ways that a game keeps the workers busy. Its chunks cost 430 jobs, 44 or about 8.
+type Habit =
+  | lone_chunks
+  | row
+  | view
+  | two_of_a_row_at_a_time  // It can't use many workers.
+  | one_lone_chunk_at_a_time
+  | one_lone_chunk_for_each_connection
+  | lone_chunks_and_falling_behind
+
+type Player { habit: Habit, id: GameId, y: Int, asked: Int = 0, jobs: Int = 0 }
+
+fn Player.keep_busy(edit self, edit scheduler: Scheduler) {
+  (open_calls, spacing) = match @habit {
+    :lone_chunks | :lone_chunks_and_falling_behind => (4, 100)
+    :row => (20, 1)
+    :view => return scheduler.stand_at(@id, Chunk { x: 0, y: @y }, radius: 20)
+    :two_of_a_row_at_a_time => (2, 1)
+    :one_lone_chunk_at_a_time | :one_lone_chunk_for_each_connection => (1, 100)
+  }
+
+  if not scheduler.take_answers(@id).is_empty() {
+    if @habit is :one_lone_chunk_for_each_connection {
+      scheduler.leave(@id)
+      @id = scheduler.join()
+    } else if @habit is :lone_chunks_and_falling_behind {
+      scheduler.fall_behind(@id)
+      scheduler.read_on(@id)
+    }
+  }
+
+  while scheduler.games.at(@id).calls.size < open_calls {
+    scheduler.ask(@id, Chunk { x: spacing * @asked, y: @y })
+    @asked += 1
+  }
+}
+
+// How many of `total` jobs each game gets. The first leads, if `has_leader`.
+fn shares_of(
+  total: Int,
+  habits: [Habit],
+  has_leader: Bool,
+  workers: Size,
+  order: u64,
+) -> List<Int> {
+  var scheduler = Scheduler.new(Seed(7), total), rng = random.new(order)
+  var players =
+    List.filled_by(habits.size, i => Player { habit: habits[i], id: scheduler.join(), y: 100 * i })
+  var running = List<Assignment>(), has_news = true
+  for _ in 0..total {
+    if has_news {
+      for edit player in players { player.keep_busy(edit scheduler) }
+      if has_leader { expect scheduler.take_lead(players[0].id) }
+    }
+
+    while running.size < workers and scheduler.start_job() is some(next) { running.push(next) }
+    done = running.remove(rng.below(running.size))
+    scheduler.finish(done)
+    players[(done.chunk.y + 50) / 100].jobs += 1
+    has_news = done.job.stage is :tiles
+  }
+
+  players.map(player => player.jobs)
+}
+
+// The others may be this many jobs ahead of a game, since a turn isn't cut short.
+const leeway = 1500
+
+test "a game that has work and keeps up gets its share of the jobs, whatever the others ask for" (
+  habits: [Habit; 3],
+  has_leader: Bool,
+  workers: Workers,
+  order: u64,
+) {
+  total = 12_000
+  for at, jobs in shares_of(total, habits, has_leader, workers, order) {
+    if habits[at] is not (:lone_chunks | :row | :view) { continue }
+    share = if not has_leader { total / 3 } else if at == 0 { total / 2 } else { total / 4 }
+    expect jobs >= share - leeway
+  }
+}
