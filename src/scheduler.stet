@@ -5,6 +5,7 @@ import tasks
 import ./game { Answer, Call, Game, Outcome, are_true }
 import ./geometry { Chunk }
 import ./noise { Seed }
+import ./shares { Shares, leeway, max_jobs_ahead }
 import ./stages { Job, Piece }
 import ./view { Sight, Update }
 import ./workshop { Workshop }
@@ -14,7 +15,7 @@ import ./world { are_inputs_of, is_piece_of }
 // many jobs, so that a game can't keep it by canceling or moving just in time. It's enough to build
 // a chunk from nothing: with short turns, many games could push each other's pieces out of memory
 // before any got a chunk.
-const max_jobs_per_turn = 1000
+pub const max_jobs_per_turn = 1000
 
 pub locked port Shared = SharedState<Scheduler>
 
@@ -25,16 +26,19 @@ pub type GameId = distinct Int
 
 pub fn answer_added_for(id: GameId) -> tasks.Notify { answer_added.derive(Int(id)) }
 
-// The games that are in line for the workers. It's the first's turn.
+// The games that are in line for the workers. It's the first's turn. A game that has had far more
+// jobs than another sits out its turns until that one has caught up.
 //
 // The leader has its place in line like any other, and an extra turn after each other game's. If it
-// always went first, or if taking the lead moved it up the line, the others could wait for ever.
+// always went first, or if taking the lead moved it up the line, the others could wait for ever. It
+// never sits out, so the others' turns grow instead when it's far ahead of them.
 type Turns {
   line: List<GameId> = [],
   jobs_this_turn: Int = 0,
+  shares: Shares = Shares.new(),
   leader: GameId? = none,
   extra_jobs_left: Size = max_jobs_per_turn,  // in the extra turn, whoever leads
-  jobs_to_match: Int = 0,                     // until it has had as many as the turn before it
+  jobs_to_match: Int = 0,  // for the leader. It's negative if the leader is ahead.
 }
 
 // The line, in the order that a free worker tries it. The leader is first during its extra turn,
@@ -60,7 +64,10 @@ fn Turns.serving_order(self) -> List<GameId> {
 }
 
 // A game that's in line already keeps its place.
-fn Turns.add(edit self, id: GameId) { _ = @line.push_unique(id) }
+fn Turns.add(edit self, id: GameId) {
+  _ = @line.push_unique(id)
+  @shares.add(id)
+}
 
 fn Turns.remove(edit self, id: GameId) {
   claim every other: GameId { @line.has(other) == ((old @line).has(other) and other != id) }
@@ -69,16 +76,9 @@ fn Turns.remove(edit self, id: GameId) {
   claim @extra_jobs_left
     == if (old @line).first() == id and @leader != id { 1000 } else { old @extra_jobs_left }
 
-  if @line.first() == id {
-    if @leader != id {
-      @extra_jobs_left = max_jobs_per_turn
-      @jobs_to_match = @jobs_this_turn
-    }
-
-    @jobs_this_turn = 0
-  }
-
+  had_turn = @line.first() == id
   @line.retain(other => other != id)
+  if had_turn { @begin_turn(after: id) }
 }
 
 // Sends a game to the back, if it's that game's turn.
@@ -86,8 +86,26 @@ fn Turns.end_turn(edit self, id: GameId) {
   claim every other: GameId { @line.has(other) == (old @line).has(other) }
 
   if @line.first() != id { return }
-  @remove(id)
-  @add(id)
+  @line.push(@line.remove(0))
+  @begin_turn(after: id)
+}
+
+fn Turns.begin_turn(edit self, after: GameId) {
+  claim every id: GameId { @line.has(id) == (old @line).has(id) }
+
+  if @leader != after {
+    @extra_jobs_left = max_jobs_per_turn
+    @jobs_to_match = min(@jobs_to_match, 0) + @jobs_this_turn
+  }
+
+  @jobs_this_turn = 0
+  least = @line.filter(id => @leader != id).map(id => @shares.jobs_of(id)).min()
+    else @shares.jobs_of(after)
+  @shares.raise_level(least)
+
+  // Those who sit out go to the back. The least served go first, since they may get spare workers.
+  next = @line.find_where(id => @leader == id or @shares.jobs_of(id) <= least + leeway) else return
+  @line = @line[next..] + @line[..next].sorted_by(id => @shares.jobs_of(id))
 }
 
 // Only jobs for the most urgent chunk use up an extra turn. Otherwise spare workers could do so
@@ -95,9 +113,10 @@ fn Turns.end_turn(edit self, id: GameId) {
 fn Turns.count_job(edit self, id: GameId, is_most_urgent: Bool) {
   claim every other: GameId { @line.has(other) == (old @line).has(other) }
 
-  if @leader == id and @extra_jobs_left > 0 {
-    @jobs_to_match -= 1
-    if is_most_urgent { @extra_jobs_left -= 1 }
+  @shares.count_job(id, is_leader: @leader == id)
+  if @leader == id {
+    if @jobs_to_match > -max_jobs_ahead { @jobs_to_match -= 1 }
+    if is_most_urgent and @extra_jobs_left > 0 { @extra_jobs_left -= 1 }
   }
 
   if @line.first() != id { return }
@@ -105,11 +124,14 @@ fn Turns.count_job(edit self, id: GameId, is_most_urgent: Bool) {
   if @jobs_this_turn == max_jobs_per_turn { @end_turn(id) }
 }
 
-// An extra turn ends with a chunk, but not before it has matched the turn before it. Most chunks of
-// a view take a few jobs, and each would otherwise wait for the hundreds of another game's lone
-// chunk.
+// A turn ends with a chunk. But an extra turn first has to match the turn before it, and another
+// game's has to catch up with the leader. Most chunks of a view take a few jobs, and each would
+// otherwise wait for the hundreds of the other side's lone chunk.
 fn Turns.count_most_urgent_chunk(edit self, id: GameId) {
+  claim every other: GameId { @line.has(other) == (old @line).has(other) }
+
   if @leader == id and @jobs_to_match <= 0 { @extra_jobs_left = 0 }
+  if @leader == id or @jobs_to_match + @jobs_this_turn >= -leeway { @end_turn(id) }
 }
 
 pub type Scheduler {
@@ -151,6 +173,7 @@ pub type Scheduler {
 fn Scheduler.visit_tables(edit self, edit visitor: Visitor) {
   @workshop.visit_tables(edit visitor)
   @games.visit(edit visitor)
+  @turns.shares.visit_tables(edit visitor)
 }
 
 // How many pieces to keep. With too few, a turn would push out its own work and never end in a
@@ -204,6 +227,7 @@ pub fn Scheduler.leave(edit self, id: GameId) {
   @games.remove(id)
   @behind.retain(other => other != id)
   @turns.remove(id)
+  @turns.shares.remove(id)
 }
 
 // Makes a game the leader, unless another is. Returns whether it leads.
@@ -511,7 +535,7 @@ fn Scheduler.answer(edit self, edit tx: Tx, id: GameId, chunk: Chunk, outcome: O
   edit game = @games.at_to_edit(id)
 
   // A less urgent chunk may come from another game's work, so it doesn't use up a turn.
-  ends_turn = outcome is :built(_) and game.most_urgent() == chunk
+  is_most_urgent = outcome is :built(_) and game.most_urgent() == chunk
   if is_for_view { game.settle_view(chunk, outcome) }
   if is_for_call { game.close(chunk, outcome) }
   prove every other: Chunk {
@@ -519,7 +543,6 @@ fn Scheduler.answer(edit self, edit tx: Tx, id: GameId, chunk: Chunk, outcome: O
   }
 
   tx.wake_all(answer_added_for(id))
-  if not game.has_work() { @turns.remove(id) } else if ends_turn { @turns.end_turn(id) }
-
-  if ends_turn { @turns.count_most_urgent_chunk(id) }
+  if not game.has_work() { @turns.remove(id) }
+  if is_most_urgent { @turns.count_most_urgent_chunk(id) }
 }

@@ -307,6 +307,27 @@ test "a game with nothing left to build gives up its turn when that comes" {
   expect scheduler.next_served(1001) == List.filled(1000, bob) + [cat]
 }
 
+test "a game whose chunks take many jobs sits out until the others have caught up" {
+  var scheduler = empty_scheduler()
+  (ann, bob) = (scheduler.join_with_calls(100), scheduler.join())
+  for x in 0..30 { scheduler.ask(bob, Chunk { x, y: 0 }) }
+
+  // Ann is 386 jobs ahead after her second chunk and Bob's, and 816 after her third.
+  scheduler.ask(ann, Chunk { x: 300, y: 100 })
+  expect scheduler.next_built_for(14) == [ann, bob, ann, bob, ann] + List.filled(8, bob) + [ann]
+}
+
+test "a game that has been idle saves up a step's jobs, and not all that it missed" {
+  var scheduler = empty_scheduler()
+  (ann, bob) = (scheduler.join(), scheduler.join())
+  scheduler.ask(bob, origin)
+  for x in 0..20 { scheduler.ask(ann, Chunk { x: 100 * x, y: 100 }) }
+  _ = scheduler.next_built_for(11)
+
+  for x in 1..40 { scheduler.ask(bob, Chunk { x, y: 0 }) }
+  expect scheduler.next_built_for(12) == [ann] + List.filled(10, bob) + [ann]
+}
+
 // Four games with calls that share no work. The last in line leads.
 fn Scheduler.join_class_with_leader(edit self) -> [GameId; 4] {
   ids = [@join_with_calls(0), @join_with_calls(100), @join_with_calls(200), @join_with_calls(300)]
@@ -358,8 +379,26 @@ test "a leader whose chunks take few jobs gets as many as the other game's turn 
   expect scheduler.take_lead(leader)
   for x in 0..20 { scheduler.ask(leader, Chunk { x, y: 0 }) }
 
-  // After the first, each takes 44 jobs, so it takes ten to match a lone chunk's 430.
-  expect scheduler.next_built_for(13) == [leader, ann] + List.filled(10, leader) + [bob]
+  // Its first chunk has matched Ann's already. The rest take 44 jobs, so ten match Bob's 430.
+  expect scheduler.next_built_for(14) == [leader, ann, leader, bob] + List.filled(9, leader) + [ann]
+}
+
+test "a leader whose chunks take many jobs waits for one turn, which has as many" {
+  var scheduler = empty_scheduler()
+  (ann, bob, leader) = (scheduler.join(), scheduler.join(), scheduler.join())
+  expect scheduler.take_lead(leader)
+  for x in 0..30 {
+    for y, id in [ann, bob] { scheduler.ask(id, Chunk { x, y: 100 * y }) }
+    scheduler.ask(leader, Chunk { x: 100 * x, y: 200 })
+  }
+
+  expect scheduler.next_built_for(4) == [leader, ann, leader, bob]
+
+  // The leader has used up its leeway after another two chunks.
+  expect scheduler.next_built_for(2) == [leader, ann]
+  for (id, count) in [(bob, 8), (ann, 9), (bob, 10)] {
+    expect scheduler.next_built_for(1 + count) == [leader] + List.filled(count, id)
+  }
 }
 
 test "a leader can't keep the workers by having spare ones build its chunks" {
@@ -416,7 +455,9 @@ test "a leader can't keep the workers, whatever it does between jobs" {
   expect scheduler.take_lead(leader)
   [ann, bob] = [100, 200].map(y => scheduler.join_with_calls(y)) else panic("two games")
   trick = each(Trick.all)
-  for step in 1..=2 * (1000 + 430) {
+
+  // Bob's chunk follows two of the leader's turns, and one of Ann's that matches the first.
+  for step in 1..=3 * 1000 + 430 {
     chunk = Chunk { x: -100 * step, y: 0 }
     match trick {
       :cancels => scheduler.withdraw(leader, Chunk { x: chunk.x + 100, y: 0 })
@@ -707,8 +748,8 @@ fn shares_of(
   players.map(player => player.jobs)
 }
 
-// The others may be this many jobs ahead of a game, since a turn isn't cut short.
-const leeway = 1500
+// A share is only rough, since a turn isn't cut short.
+const max_shortfall = 1500
 
 test "a game that has work and keeps up gets its share of the jobs, whatever the others ask for" (
   habits: [Habit; 3],
@@ -718,8 +759,10 @@ test "a game that has work and keeps up gets its share of the jobs, whatever the
 ) {
   total = 12_000
   for at, jobs in shares_of(total, habits, has_leader, workers, order) {
-    if habits[at] is not (:lone_chunks | :row | :view) { continue }
+    has_plenty_of_work = habits[at] is :lone_chunks | :row | :view
+      or (habits[at] is :two_of_a_row_at_a_time and workers == 1)
+    if not has_plenty_of_work { continue }
     share = if not has_leader { total / 3 } else if at == 0 { total / 2 } else { total / 4 }
-    expect jobs >= share - leeway
+    expect jobs >= share - max_shortfall
   }
 }
