@@ -405,3 +405,39 @@ test "too few pieces to finish a turn are refused" with scenarios {
     expect run_command("--listen 127.0.0.1:8090 --max-pieces 9999").exit_code == 2
   })
 }
+
+test "a leader that hangs loses the lead after a minute, and nothing else" with scenarios {
+  var world = World.new(7)
+  with_server(() => {
+    connect("ann")
+    connect("bob")
+    expect send("bob", "get 0 0\n").size == 1
+
+    // Her commands from here on wait, since the answers are more than the connection can hold.
+    _ = write_bytes("ann", "lead on\n{"get 0 0\n".repeat(200)}view 0 0 1\n", 0s)
+    wait(50s)
+    expect send("bob", "lead on\n") == ["leading taken"]
+    wait(15s)
+    expect send("bob", "lead on\n") == ["leading on"]
+
+    expect send("ann", "")
+      == ["leading on"] + List.filled(200, world.line(0, 0)) + world.view_lines("0 0 1", first_nine)
+    expect send("ann", "lead on\nlead off\nlead on\n")
+      == ["leading taken", "leading off", "leading taken"]
+  })
+}
+
+test "any command restarts the leader's minute, even after it has run out" with scenarios {
+  with_server(() => {
+    connect("ann")
+    connect("bob")
+    expect send("ann", "lead on\n") == ["leading on"]
+    wait(40s)
+    expect game_count("ann") == 2
+    wait(40s)
+    expect send("bob", "lead on\n") == ["leading taken"]
+    wait(30s)
+    expect game_count("ann") == 2
+    expect send("bob", "lead on\n") == ["leading taken"]
+  })
+}
