@@ -441,3 +441,42 @@ test "any command restarts the leader's minute, even after it has run out" with 
     expect send("bob", "lead on\n") == ["leading taken"]
   })
 }
+
+type Student = ann | bob | cy
+
+table Line | text: Str {
+  lead_on  | "lead on\n"
+  lead_off | "lead off\n"
+  get      | "get 0 0 -1\ncancel 0 0\n"
+  priority | "priority 0 0 1\n"
+  cancel   | "cancel 0 0\n"
+  view     | "view off\n"
+  status   | "status\n"
+}
+
+// Each follows a pause of so many times 21 seconds, so three are just over a minute.
+type Pause = Int where 0 <= it <= 3
+type Lesson = List<(Pause, Student, Line)> where it.size <= 6
+
+test "a game gets the lead just if no other has it and has been heard from within a minute" (
+  lesson: Lesson,
+) with scenarios {
+  with_server(() => {
+    for student in Student.all { connect(student.name) }
+    expect send("ann", "lead on\n") == ["leading on"]
+
+    var leader: Student? = Student.ann, silence = 0
+    for (pause, student, line) in lesson + [(1, :bob, :lead_on)] {
+      wait(pause * 21s)
+      silence += pause
+      reply = send(student.name, line.text)
+      if line is :lead_on {
+        if leader is none or silence >= 3 { leader = student }
+        expect reply == [if leader == student { "leading on" } else { "leading taken" }]
+      }
+
+      if leader == student { silence = 0 }
+      if leader == student and line is :lead_off { leader = none }
+    }
+  })
+}
