@@ -23,6 +23,7 @@
 16. Taking or giving up the lead loses none of my calls, and leaves my view as it was.
 17. However slowly I read, less urgent chunks that I ask for later, or that my view has yet to show, can't keep my most urgent one waiting.
 18. While I have work and keep up, I get my share of the jobs, whatever the others ask for.
+19. A leader that's been silent for a minute can't keep the lead from me.
 
 ## Other rules
 - Priorities count only within a game.

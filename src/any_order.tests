@@ -34,6 +34,7 @@ type Step =
   | show(Student, limit: u8)
   | lead_on(Student)
   | lead_off(Student)
+  | wait_half_a_minute
   | reconnect(Student)
   | fall_behind(Student)
   | catch_up(Student)
@@ -96,6 +97,7 @@ type Trial {
   scheduler: Scheduler,
   ids: List<GameId> = [],
   running: List<Assignment> = [],
+  now: MonotonicTime = MonotonicTime.distant_past(),
 
   // The model.
   calls: Map<(Student, Chunk), Int> = Map(),  // in the order that they got their priorities
@@ -104,6 +106,7 @@ type Trial {
   views: List<ModelView> = [ModelView {}, ModelView {}],
   behind: Set<Student> = Set(),
   leader: Student? = none,
+  leader_silence: Duration = 0s,
   answers: List<(Student, Answer)> = [],
   built: Set<Job> = Set(),
   build_order: Deque<Job> = Deque(),
@@ -166,9 +169,16 @@ fn Trial.take_step(edit self, step: Step) {
       expect @scheduler.show(@ids[Int(student)], limit) == expected
     }
     :lead_on(student) => {
-      is_taken = @leader is some(leader) and leader != student
-      expect @scheduler.take_lead(@ids[Int(student)]) == not is_taken
-      if not is_taken { @leader = student }
+      is_taken = @leader is some(leader) and leader != student and @leader_silence < 1m
+      expect @scheduler.take_lead(@ids[Int(student)], @now) == not is_taken
+      if not is_taken {
+        @leader = student
+        @leader_silence = 0s
+      }
+    }
+    :wait_half_a_minute => {
+      @now += 30s
+      @leader_silence += 30s
     }
     :lead_off(student) => {
       @scheduler.give_up_lead(@ids[Int(student)])

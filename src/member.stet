@@ -30,6 +30,7 @@ pub unique type Member {
   unsent: List<u8> = [],
   wait_ended_at: MonotonicTime? = none,  // It's none unless the game is behind.
   has_view: Bool = false,                // This spares other games the cost of looking.
+  has_led: Bool = false,                 // This spares other games the cost of being timed.
   giving_way_since: MonotonicTime? = none,
 } cleanup leave(id)
 
@@ -66,6 +67,19 @@ pub fn Member.look(edit self, edit connection: listener.Connection, sight: Sight
   @has_view = sight is not none
   update = shared_state.change(Shared, (state, tx) => state.look(edit tx, @id, sight))
   @send(edit connection, concat([protocol.viewing_line(sight), protocol.update_lines(update)]))
+}
+
+pub fn Member.ask_for_lead(edit self, edit connection: listener.Connection) {
+  is_leader = shared_state.change(Shared, (state, _) => state.take_lead(@id, Clock.monotonic()))
+  if is_leader { @has_led = true }
+  @send(edit connection, protocol.lead_on_line(is_leader))
+}
+
+// Call this before each command is carried out, since any command keeps a leader's lead safe.
+pub fn Member.note_command(self) {
+  if @has_led {
+    shared_state.change(Shared, (state, _) => state.hear_from(@id, Clock.monotonic()))
+  }
 }
 
 // Sends the next few chunks of the view, if they're ready.

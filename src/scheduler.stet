@@ -17,6 +17,10 @@ import ./world { are_inputs_of, is_piece_of }
 // before any got a chunk.
 pub const max_jobs_per_turn = 1000
 
+// The server can't tell a leader that has gone from one that's quiet. So once it has carried out
+// none of the leader's commands for this long, another game may take the lead.
+const max_leader_silence = 1m
+
 pub locked port Shared = SharedState<Scheduler>
 
 pub const work_may_be_ready = tasks.Notify.new()
@@ -139,6 +143,7 @@ pub type Scheduler {
   games: Table<GameId, Game> = Table(),
   turns: Turns = Turns {},
   behind: List<GameId> = [],  // the games whose work is paused until they've read their answers
+  leader_heard_at: MonotonicTime = MonotonicTime.distant_past(),
   next_id: Int = 0,
   jobs_started: Int = 0,
 }
@@ -201,9 +206,13 @@ spec fn Scheduler.has_same_games_but(self, id: GameId, before: Scheduler) -> Boo
   }
 }
 
-// Whether all is as it was `before`, but for who leads.
+// Whether all is as it was `before`, but for who leads and when it was last heard from.
 spec fn Scheduler.is_same_but_leader(self, before: Scheduler) -> Bool {
-  identical(self, Scheduler { ..before, turns: Turns { ..before.turns, leader: @turns.leader } })
+  identical(self, Scheduler {
+    ..before,
+    turns: Turns { ..before.turns, leader: @turns.leader },
+    leader_heard_at: @leader_heard_at,
+  })
 }
 
 spec fn Scheduler.has_same_views(self, before: Scheduler) -> Bool {
@@ -230,14 +239,29 @@ pub fn Scheduler.leave(edit self, id: GameId) {
   @turns.shares.remove(id)
 }
 
-// Makes a game the leader, unless another is. Returns whether it leads.
-pub fn Scheduler.take_lead(edit self, id: GameId) -> Bool {
+// Makes a game the leader, unless another is and isn't silent. Returns whether it leads.
+pub fn Scheduler.take_lead(edit self, id: GameId, now: MonotonicTime) -> Bool {
   require @games.has(id)
-  claim @turns.leader == ((old @turns.leader) else id) and result == (@turns.leader == id)
-  claim @has_same_games_but(id, old self) and @is_same_but_leader(old self)
+  claim result == (((old @turns.leader) else id) == id or now - old @leader_heard_at >= 60s)
+  claim if result {
+    @turns.leader == id and @leader_heard_at == now
+  } else {
+    identical(self, old self)
+  }
 
-  if @turns.leader is none { @turns.leader = id }
+  claim @is_same_but_leader(old self)
+
+  if @turns.leader is none or now - @leader_heard_at >= max_leader_silence { @turns.leader = id }
+  @hear_from(id, now)
   @turns.leader == id
+}
+
+// Call this as a game's command is carried out.
+pub fn Scheduler.hear_from(edit self, id: GameId, now: MonotonicTime) {
+  claim @leader_heard_at == if @turns.leader == id { now } else { old @leader_heard_at }
+  claim @turns.leader == old @turns.leader and @is_same_but_leader(old self)
+
+  if @turns.leader == id { @leader_heard_at = now }
 }
 
 pub fn Scheduler.give_up_lead(edit self, id: GameId) {

@@ -27,6 +27,11 @@ fn Scheduler.read_on(edit self, id: GameId) {
   @catch_up(edit tx, id)
 }
 
+// No time passes in these tests.
+fn Scheduler.ask_for_lead(edit self, id: GameId) -> Bool {
+  @take_lead(id, MonotonicTime.distant_past())
+}
+
 fn Scheduler.finish(edit self, assignment: Assignment) {
   var tx = Tx.for_test()
   @finish_job(edit tx, assignment, Frozen.of(Piece.lakes(none)))
@@ -331,7 +336,7 @@ test "a game that has been idle saves up a step's jobs, and not all that it miss
 // Four games with calls that share no work. The last in line leads.
 fn Scheduler.join_class_with_leader(edit self) -> [GameId; 4] {
   ids = [@join_with_calls(0), @join_with_calls(100), @join_with_calls(200), @join_with_calls(300)]
-  expect @take_lead(ids[3])
+  expect @ask_for_lead(ids[3])
   ids
 }
 
@@ -364,7 +369,7 @@ test "a leader's view goes ahead too, and a turn that it interrupts carries on" 
   var scheduler = empty_scheduler()
   [ann, bob] = [100, 200].map(y => scheduler.join_with_calls(y)) else panic("two games")
   leader = scheduler.join()
-  expect scheduler.take_lead(leader)
+  expect scheduler.ask_for_lead(leader)
   expect scheduler.next_served(700) == List.filled(700, ann)
 
   scheduler.stand_at(leader, origin, radius: 1)
@@ -376,7 +381,7 @@ test "a leader whose chunks take few jobs gets as many as the other game's turn 
   var scheduler = empty_scheduler()
   [ann, bob] = [100, 200].map(y => scheduler.join_with_calls(y)) else panic("two games")
   leader = scheduler.join()
-  expect scheduler.take_lead(leader)
+  expect scheduler.ask_for_lead(leader)
   for x in 0..20 { scheduler.ask(leader, Chunk { x, y: 0 }) }
 
   // Its first chunk has matched Ann's already. The rest take 44 jobs, so ten match Bob's 430.
@@ -386,7 +391,7 @@ test "a leader whose chunks take few jobs gets as many as the other game's turn 
 test "a leader whose chunks take many jobs waits for one turn, which has as many" {
   var scheduler = empty_scheduler()
   (ann, bob, leader) = (scheduler.join(), scheduler.join(), scheduler.join())
-  expect scheduler.take_lead(leader)
+  expect scheduler.ask_for_lead(leader)
   for x in 0..30 {
     for y, id in [ann, bob] { scheduler.ask(id, Chunk { x, y: 100 * y }) }
     scheduler.ask(leader, Chunk { x: 100 * x, y: 200 })
@@ -404,7 +409,7 @@ test "a leader whose chunks take many jobs waits for one turn, which has as many
 test "a leader can't keep the workers by having spare ones build its chunks" {
   var scheduler = empty_scheduler(), running = List<Assignment>()
   (ann, leader) = (scheduler.join(), scheduler.join())
-  expect scheduler.take_lead(leader)
+  expect scheduler.ask_for_lead(leader)
   for x in 1..=3 { scheduler.ask(ann, Chunk { x: 100 * x, y: 0 }) }
   scheduler.stand_at(leader, origin, radius: 31)
 
@@ -440,7 +445,7 @@ test "a leader that's behind keeps the lead, and has no job started until it cat
   var scheduler = empty_scheduler()
   [ann, bob, cat, leader] = scheduler.join_class_with_leader()
   scheduler.fall_behind(leader)
-  expect not scheduler.take_lead(ann)
+  expect not scheduler.ask_for_lead(ann)
   expect scheduler.next_built_for(2) == [ann, bob]
 
   scheduler.read_on(leader)
@@ -452,7 +457,7 @@ type Trick = cancels | hops | falls_behind | takes_the_lead_again | reconnects
 test "a leader can't keep the workers, whatever it does between jobs" {
   var scheduler = empty_scheduler()
   var leader = scheduler.join()
-  expect scheduler.take_lead(leader)
+  expect scheduler.ask_for_lead(leader)
   [ann, bob] = [100, 200].map(y => scheduler.join_with_calls(y)) else panic("two games")
   trick = each(Trick.all)
 
@@ -471,7 +476,7 @@ test "a leader can't keep the workers, whatever it does between jobs" {
     }
 
     scheduler.read_on(leader)
-    expect scheduler.take_lead(leader)
+    expect scheduler.ask_for_lead(leader)
     scheduler.ask(leader, chunk, priority: -1)
     _ = scheduler.run(1)
   }
@@ -484,7 +489,7 @@ test "games that pass the lead around hold up nobody, and keep their own places"
   ids = List.filled_by(4, i => scheduler.join_with_calls(100 * i))
   for step in 0..ids.size * (430 + 1000) {
     passer = ids[2 * (step % 2)]
-    expect scheduler.take_lead(passer)
+    expect scheduler.ask_for_lead(passer)
     _ = scheduler.run(1)
     scheduler.give_up_lead(passer)
   }
@@ -565,7 +570,7 @@ fn Class.lead(edit self, student: Student, is_on: Bool) {
   if not is_on {
     @scheduler.give_up_lead(id)
     if @leader == student { @leader = none }
-  } else if @scheduler.take_lead(id) and @leader != student {
+  } else if @scheduler.ask_for_lead(id) and @leader != student {
     expect @leader is none
     @leader = student
     @waits[Int(student)].passed_by.clear()
@@ -735,7 +740,7 @@ fn shares_of(
   for _ in 0..total {
     if has_news {
       for edit player in players { player.keep_busy(edit scheduler) }
-      if has_leader { expect scheduler.take_lead(players[0].id) }
+      if has_leader { expect scheduler.ask_for_lead(players[0].id) }
     }
 
     while running.size < workers and scheduler.start_job() is some(next) { running.push(next) }

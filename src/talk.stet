@@ -53,15 +53,13 @@ pub fn handle_connection(edit connection: listener.Connection, seed: Seed) {
 
 fn run_command(edit connection: listener.Connection, edit member: Member, command: Command) {
   id = member.id
+  member.note_command()
   match command {
     :get(call) => shared_state.change(Shared, (state, tx) => state.request(edit tx, id, call))
     :priority(call) => shared_state.change(Shared, (state, _) => state.reprioritize(id, call))
     :cancel(chunk) => shared_state.change(Shared, (state, tx) => state.cancel(edit tx, id, chunk))
     :view(sight) => member.look(edit connection, sight)
-    :lead_on => {
-      is_leader = shared_state.change(Shared, (state, _) => state.take_lead(id))
-      member.send(edit connection, protocol.lead_on_line(is_leader))
-    }
+    :lead_on => member.ask_for_lead(edit connection)
     :lead_off => {
       shared_state.change(Shared, (state, _) => state.give_up_lead(id))
       member.send(edit connection, protocol.lead_off_line)
