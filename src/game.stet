@@ -283,6 +283,13 @@ pub fn Game.take_answers(edit self) -> List<Answer> {
     if (old self).is_true_of(seed) { @is_true_of(seed) and are_true(result, seed) }
   }
 
+  // Each call that it closes has its answer in the result, and none that's more urgent is left.
+  claim every chunk: Chunk {
+    @owed(chunk) + result.count(answer => answer.chunk == chunk) == (old self).owed(chunk)
+  }
+
+  claim every call in old @calls { @calls.has(call) or not @wants_more_than(call.priority) }
+
   // The most urgent call is only left held back for the view.
   claim if @calls.first() is some(call) and @held_back.has(call.chunk) {
     @wants_more_than(call.priority)
@@ -294,6 +301,8 @@ pub fn Game.take_answers(edit self) -> List<Answer> {
     }
 
     invariant every chunk: Chunk { @needs(chunk) == (old self).needs(chunk) }
+    invariant every chunk: Chunk { @owed(chunk) == (old self).owed(chunk) }
+    invariant every call in old @calls { @calls.has(call) or not @wants_more_than(call.priority) }
 
     @close(answer.chunk, answer.outcome)
   }

@@ -116,6 +116,9 @@ fn Turns.begin_turn(edit self, after: GameId) {
 // while that chunk waits for a slow job, and it would have to wait for a second game's turn.
 fn Turns.count_job(edit self, id: GameId, is_most_urgent: Bool) {
   claim every other: GameId { @line.has(other) == (old @line).has(other) }
+  claim if @leader == id and is_most_urgent and old @extra_jobs_left > 0 {
+    @extra_jobs_left == old @extra_jobs_left - 1
+  }
 
   @shares.count_job(id, is_leader: @leader == id)
   if @leader == id {
@@ -265,7 +268,7 @@ pub fn Scheduler.hear_from(edit self, id: GameId, now: MonotonicTime) {
 }
 
 pub fn Scheduler.give_up_lead(edit self, id: GameId) {
-  claim @turns.leader != id
+  claim @turns.leader != id and @leader_heard_at == old @leader_heard_at
   claim @has_same_games_but(id, old self) and @is_same_but_leader(old self)
 
   if @turns.leader == id { @turns.leader = none }
