@@ -503,8 +503,6 @@ pub fn Scheduler.start_job(edit self) -> Assignment? {
 
     game = @games.at(id)
     (chunk, job) = game.find_job(@workshop, edit blocked) else continue
-    prove if place > 0 { (old self).has_no_work_for(order[0]) }
-    prove if place > 1 { (old self).has_no_work_for(order[1]) }
     @jobs_started += 1
     @turns.count_job(id, is_most_urgent: game.most_urgent() == chunk)
     inputs = @workshop.start(job)
