@@ -45,6 +45,7 @@
 - A view's chunks also give way to the game's commands that have arrived. After 200 ms of that, the next command is followed by up to 60 chunks, so a game that never stops sending is still shown its view.
 - A view with nothing missing gets `complete` straight after `viewing`, even if the game is behind or its next view has already arrived.
 - A missing chunk that has been built is kept for its view until it's shown or leaves the view, beyond `--max-pieces`. It counts in `calls` until then.
+- Games that are behind still have their views kept up to date as chunks are built. Beside thirty of them, the same 63 by 63 took 3.4 seconds, against 1.8 alone and 5.5 if they kept up.
 - If a job fails for a chunk that a game wants both ways, both its call and its view get `failed`.
 - A game that catches up stays paused until the server has carried out all of its commands that have arrived, or has spent five seconds on them. It then joins the back of the line.
 - When memory for pieces is full, the oldest is dropped, even if an open call or a view still needs it. It's then built again, which costs time and never changes a tile.

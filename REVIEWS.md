@@ -1,4 +1,5 @@
 # Reviews
+Both bugs below have since been mended, and the owner has settled the questions. README.md and NOTES.md say what holds today.
 
 ## 2027-01-09, of commit 6fcdcb7
 One bug was found. All runs used the built server on four cores, with seed 7 unless it says otherwise.
