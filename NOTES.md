@@ -35,7 +35,7 @@
 - A game's turn also ends after 1,000 jobs without its most urgent chunk, however its view moves meanwhile.
 - A game that has had over 500 jobs more than another in the line sits out its turn, and goes to the back. Spare workers' jobs count too, but no game has to make up for more than about a turn's. The leader never sits out, and nobody sits out for it.
 - No turn is cut short to even out the shares, so a game that has only a few jobs to do at a time may still wait for another's whole chunk each time.
-- A game that's idle or behind saves up 500 jobs at most. A new game starts level with the least served, or with one that has left if that was ahead, so reconnecting gains nothing.
+- A game that's idle or behind saves up 500 jobs at most. A new game starts level with the least served, or with one that has left if that was ahead, so reconnecting gains little.
 - A game whose new view, or `view off`, leaves it nothing to build keeps its place in the line until its turn comes. If it still has nothing to build then, it leaves the line.
 - The leader gets an extra turn whenever another game's turn ends, and can save up one. It takes that as soon as it has work, even partway through another game's turn, which then carries on. Workers that another game's turn leaves spare go to the leader first.
 - An extra turn ends with the leader's most urgent chunk, once it has had as many jobs as the turn before it, less any that the leader was ahead. It also ends after 1,000 jobs for whichever chunk is the leader's most urgent, which leaves out those that spare workers do for its others.
