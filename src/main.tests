@@ -219,6 +219,53 @@ test "chunks in memory give way to an urgent call, and not to a negative one" wi
   })
 }
 
+// Ann has read chunk 0 0, so it's in memory. She sends `commands` in one write, and has to get just
+// `expected`. Returns how many jobs have started by then.
+fn expect_beside_built_chunk(commands: [Str], expected: [Text]) -> Int {
+  connect("ann")
+  expect send("ann", "get 0 0\n").size == 1
+  expect send("ann", "{commands.join("\n")}\n") == expected
+
+  [status] = send("ann", "status\n") else panic("no status")
+  expect count_in(status, "calls") == 0
+  jobs_started(status)
+}
+
+test "a call that's held back refuses a second, and can be canceled" with scenarios {
+  var world = World.new(7)
+  expected: List<Text> = ["refused 0 0 already-open", "canceled 0 0", world.line(500, 500)]
+  with_server(() => {
+    commands = ["get 500 500 5", "get 0 0", "get 0 0", "cancel 0 0"]
+    expect expect_beside_built_chunk(commands, expected) == 860
+  })
+}
+
+test "a call that's held back is answered once the one above it is lowered" with scenarios {
+  var world = World.new(7)
+  expected = [world.line(0, 0), world.line(500, 500)]
+  with_server(() => {
+    commands = ["get 500 500 5", "get 0 0", "priority 500 500 -1"]
+    expect expect_beside_built_chunk(commands, expected) == 860
+  })
+}
+
+test "a negative call that's held back for a view is answered once that's off" with scenarios {
+  var world = World.new(7)
+  expected: List<Text> = ["viewing 900 900 4", "viewing off", world.line(0, 0)]
+  with_server(() => {
+    _ = expect_beside_built_chunk(["view 900 900 4", "get 0 0 -1", "view off"], expected)
+  })
+}
+
+test "a view that's held back for a call is shown once that's canceled" with scenarios {
+  var world = World.new(7)
+  view = world.view_lines("0 0 0", [(0, 0)])
+  with_server(() => {
+    commands = ["get 500 500", "view 0 0 0", "cancel 500 500"]
+    _ = expect_beside_built_chunk(commands, view[..1] + ["canceled 500 500"] + view[1..])
+  })
+}
+
 test "games that view and ask at once share the work, however the tasks interleave" with scenarios {
   var world = World.new(7)
   expected = world.view_lines("0 0 1", first_nine)
@@ -311,6 +358,21 @@ test "a bad or overlong line closes the connection" with scenarios {
     reply = write_bytes("ann", "{line}\nget 0 0\n", 1s)
     expect reply.bytes() == "bye bad-command\n"
     expect reply.is_closed()
+  })
+}
+
+test "a command may have signs, zeros, odd spacing and CR LF, but it has to be text"
+    with scenarios {
+  var world = World.new(7)
+  expected = world.line(1, 0)
+  with_server(() => {
+    connect("ann")
+    for line in ["get 1 0\n", "get +1 -0\r\n", "  get\t01  0 \n"] {
+      expect send("ann", line) == [expected]
+    }
+
+    reply = write_bytes("ann", [255, '\n'], 1s)
+    expect reply.bytes() == "bye bad-command\n" and reply.is_closed()
   })
 }
 
