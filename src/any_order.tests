@@ -3,11 +3,11 @@
 import graph
 import random
 import shared_state { Tx }
-import ./game { Answer, Call, Outcome }
+import ./game { Answer, Call, GameId, Outcome }
 import ./geometry { Chunk, Point }
 import ./noise { Seed }
 import ./reference { World }
-import ./scheduler { Assignment, GameId, Scheduler }
+import ./scheduler { Assignment, Scheduler }
 import ./stages { Job, Piece }
 import ./view { Sight, Update }
 

@@ -9,6 +9,8 @@ import ./world { is_piece_of }
 
 pub const max_open_calls = 4096
 
+pub type GameId = distinct Int
+
 // A request for a chunk. A game has at most one open for each chunk. A higher priority is more
 // urgent.
 pub data Call { chunk: Chunk, priority: Int = 0 }

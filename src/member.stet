@@ -5,8 +5,9 @@
 import net
 import shared_state
 import server/listener
+import ./game { GameId }
 import ./protocol
-import ./scheduler { GameId, Scheduler, Shared }
+import ./scheduler { Scheduler, Shared }
 import ./view { Sight }
 
 // Answers to a burst of commands are sent together, up to about this many bytes.

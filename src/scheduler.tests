@@ -1,5 +1,6 @@
 // These tests are about which jobs run, so their pieces are stand-ins.
 import random
+import ./turns { max_jobs_per_turn }
 import ./view { Radius }
 
 const origin = Chunk { x: 0, y: 0 }
@@ -320,24 +321,6 @@ test "a game whose chunks take many jobs sits out until the others have caught u
   // Ann is 386 jobs ahead after her second chunk and Bob's, and 816 after her third.
   scheduler.ask(ann, Chunk { x: 300, y: 100 })
   expect scheduler.next_built_for(14) == [ann, bob, ann, bob, ann] + List.filled(8, bob) + [ann]
-}
-
-// Gives a game that many jobs, and then its most urgent chunk.
-fn Turns.build_chunk(edit self, id: GameId, jobs: Size) {
-  for _ in 0..jobs { @count_job(id, is_most_urgent: true) }
-  @count_most_urgent_chunk(id)
-}
-
-test "games that sit out together go to the back with the least served first" {
-  var turns = Turns {}
-  (ann, bob, cat) = (GameId(0), GameId(1), GameId(2))
-  for id in [ann, bob, cat] { turns.add(id) }
-  turns.build_chunk(ann, jobs: 900)
-  turns.build_chunk(bob, jobs: 700)
-  expect turns.line == [cat, ann, bob]
-
-  turns.build_chunk(cat, jobs: 10)
-  expect turns.line == [cat, bob, ann]
 }
 
 test "a game that has been idle saves up a step's jobs, and not all that it missed" {

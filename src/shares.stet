@@ -1,14 +1,10 @@
 // How many jobs each game has had, so that one whose chunks cost more can be given fewer turns.
 import shared_state { Table, Visitor }
-import ./scheduler { GameId, max_jobs_per_turn }
+import ./game { GameId }
 
 // How many jobs ahead of the others a game may get for free. It's more than a lone chunk takes, so
 // games whose chunks cost about the same just take turns.
 pub const leeway = 500
-
-// Jobs beyond this are forgiven. Only spare workers or the lead can take a game so far, and making
-// up for all of those could take for ever.
-pub const max_jobs_ahead = leeway + max_jobs_per_turn
 
 pub type Shares {
   jobs: Table<GameId, Int> = Table(),
@@ -34,11 +30,10 @@ pub fn Shares.remove(edit self, id: GameId) {
 // A game that's idle or behind saves up a little, such as for a student's next step, and no more.
 pub fn Shares.jobs_of(self, id: GameId) -> Int { max(@jobs.at(id), @level - leeway) }
 
-// The lead never takes a game so far ahead that it has to make up for that afterwards.
-pub fn Shares.count_job(edit self, id: GameId, is_leader: Bool) {
+// The job is forgiven if the game is `max_ahead` jobs above the level already.
+pub fn Shares.count_job(edit self, id: GameId, max_ahead: Int) {
   jobs = @jobs_of(id)
-  limit = @level + if is_leader { leeway } else { max_jobs_ahead }
-  if jobs < limit { @jobs.put(id, jobs + 1) }
+  if jobs < @level + max_ahead { @jobs.put(id, jobs + 1) }
 }
 
 pub fn Shares.raise_level(edit self, level: Int) { @level = max(@level, level) }

@@ -5,10 +5,11 @@ import shared_state
 import tasks
 import server/listener
 import server/scenarios
+import ./game { GameId }
 import ./geometry { Chunk }
 import ./grid { Grid }
 import ./noise { Seed }
-import ./scheduler { Assignment, GameId, Shared }
+import ./scheduler { Assignment, Shared }
 import ./stages { Job, Piece }
 import ./talk
 import ./tiles { Tile }
