@@ -11,10 +11,6 @@ import ./view { Sight, Update }
 import ./workshop { Workshop }
 import ./world { are_inputs_of, is_piece_of }
 
-// The server can't tell a leader that has gone from one that's quiet. So once it has carried out
-// none of the leader's commands for this long, another game may take the lead.
-const max_leader_silence = 1m
-
 pub locked port Shared = SharedState<Scheduler>
 
 pub const work_may_be_ready = tasks.Notify.new()
@@ -27,7 +23,6 @@ pub type Scheduler {
   games: Table<GameId, Game> = Table(),
   turns: Turns = Turns.new(),
   behind: List<GameId> = [],  // the games whose work is paused until they've read their answers
-  leader_heard_at: MonotonicTime = MonotonicTime.distant_past(),
   next_id: Int = 0,
   jobs_started: Int = 0,
 }
@@ -42,7 +37,7 @@ pub type Scheduler {
   }
 
   // The lead ends with its connection.
-  claim if @turns.leader is some(leader) { @games.has(leader) }
+  claim if @turns.lead.leader is some(leader) { @games.has(leader) }
 
   // A game with work to do is in line, unless it's behind. One that has none may be in line too,
   // since `look` leaves it its place.
@@ -85,15 +80,14 @@ spec fn Scheduler.has_same_games_but(self, id: GameId, before: Scheduler) -> Boo
     if other != id {
       identical(@games.get(other), before.games.get(other))
         and @behind.has(other) == before.behind.has(other)
-        and (@turns.leader == other) == (before.turns.leader == other)
+        and (@turns.lead.leader == other) == (before.turns.lead.leader == other)
     }
   }
 }
 
 // Whether all is as it was `before`, but for who leads and when it was last heard from.
-spec fn Scheduler.is_same_but_leader(self, before: Scheduler) -> Bool {
-  identical(self, Scheduler { ..before, turns: @turns, leader_heard_at: @leader_heard_at })
-    and @turns.is_same_but_leader(before.turns)
+spec fn Scheduler.is_same_but_lead(self, before: Scheduler) -> Bool {
+  identical(self, Scheduler { ..before, turns: @turns }) and @turns.is_same_but_lead(before.turns)
 }
 
 spec fn Scheduler.has_same_views(self, before: Scheduler) -> Bool {
@@ -113,7 +107,6 @@ pub fn Scheduler.join(edit self) -> GameId {
 pub fn Scheduler.leave(edit self, id: GameId) {
   claim not @games.has(id) and @has_same_games_but(id, old self)
 
-  @give_up_lead(id)
   @games.remove(id)
   @behind.retain(other => other != id)
   @turns.forget(id)
@@ -122,33 +115,33 @@ pub fn Scheduler.leave(edit self, id: GameId) {
 // Makes a game the leader, unless another is and isn't silent. Returns whether it leads.
 pub fn Scheduler.take_lead(edit self, id: GameId, now: MonotonicTime) -> Bool {
   require @games.has(id)
-  claim result == (((old @turns.leader) else id) == id or now - old @leader_heard_at >= 60s)
+  claim result
+    == (((old @turns.lead.leader) else id) == id or now - old @turns.lead.heard_at >= 60s)
   claim if result {
-    @turns.leader == id and @leader_heard_at == now
+    @turns.lead.leader == id and @turns.lead.heard_at == now
   } else {
     identical(self, old self)
   }
 
-  claim @is_same_but_leader(old self)
+  claim @is_same_but_lead(old self)
 
-  if @turns.leader is none or now - @leader_heard_at >= max_leader_silence { @turns.leader = id }
-  @hear_from(id, now)
-  @turns.leader == id
+  @turns.lead.ask(id, now)
 }
 
 // Call this as a game's command is carried out.
 pub fn Scheduler.hear_from(edit self, id: GameId, now: MonotonicTime) {
-  claim @leader_heard_at == if @turns.leader == id { now } else { old @leader_heard_at }
-  claim @turns.leader == old @turns.leader and @is_same_but_leader(old self)
+  claim @turns.lead.heard_at
+    == if @turns.lead.leader == id { now } else { old @turns.lead.heard_at }
+  claim @turns.lead.leader == old @turns.lead.leader and @is_same_but_lead(old self)
 
-  if @turns.leader == id { @leader_heard_at = now }
+  @turns.lead.hear_from(id, now)
 }
 
 pub fn Scheduler.give_up_lead(edit self, id: GameId) {
-  claim @turns.leader != id and @leader_heard_at == old @leader_heard_at
-  claim @has_same_games_but(id, old self) and @is_same_but_leader(old self)
+  claim @turns.lead.leader != id and @turns.lead.heard_at == old @turns.lead.heard_at
+  claim @has_same_games_but(id, old self) and @is_same_but_lead(old self)
 
-  if @turns.leader == id { @turns.leader = none }
+  @turns.lead.give_up(id)
 }
 
 pub fn Scheduler.request(edit self, edit tx: Tx, id: GameId, call: Call) {
@@ -244,7 +237,7 @@ pub fn Scheduler.fall_behind(edit self, id: GameId) {
   claim (old @games).get(id) is some(was)
     and @games.get(id) is some(game)
     and game.is_same_but_pace(was)
-  claim @turns.leader == old @turns.leader
+  claim @turns.lead.leader == old @turns.lead.leader
 
   @games.at_to_edit(id).fall_behind()
   _ = @behind.push_unique(id)
@@ -254,7 +247,7 @@ pub fn Scheduler.fall_behind(edit self, id: GameId) {
 // Lets the work on a game's calls and view go on, from the back of the line.
 pub fn Scheduler.catch_up(edit self, edit tx: Tx, id: GameId) {
   claim not @behind.has(id) and identical(@games, old @games) and @has_same_games_but(id, old self)
-  claim @turns.leader == old @turns.leader
+  claim @turns.lead.leader == old @turns.lead.leader
 
   @behind.retain(other => other != id)
   if @games.at(id).has_work() {
@@ -344,11 +337,11 @@ pub fn Scheduler.start_job(edit self) -> Assignment? {
   // A worker that the leader could use only goes to the game whose turn it is, and only once the
   // extra turn is over.
   claim if result is some(started)
-      and @turns.leader is some(leader)
+      and @turns.lead.leader is some(leader)
       and started.game != leader
       and not @behind.has(leader)
       and not (old self).has_no_work_for(leader) {
-    (old @turns.line).first() == started.game and old @turns.extra_jobs_left == 0
+    (old @turns.line).first() == started.game and (old @turns).extra_jobs_left() == 0
   }
 
   // Only the leader takes a worker from the game whose turn it is, and that uses up its extra turn.
@@ -356,10 +349,10 @@ pub fn Scheduler.start_job(edit self) -> Assignment? {
       and (old @turns.line).first() is some(first)
       and started.game != first
       and not (old self).has_no_work_for(first) {
-    @turns.leader == started.game
-      and old @turns.extra_jobs_left > 0
+    @turns.lead.leader == started.game
+      and (old @turns).extra_jobs_left() > 0
       and if (old @games).get(started.game)?.most_urgent() == started.chunk {
-        @turns.extra_jobs_left == old @turns.extra_jobs_left - 1
+        @turns.extra_jobs_left() == (old @turns).extra_jobs_left() - 1
       }
   }
 
@@ -367,8 +360,8 @@ pub fn Scheduler.start_job(edit self) -> Assignment? {
     invariant identical(@turns, old @turns)
       or ((old @turns.line).first() is some(idle) and (old self).has_no_work_for(idle))
     invariant identical(@turns, old @turns)
-      or @turns.extra_jobs_left > 0
-      or (@turns.leader is some(idle) and (old self).has_no_work_for(idle))
+      or @turns.extra_jobs_left() > 0
+      or (@turns.lead.leader is some(idle) and (old self).has_no_work_for(idle))
 
     @turns.remove(first)
   }
@@ -446,5 +439,5 @@ fn Scheduler.answer(edit self, edit tx: Tx, id: GameId, chunk: Chunk, outcome: O
 
   tx.wake_all(answer_added_for(id))
   if not game.has_work() { @turns.remove(id) }
-  if is_most_urgent { @turns.count_most_urgent_chunk(id) }
+  if is_most_urgent { @turns.end_turn_at_chunk(id) }
 }

@@ -1,7 +1,7 @@
 // Gives a game that many jobs, and then its most urgent chunk.
 fn Turns.build_chunk(edit self, id: GameId, jobs: Size) {
   for _ in 0..jobs { @count_job(id, is_most_urgent: true) }
-  @count_most_urgent_chunk(id)
+  @end_turn_at_chunk(id)
 }
 
 test "games that sit out together go to the back with the least served first" {
