@@ -265,7 +265,7 @@ fn Trial.expect_same_answers(edit self) {
   @answers.clear()
   status = @scheduler.status()
   missing = @views.sum(model => model.missing().size)
-  expect (status.open_calls, status.pieces)
+  expect (status.awaited_chunks, status.pieces)
     == (@calls.size - @held_back.size + missing, @built.size)
 }
 
@@ -352,7 +352,7 @@ fn expect_every_answer(steps: [Step]) {
   unbuilt = trial.views.sum(model => model.unbuilt().size)
   for _ in 0..10 + 4 * unbuilt { trial.take_step(:work(255, 0)) }
   for student in Student.all { trial.take_step(:show(student, 255)) }
-  expect trial.scheduler.status().open_calls == 0 and trial.calls.is_empty()
+  expect trial.scheduler.status().awaited_chunks == 0 and trial.calls.is_empty()
 }
 
 type Steps = List<Step> where it.size <= 12

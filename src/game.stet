@@ -38,7 +38,7 @@ pub spec fn are_true(answers: [Answer], seed: Seed) -> Bool {
 pub type Game {
   pub readonly calls: List<Call> = [],  // the most urgent first, and then the oldest
   held_back: Outcomes = Outcomes.new(),
-  is_slow: Bool = false,  // whether it has fallen behind since it last had no calls open
+  keeps_strict_order: Bool = false,  // even among calls of equal priority
   pub readonly answers: List<Answer> = [],
   pub readonly view: Frozen<View> = Frozen.of(View.off()),  // Commands for calls don't copy it.
 }
@@ -49,7 +49,7 @@ pub type Game {
   }
   claim @calls.size <= max_open_calls
   claim every chunk: Chunk {
-    if @held_back.has(chunk) { @has_call_for(chunk) }
+    if @held_back.has(chunk) { @has_open_call(chunk) }
   }
   claim every method { nobody_overtakes(old @calls, @calls) }
 
@@ -87,17 +87,17 @@ pub spec fn Game.is_true_of(self, seed: Seed) -> Bool {
 }
 
 // Whether its calls, answers and view are just as they were `before`.
-pub spec fn Game.is_same_but_pace(self, before: Game) -> Bool {
-  identical(self, Game { ..before, is_slow: @is_slow })
+pub spec fn Game.is_same_but_strictness(self, before: Game) -> Bool {
+  identical(self, Game { ..before, keeps_strict_order: @keeps_strict_order })
 }
 
 pub fn Game.new() -> Game { Game {} }
 
-pub fn Game.has_call_for(self, chunk: Chunk) -> Bool { @calls.any(call => call.chunk == chunk) }
+pub fn Game.has_open_call(self, chunk: Chunk) -> Bool { @calls.any(call => call.chunk == chunk) }
 
-// Whether it has a call open for `chunk` that still needs it built.
-pub fn Game.is_waiting_for(self, chunk: Chunk) -> Bool {
-  @has_call_for(chunk) and not @held_back.has(chunk)
+// Whether it has a call open for `chunk` that isn't just held back.
+pub fn Game.has_unbuilt_call(self, chunk: Chunk) -> Bool {
+  @has_open_call(chunk) and not @held_back.has(chunk)
 }
 
 pub fn Game.unbuilt_call_count(self) -> Int { @calls.size - @held_back.size() }
@@ -108,9 +108,9 @@ fn Game.urgent_count(self) -> Size { @calls.partition_point(call => call.is_urge
 // The chunk to work on first. It's none if the game has nothing left to build.
 pub fn Game.most_urgent(self) -> Chunk? {
   claim if result is some(chunk) {
-    @needs(chunk)
+    @needs_work_on(chunk)
   } else {
-    every chunk: Chunk { not @needs(chunk) }
+    every chunk: Chunk { not @needs_work_on(chunk) }
   }
 
   urgent_count = @urgent_count()
@@ -124,14 +124,14 @@ fn Game.first_unbuilt(self, calls: [Call]) -> Chunk? {
 }
 
 pub fn Game.has_work(self) -> Bool {
-  claim result == any chunk: Chunk { @needs(chunk) }
+  claim result == any chunk: Chunk { @needs_work_on(chunk) }
 
   @most_urgent() is not none
 }
 
 // Whether a call or its view is waiting for `chunk` to be built.
-pub spec fn Game.needs(self, chunk: Chunk) -> Bool {
-  @is_waiting_for(chunk) or @view.is_waiting_for(chunk)
+pub spec fn Game.needs_work_on(self, chunk: Chunk) -> Bool {
+  @has_unbuilt_call(chunk) or @view.has_unbuilt(chunk)
 }
 
 // Whether a call or the view wants `a` more urgently than any of them wants `b`.
@@ -142,13 +142,13 @@ pub spec fn Game.ranks_above(self, a: Chunk, b: Chunk) -> Bool {
       and (every other in @calls {
         if other.chunk == b { call.priority > other.priority }
       })
-      and (call.priority >= 0 or not @view.is_waiting_for(b))
+      and (call.priority >= 0 or not @view.has_unbuilt(b))
   })
-    or (@view.is_waiting_for(a)
+    or (@view.has_unbuilt(a)
       and (every other in @calls {
         if other.chunk == b { other.priority < 0 }
       })
-      and (@view.is_nearer(a, b) or not @view.is_waiting_for(b)))
+      and (@view.is_nearer(a, b) or not @view.has_unbuilt(b)))
 }
 
 // Whether it has yet to be given a chunk that's more urgent than a call of that priority.
@@ -169,11 +169,11 @@ pub fn Game.find_job(self, workshop: Workshop, edit blocked: Set<Job>) -> (Chunk
   proved require every job in blocked { workshop.has_no_work_for(job) }
   claim every job in blocked { workshop.has_no_work_for(job) }
   claim if result is some((chunk, job)) {
-    @needs(chunk) and workshop.lacks(Job.last(chunk), job) and workshop.can_start(job)
+    @needs_work_on(chunk) and workshop.lacks(Job.last(chunk), job) and workshop.can_start(job)
   }
 
   claim every other: Chunk {
-    if result is none and @needs(other) { workshop.has_no_work_for(Job.last(other)) }
+    if result is none and @needs_work_on(other) { workshop.has_no_work_for(Job.last(other)) }
   }
 
   claim every other: Chunk {
@@ -217,7 +217,7 @@ pub fn Game.request(edit self, call: Call, built: Frozen<Piece>?) {
 
   claim if @has_been_given(call.chunk, old self) { not @wants_more_than(call.priority) }
 
-  if @calls.is_empty() { @is_slow = false }
+  if @calls.is_empty() { @keeps_strict_order = false }
   if @immediate_outcome(call, built) is some(outcome) {
     @answers.push(Answer { chunk: call.chunk, outcome })
   } else {
@@ -229,7 +229,7 @@ pub fn Game.request(edit self, call: Call, built: Frozen<Piece>?) {
 // Gives the open call for the same chunk, if there is one, the priority of `call`.
 pub fn Game.reprioritize(edit self, call: Call) {
   claim every chunk: Chunk { @owed(chunk) == (old self).owed(chunk) }
-  claim @calls.has(call) == (old self).has_call_for(call.chunk)
+  claim @calls.has(call) == (old self).has_open_call(call.chunk)
 
   if @calls.has(call) { return }  // It has that priority already, and keeps its place.
   at = @find_call(call.chunk) else return
@@ -238,7 +238,7 @@ pub fn Game.reprioritize(edit self, call: Call) {
 }
 
 fn Game.immediate_outcome(self, call: Call, built: Frozen<Piece>?) -> Outcome? {
-  if @has_call_for(call.chunk) { return :already_open }
+  if @has_open_call(call.chunk) { return :already_open }
   if built is some(piece) and not @is_outranked(call) { return :built(piece) }
   if @calls.size >= max_open_calls { :too_many_calls } else { none }
 }
@@ -248,16 +248,18 @@ fn Game.immediate_outcome(self, call: Call, built: Frozen<Piece>?) -> Outcome? {
 fn Game.is_outranked(self, call: Call) -> Bool {
   if not call.is_urgent() and not @view.missing.is_empty() { return true }
   first = @calls.first() else return false
-  first.priority > call.priority or (@is_slow and first.priority == call.priority and first != call)
+  first.priority > call.priority
+    or (@keeps_strict_order and first.priority == call.priority and first != call)
 }
 
-pub fn Game.fall_behind(edit self) { @is_slow = true }
+// Call this when the game falls behind. It lasts until the game has no calls open.
+pub fn Game.begin_strict_order(edit self) { @keeps_strict_order = true }
 
 // Answers the open call for `chunk`, if there is one, or else holds its tiles back.
 pub fn Game.close(edit self, chunk: Chunk, take outcome: Outcome) {
   claim every other: Chunk { @owed(other) == (old self).owed(other) }
   claim every other: Chunk {
-    @is_waiting_for(other) == ((old self).is_waiting_for(other) and other != chunk)
+    @has_unbuilt_call(other) == ((old self).has_unbuilt_call(other) and other != chunk)
   }
 
   at = @find_call(chunk) else return
@@ -302,7 +304,7 @@ pub fn Game.take_answers(edit self) -> List<Answer> {
       if (old self).is_true_of(seed) { @is_true_of(seed) }
     }
 
-    invariant every chunk: Chunk { @needs(chunk) == (old self).needs(chunk) }
+    invariant every chunk: Chunk { @needs_work_on(chunk) == (old self).needs_work_on(chunk) }
     invariant every chunk: Chunk { @owed(chunk) == (old self).owed(chunk) }
     invariant every call in old @calls { @calls.has(call) or not @wants_more_than(call.priority) }
 

@@ -17,7 +17,7 @@ test "calls over the limit are refused until there's room" {
 
   game.close(chunk(0), :failed)
   game.request(Call { chunk: chunk(-1) }, none)
-  expect game.is_waiting_for(chunk(-1))
+  expect game.has_unbuilt_call(chunk(-1))
 }
 
 test "calls are in order of priority, and then of when they got it" {
@@ -81,11 +81,11 @@ test "calls that are held back count towards the limit, which a more urgent buil
   expect game.take_answers().map(answer => answer.outcome) is [:too_many_calls, :built(_)]
 }
 
-test "a built chunk passes an older call of its priority, unless the game has fallen behind" {
+test "a built chunk passes an older call of its priority, unless the order is strict" {
   var game = Game.new()
   game.request(Call { chunk: chunk(0) }, none)
   game.ask_for_built(1, priority: 0)
-  game.fall_behind()
+  game.begin_strict_order()
   game.ask_for_built(2, priority: 0)
   expect game.answered() == [1]
 

@@ -102,7 +102,7 @@ pub fn lead_on_line(is_leader: Bool) -> Str {
 pub const lead_off_line = "leading off\n"
 
 pub fn status_line(status: Status) -> Text {
-  "status games={status.games} calls={status.open_calls} running={status.jobs_running}"
+  "status games={status.games} calls={status.awaited_chunks} running={status.jobs_running}"
     + " started={status.jobs_started} pieces={status.pieces}\n"
 }
 
@@ -156,6 +156,6 @@ test "a chunk that failed is shown, and can complete a view" {
 }
 
 test "a status names each of its counts" {
-  status = Status { games: 1, open_calls: 2, jobs_running: 3, jobs_started: 4, pieces: 5 }
+  status = Status { games: 1, awaited_chunks: 2, jobs_running: 3, jobs_started: 4, pieces: 5 }
   expect status_line(status) == "status games=1 calls=2 running=3 started=4 pieces=5\n"
 }

@@ -44,7 +44,7 @@ pub type Scheduler {
   claim every id: GameId {
     if @games.get(id) is some(game) and not @behind.has(id) {
       every chunk: Chunk {
-        if game.needs(chunk) { @turns.line.has(id) }
+        if game.needs_work_on(chunk) { @turns.line.has(id) }
       }
     } else {
       not @turns.line.has(id)
@@ -149,7 +149,7 @@ pub fn Scheduler.request(edit self, edit tx: Tx, id: GameId, call: Call) {
 
   edit game = @games.at_to_edit(id)
   game.request(call, @workshop.piece(Job.last(call.chunk)))
-  if game.is_waiting_for(call.chunk) and not @behind.has(id) {
+  if game.has_unbuilt_call(call.chunk) and not @behind.has(id) {
     @turns.add(id)
     tx.wake_all(work_may_be_ready)
   }
@@ -157,7 +157,7 @@ pub fn Scheduler.request(edit self, edit tx: Tx, id: GameId, call: Call) {
 
 pub fn Scheduler.reprioritize(edit self, id: GameId, call: Call) {
   claim @has_same_games_but(id, old self) and @has_same_views(old self)
-  claim if (old @games).get(id) is some(was) and was.has_call_for(call.chunk) {
+  claim if (old @games).get(id) is some(was) and was.has_open_call(call.chunk) {
     @games.get(id) is some(game) and game.calls.has(call)
   }
 
@@ -170,7 +170,7 @@ pub fn Scheduler.cancel(edit self, edit tx: Tx, id: GameId, chunk: Chunk) {
   // It ends that call, and none of the game's others.
   claim if (old @games).get(id) is some(was) {
     @games.get(id) is some(game) and every other: Chunk {
-      game.has_call_for(other) == (was.has_call_for(other) and other != chunk)
+      game.has_open_call(other) == (was.has_open_call(other) and other != chunk)
     }
   }
 
@@ -236,10 +236,10 @@ pub fn Scheduler.fall_behind(edit self, id: GameId) {
   claim @behind.has(id) and @has_same_games_but(id, old self)
   claim (old @games).get(id) is some(was)
     and @games.get(id) is some(game)
-    and game.is_same_but_pace(was)
+    and game.is_same_but_strictness(was)
   claim @turns.lead.leader == old @turns.lead.leader
 
-  @games.at_to_edit(id).fall_behind()
+  @games.at_to_edit(id).begin_strict_order()
   _ = @behind.push_unique(id)
   @turns.remove(id)
 }
@@ -267,17 +267,23 @@ pub fn Scheduler.take_answers(edit self, id: GameId) -> List<Answer> {
   @games.at_to_edit(id).take_answers()
 }
 
-pub data Status { games: Int, open_calls: Int, jobs_running: Int, jobs_started: Int, pieces: Int }
+pub data Status {
+  games: Int,
+  awaited_chunks: Int,  // one for each unbuilt call, and for each chunk that's missing from a view
+  jobs_running: Int,
+  jobs_started: Int,
+  pieces: Int,
+}
 
 pub fn Scheduler.status(self) -> Status {
-  var open_calls = 0
+  var awaited_chunks = 0
   @games.each((_, game) => {
-    open_calls += game.unbuilt_call_count() + game.view.missing.size
+    awaited_chunks += game.unbuilt_call_count() + game.view.missing.size
   })
 
   Status {
     games: @games.size(),
-    open_calls,
+    awaited_chunks,
     jobs_running: @workshop.running_count(),
     jobs_started: @jobs_started,
     pieces: @workshop.piece_count(),
@@ -305,7 +311,7 @@ pub fn Assignment.build(self) -> Frozen<Piece> {
 spec fn Scheduler.has_no_work_for(self, id: GameId) -> Bool {
   if @games.get(id) is some(game) {
     every chunk: Chunk {
-      if game.needs(chunk) { @workshop.has_no_work_for(Job.last(chunk)) }
+      if game.needs_work_on(chunk) { @workshop.has_no_work_for(Job.last(chunk)) }
     }
   }
 }
@@ -317,7 +323,7 @@ pub fn Scheduler.start_job(edit self) -> Assignment? {
   // Work is only started for an open call or a view that can't do without it.
   claim if result is some(started) {
     (old @games).get(started.game) is some(game)
-      and game.needs(started.chunk)
+      and game.needs_work_on(started.chunk)
       and (old @workshop).lacks(Job.last(started.chunk), started.job)
   }
 
@@ -388,7 +394,9 @@ pub fn Scheduler.finish_job(edit self, edit tx: Tx, done: Assignment, piece: Fro
 
   // A chunk reaches every call and view that's waiting for it, even of a game that's behind.
   claim every id: GameId {
-    if done.job.stage is :tiles and @games.get(id) is some(game) { not game.needs(done.job.chunk) }
+    if done.job.stage is :tiles and @games.get(id) is some(game) {
+      not game.needs_work_on(done.job.chunk)
+    }
   }
 
   job = done.job
@@ -399,7 +407,7 @@ pub fn Scheduler.finish_job(edit self, edit tx: Tx, done: Assignment, piece: Fro
   ids = @turns.line + @behind
   for at, id in ids {
     invariant every other: GameId {
-      if @games.get(other) is some(game) and game.needs(job.chunk) { ids[at..].has(other) }
+      if @games.get(other) is some(game) and game.needs_work_on(job.chunk) { ids[at..].has(other) }
     }
 
     @answer(edit tx, id, job.chunk, :built(piece))
@@ -423,8 +431,13 @@ fn Scheduler.answer(edit self, edit tx: Tx, id: GameId, chunk: Chunk, outcome: O
 
   waiting = @games.get(id) else return
   is_cancel = outcome is :canceled
-  is_for_call = if is_cancel { waiting.has_call_for(chunk) } else { waiting.is_waiting_for(chunk) }
-  is_for_view = not is_cancel and waiting.view.is_waiting_for(chunk)
+  is_for_call = if is_cancel {
+    waiting.has_open_call(chunk)
+  } else {
+    waiting.has_unbuilt_call(chunk)
+  }
+
+  is_for_view = not is_cancel and waiting.view.has_unbuilt(chunk)
   if not is_for_call and not is_for_view { return }
   spec before = waiting
   edit game = @games.at_to_edit(id)
@@ -434,7 +447,7 @@ fn Scheduler.answer(edit self, edit tx: Tx, id: GameId, chunk: Chunk, outcome: O
   if is_for_view { game.settle_view(chunk, outcome) }
   if is_for_call { game.close(chunk, outcome) }
   prove every other: Chunk {
-    if game.needs(other) { before.needs(other) }
+    if game.needs_work_on(other) { before.needs_work_on(other) }
   }
 
   tx.wake_all(answer_added_for(id))

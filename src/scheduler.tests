@@ -248,10 +248,10 @@ test "a chunk that's wanted both ways is built once, and a cancel leaves the vie
   scheduler.ask(ann, origin)
   scheduler.withdraw(ann, origin)
   scheduler.ask(ann, origin)
-  expect scheduler.status().open_calls == 2
+  expect scheduler.status().awaited_chunks == 2
   expect scheduler.run() == jobs_for(origin)
-  expect scheduler.received(ann) == [origin] and scheduler.status().open_calls == 1
-  expect scheduler.shown(ann) == [origin] and scheduler.status().open_calls == 0
+  expect scheduler.received(ann) == [origin] and scheduler.status().awaited_chunks == 1
+  expect scheduler.shown(ann) == [origin] and scheduler.status().awaited_chunks == 0
 }
 
 test "a view doesn't count towards the limit on calls" {
@@ -259,7 +259,7 @@ test "a view doesn't count towards the limit on calls" {
   ann = scheduler.join()
   scheduler.stand_at(ann, origin, radius: 31)
   for x in 0..4096 { scheduler.ask(ann, Chunk { x, y: 0 }) }
-  expect scheduler.take_answers(ann) == [] and scheduler.status().open_calls == 3969 + 4096
+  expect scheduler.take_answers(ann) == [] and scheduler.status().awaited_chunks == 3969 + 4096
 }
 
 test "a job that fails is shown, and the view goes on" {
@@ -638,7 +638,7 @@ fn Class.expect_all_done(edit self, workers: Size) {
     _ = @scheduler.shown(id)
   }
 
-  expect @scheduler.status().open_calls == 0
+  expect @scheduler.status().awaited_chunks == 0
 }
 
 // Each move is followed by that many jobs.

@@ -191,14 +191,14 @@ pub fn View.completed(self) -> Sight? {
   if @missing.is_empty() { @sight } else { none }
 }
 
-pub fn View.is_waiting_for(self, chunk: Chunk) -> Bool { @unbuilt.has(chunk) }
+pub fn View.has_unbuilt(self, chunk: Chunk) -> Bool { @unbuilt.has(chunk) }
 
 // Finds a job that can start for the nearest chunk that has one, and returns both.
 pub fn View.find_job(self, workshop: Workshop, edit blocked: Set<Job>) -> (Chunk, Job)? {
   proved require every job in blocked { workshop.has_no_work_for(job) }
   claim every job in blocked { workshop.has_no_work_for(job) }
   claim if result is some((chunk, job)) {
-    @is_waiting_for(chunk) and workshop.lacks(Job.last(chunk), job) and workshop.can_start(job)
+    @has_unbuilt(chunk) and workshop.lacks(Job.last(chunk), job) and workshop.can_start(job)
   }
 
   claim every other in @unbuilt {
@@ -221,7 +221,7 @@ pub fn View.find_job(self, workshop: Workshop, edit blocked: Set<Job>) -> (Chunk
 pub fn View.settle(edit self, chunk: Chunk, outcome: Outcome) {
   claim @sight == old @sight and identical(@held, old @held)
   claim every other: Chunk {
-    @is_waiting_for(other) == ((old self).is_waiting_for(other) and other != chunk)
+    @has_unbuilt(other) == ((old self).has_unbuilt(other) and other != chunk)
   }
 
   claim every seed: Seed {

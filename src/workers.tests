@@ -45,7 +45,7 @@ test "an idle worker wakes when another finishes what it was waiting for"
     with Shared = scheduler.new(Seed(7), 10_000) {
   taken = take_all_work()
   status = status_after(() => for assignment in taken { work(assignment) })
-  expect (status.open_calls, status.jobs_running) == (0, 0)
+  expect (status.awaited_chunks, status.jobs_running) == (0, 0)
 }
 
 test "an idle worker wakes to try a failed job again for another game"
@@ -55,5 +55,5 @@ test "an idle worker wakes to try a failed job again for another game"
     () => shared_state.change(Shared, (state, tx) => state.fail_job(edit tx, taken[0]))
   )
 
-  expect (status.open_calls, status.pieces) == (1, 1)
+  expect (status.awaited_chunks, status.pieces) == (1, 1)
 }
