@@ -3,13 +3,14 @@
 import graph
 import random
 import shared_state { Tx }
+import ./build_result { BuildResult }
 import ./game { Answer, Call, GameId, Outcome }
 import ./geometry { Chunk, Point }
 import ./noise { Seed }
 import ./reference { World }
 import ./scheduler { Assignment, Scheduler }
 import ./stages { Job, Piece }
-import ./view { Sight, Update }
+import ./view { ShownChunk, Sight, Update }
 
 // Less than the places below need together, so that pieces get dropped.
 const max_pieces = 600
@@ -45,7 +46,7 @@ type Step =
 type ModelView {
   sight: Sight? = none,
   held: List<Chunk> = [],
-  outcomes: Map<Chunk, Outcome> = Map(),  // of the missing chunks that are built or have failed
+  builds: Map<Chunk, BuildResult> = Map(),  // of the missing chunks that are built or have failed
 }
 
 fn steps_between(a: Chunk, b: Chunk) -> Int { max((a.x - b.x).abs(), (a.y - b.y).abs()) }
@@ -60,7 +61,7 @@ fn ModelView.missing(self) -> List<Chunk> {
     )
 }
 
-fn ModelView.unbuilt(self) -> List<Chunk> { @missing().filter(chunk => not @outcomes.has(chunk)) }
+fn ModelView.unbuilt(self) -> List<Chunk> { @missing().filter(chunk => not @builds.has(chunk)) }
 
 fn ModelView.completed(self) -> Sight? {
   if @missing().is_empty() { @sight } else { none }
@@ -70,23 +71,23 @@ fn ModelView.look(edit self, sight: Sight?, built: Set<Job>) {
   @sight = sight
   @held.retain(chunk => sight is some(new) and steps_between(new.center, chunk) <= new.radius + 1)
   missing = @missing()
-  @outcomes.retain((chunk, _) => missing.has(chunk))
+  @builds.retain((chunk, _) => missing.has(chunk))
   for chunk in missing {
     if built.has(Job.last(chunk)) { @settle(chunk, :built(label(Job.last(chunk)))) }
   }
 }
 
-fn ModelView.settle(edit self, chunk: Chunk, outcome: Outcome) {
-  if @unbuilt().has(chunk) { @outcomes[chunk] = outcome }
+fn ModelView.settle(edit self, chunk: Chunk, build: BuildResult) {
+  if @unbuilt().has(chunk) { @builds[chunk] = build }
 }
 
 fn ModelView.show(edit self, limit: Size) -> Update {
   var update = Update {}
   while update.shown.size < limit
       and @missing().first() is some(chunk)
-      and @outcomes.swap_remove(chunk) is some(outcome) {
+      and @builds.swap_remove(chunk) is some(build) {
     @held.push(chunk)
-    update.shown.push(Answer { chunk, outcome })
+    update.shown.push(ShownChunk { chunk, build })
     update.completed = @completed()
   }
 

@@ -1,7 +1,8 @@
 // One connected game: its view, its open calls, and the answers that it has yet to be sent.
+import ./build_result { BuildResult }
+import ./chunk_map { ChunkMap }
 import ./geometry { Chunk }
 import ./noise { Seed }
-import ./outcomes { Outcomes }
 import ./stages { Job, Piece }
 import ./view { Sight, Update, View }
 import ./workshop { Workshop }
@@ -15,6 +16,7 @@ pub type GameId = distinct Int
 // urgent.
 pub data Call { chunk: Chunk, priority: Int = 0 }
 
+// How a call ended.
 pub type Outcome = built(Frozen<Piece>) | canceled | failed | already_open | too_many_calls
 
 // Whether this call ranks above the chunks of its game's view.
@@ -24,7 +26,7 @@ pub fn Call.is_urgent(self) -> Bool { @priority >= 0 }
 pub data Answer { chunk: Chunk, outcome: Outcome }
 
 // If it has tiles, they're those of its own chunk.
-pub spec fn Outcome.is_true_of(self, seed: Seed, chunk: Chunk) -> Bool {
+spec fn Outcome.is_true_of(self, seed: Seed, chunk: Chunk) -> Bool {
   if self is :built(piece) { is_piece_of(seed, Job.last(chunk), piece) }
 }
 
@@ -37,7 +39,7 @@ pub spec fn are_true(answers: [Answer], seed: Seed) -> Bool {
 // one.
 pub type Game {
   pub readonly calls: List<Call> = [],  // the most urgent first, and then the oldest
-  held_back: Outcomes = Outcomes.new(),
+  held_back: ChunkMap<Frozen<Piece>> = ChunkMap.new(),
   keeps_strict_order: Bool = false,  // even among calls of equal priority
   pub readonly answers: List<Answer> = [],
   pub readonly view: Frozen<View> = Frozen.of(View.off()),  // Commands for calls don't copy it.
@@ -82,7 +84,7 @@ spec fn Game.owed(self, chunk: Chunk) -> Int {
 // Each chunk that it has yet to be sent has its own tiles.
 pub spec fn Game.is_true_of(self, seed: Seed) -> Bool {
   are_true(@answers, seed) and @view.is_true_of(seed) and every chunk: Chunk {
-    if @held_back.get(chunk) is some(outcome) { outcome.is_true_of(seed, chunk) }
+    if @held_back.get(chunk) is some(piece) { is_piece_of(seed, Job.last(chunk), piece) }
   }
 }
 
@@ -222,7 +224,7 @@ pub fn Game.request(edit self, call: Call, built: Frozen<Piece>?) {
     @answers.push(Answer { chunk: call.chunk, outcome })
   } else {
     insert(edit @calls, call)
-    if built is some(piece) { @held_back.put(call.chunk, :built(piece)) }
+    if built is some(piece) { @held_back.put(call.chunk, piece) }
   }
 }
 
@@ -256,28 +258,46 @@ fn Game.is_outranked(self, call: Call) -> Bool {
 pub fn Game.begin_strict_order(edit self) { @keeps_strict_order = true }
 
 // Answers the open call for `chunk`, if there is one, or else holds its tiles back.
-pub fn Game.close(edit self, chunk: Chunk, take outcome: Outcome) {
+pub fn Game.settle_call(edit self, chunk: Chunk, take build: BuildResult) {
   claim every other: Chunk { @owed(other) == (old self).owed(other) }
   claim every other: Chunk {
     @has_unbuilt_call(other) == ((old self).has_unbuilt_call(other) and other != chunk)
   }
 
   at = @find_call(chunk) else return
-  if outcome is :built(_) and @is_outranked(@calls[at]) {
-    @held_back.put(chunk, outcome)
-    return
+  match take build {
+    :built(piece) if @is_outranked(@calls[at]) => @held_back.put(chunk, piece)
+    :built(piece) => @close(at, :built(piece))
+    :failed => @close(at, :failed)
+  }
+}
+
+// Ends the open call for `chunk`, if there is one, even if it's held back.
+pub fn Game.cancel(edit self, chunk: Chunk) {
+  claim every other: Chunk { @owed(other) == (old self).owed(other) }
+  claim every other: Chunk {
+    @has_unbuilt_call(other) == ((old self).has_unbuilt_call(other) and other != chunk)
   }
 
+  if @find_call(chunk) is some(at) { @close(at, :canceled) }
+}
+
+// Replaces the call at that place with its answer.
+fn Game.close(edit self, at: Size, take outcome: Outcome) {
+  proved require at < @calls.size
+  proved require if outcome is :built(_) { not @wants_more_than(@calls[at].priority) }
+  claim every other: Chunk { @owed(other) == (old self).owed(other) }
+
+  chunk = @calls.remove(at).chunk
   @held_back.remove(chunk)
-  _ = @calls.remove(at)
   @answers.push(Answer { chunk, outcome })
 }
 
 // The answer to the most urgent call, if it was held back and no longer has to be.
 fn Game.next_released(self) -> Answer? {
   call = try @calls.first()
-  outcome = try @held_back.get(call.chunk)
-  if @is_outranked(call) { none } else { Answer { chunk: call.chunk, outcome } }
+  piece = try @held_back.get(call.chunk)
+  if @is_outranked(call) { none } else { Answer { chunk: call.chunk, outcome: :built(piece) } }
 }
 
 pub fn Game.has_answers(self) -> Bool { not @answers.is_empty() or @next_released() is not none }
@@ -308,7 +328,7 @@ pub fn Game.take_answers(edit self) -> List<Answer> {
     invariant every chunk: Chunk { @owed(chunk) == (old self).owed(chunk) }
     invariant every call in old @calls { @calls.has(call) or not @wants_more_than(call.priority) }
 
-    @close(answer.chunk, answer.outcome)
+    @close(0, answer.outcome)
   }
 
   replace(edit @answers, [])
@@ -320,8 +340,8 @@ pub fn Game.look(edit self, sight: Sight?, workshop: Workshop) {
   @view = Frozen.of(if sight is some(next) { @view.moved_to(next, workshop) } else { View.off() })
 }
 
-pub fn Game.settle_view(edit self, chunk: Chunk, outcome: Outcome) {
-  @view.edit_value(view => view.settle(chunk, outcome))
+pub fn Game.settle_view(edit self, chunk: Chunk, build: BuildResult) {
+  @view.edit_value(view => view.settle(chunk, build))
 }
 
 // Whether the view has a chunk ready, and nothing more urgent has yet to be sent.

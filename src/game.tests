@@ -4,8 +4,8 @@ test "a call is answered once, and a second one for the same chunk is refused" {
   var game = Game.new()
   game.request(Call { chunk: chunk(1) }, none)
   game.request(Call { chunk: chunk(1) }, none)
-  game.close(chunk(1), :failed)
-  game.close(chunk(1), :failed)
+  game.settle_call(chunk(1), :failed)
+  game.settle_call(chunk(1), :failed)
   expect game.take_answers().map(answer => answer.outcome) == [:already_open, :failed]
   expect game.calls == [] and game.answers == []
 }
@@ -15,7 +15,7 @@ test "calls over the limit are refused until there's room" {
   for x in 0..=max_open_calls { game.request(Call { chunk: chunk(x) }, none) }
   expect game.take_answers() == [Answer { chunk: chunk(max_open_calls), outcome: :too_many_calls }]
 
-  game.close(chunk(0), :failed)
+  game.settle_call(chunk(0), :failed)
   game.request(Call { chunk: chunk(-1) }, none)
   expect game.has_unbuilt_call(chunk(-1))
 }
@@ -54,7 +54,12 @@ test "built chunks are held back until a more urgent call is answered, however t
   game.ask_for_built(4, priority: 6)
   expect game.answered() == [4] and not game.has_answers()
 
-  game.close(chunk(0), each(Outcome.built(any_piece()), :canceled, :failed))
+  if each(false, true) {
+    game.cancel(chunk(0))
+  } else {
+    game.settle_call(chunk(0), each(BuildResult.built(any_piece()), :failed))
+  }
+
   expect game.answered() == [0, 2, 1, 3]
 }
 
@@ -65,7 +70,7 @@ test "a call that's held back is still open, and needs no work" {
   expect game.unbuilt_call_count() == 1
 
   game.ask_for_built(1, priority: 0)
-  game.close(chunk(2), :canceled)
+  game.cancel(chunk(2))
   expect game.take_answers().map(answer => answer.outcome) == [:already_open, :canceled]
 
   game.reprioritize(Call { chunk: chunk(3), priority: 6 })
@@ -89,7 +94,7 @@ test "a built chunk passes an older call of its priority, unless the order is st
   game.ask_for_built(2, priority: 0)
   expect game.answered() == [1]
 
-  game.close(chunk(0), :built(any_piece()))
+  game.settle_call(chunk(0), :built(any_piece()))
   expect game.answered() == [0, 2]
 
   game.request(Call { chunk: chunk(3) }, none)

@@ -4,7 +4,7 @@ import ./geometry { Chunk, chunk_size, max_coordinate }
 import ./noise { Seed }
 import ./scheduler { Status }
 import ./tiles
-import ./view { Radius, Sight, Update }
+import ./view { Radius, ShownChunk, Sight, Update }
 
 pub const max_line_size = 256
 
@@ -81,17 +81,15 @@ pub fn update_lines(update: Update) -> List<u8> {
   lines
 }
 
-fn show_line(answer: Answer) -> List<u8> {
-  claim if answer.outcome is :built(piece) and piece is :tiles(drawn) {
-    result
-      == "show {answer.chunk.x} {answer.chunk.y} ".bytes + drawn.cells.map(tiles.symbol) + ['\n']
+fn show_line(shown: ShownChunk) -> List<u8> {
+  claim if shown.build is :built(piece) and piece is :tiles(drawn) {
+    result == "show {shown.chunk.x} {shown.chunk.y} ".bytes + drawn.cells.map(tiles.symbol) + ['\n']
   }
 
-  place = "{answer.chunk.x} {answer.chunk.y}"
-  match answer.outcome {
+  place = "{shown.chunk.x} {shown.chunk.y}"
+  match shown.build {
     :built(piece) => concat(["show {place} ", piece.finished_tiles().cells.map(tiles.symbol), "\n"])
     :failed => "show {place} failed\n".bytes
-    :canceled | :already_open | :too_many_calls => panic("only a call is canceled or refused")
   }
 }
 
@@ -148,7 +146,7 @@ test "each answer without tiles has its own line" {
 test "a chunk that failed is shown, and can complete a view" {
   chunk = Chunk { x: -3, y: 4 }
   update = Update {
-    shown: [Answer { chunk, outcome: :failed }],
+    shown: [ShownChunk { chunk, build: :failed }],
     completed: Sight { center: chunk, radius: 0 },
   }
 

@@ -2,7 +2,8 @@
 // A change runs on a draft, so if it panics, the state stays as it was.
 import shared_state { SharedState, Table, Tx, Visitor }
 import tasks
-import ./game { Answer, Call, Game, GameId, Outcome, are_true }
+import ./build_result { BuildResult }
+import ./game { Answer, Call, Game, GameId, are_true }
 import ./geometry { Chunk }
 import ./noise { Seed }
 import ./stages { Job, Piece }
@@ -174,7 +175,12 @@ pub fn Scheduler.cancel(edit self, edit tx: Tx, id: GameId, chunk: Chunk) {
     }
   }
 
-  @answer(edit tx, id, chunk, :canceled)
+  // A game is copied when it's edited, so a cancel that crossed its answer doesn't edit it.
+  if not (@games.get(id) is some(waiting) and waiting.has_open_call(chunk)) { return }
+  edit game = @games.at_to_edit(id)
+  game.cancel(chunk)
+  tx.wake_all(answer_added_for(id))
+  if not game.has_work() { @turns.remove(id) }
 }
 
 // Replaces a game's view, or with none, ends it. The update says whether it's complete already.
@@ -210,7 +216,7 @@ pub fn Scheduler.can_show(self, id: GameId) -> Bool {
 }
 
 pub fn Scheduler.show(edit self, id: GameId, limit: Size) -> Update {
-  claim are_true(result.shown, @workshop.seed) and @has_same_games_but(id, old self)
+  claim result.is_true_of(@workshop.seed) and @has_same_games_but(id, old self)
   claim if @behind.has(id) { result.shown.is_empty() }
 
   // Nothing is shown ahead of a more urgent call, or of an answer that's ready.
@@ -410,7 +416,7 @@ pub fn Scheduler.finish_job(edit self, edit tx: Tx, done: Assignment, piece: Fro
       if @games.get(other) is some(game) and game.needs_work_on(job.chunk) { ids[at..].has(other) }
     }
 
-    @answer(edit tx, id, job.chunk, :built(piece))
+    @deliver(edit tx, id, job.chunk, :built(piece))
   }
 }
 
@@ -421,31 +427,26 @@ pub fn Scheduler.fail_job(edit self, edit tx: Tx, assignment: Assignment) {
 
   @workshop.abandon(assignment.job)
   tx.wake_all(work_may_be_ready)
-  @answer(edit tx, assignment.game, assignment.chunk, :failed)
+  @deliver(edit tx, assignment.game, assignment.chunk, :failed)
 }
 
-// Gives a chunk's outcome to the game's call and view, if they're waiting for it. A cancel is only
-// for the call. Does nothing if the game has left.
-fn Scheduler.answer(edit self, edit tx: Tx, id: GameId, chunk: Chunk, outcome: Outcome) {
-  proved require outcome.is_true_of(@workshop.seed, chunk)
+// Gives a chunk to the game's call and view, if they're waiting for it to be built. Does nothing if
+// the game has left.
+fn Scheduler.deliver(edit self, edit tx: Tx, id: GameId, chunk: Chunk, build: BuildResult) {
+  proved require build.is_true_of(@workshop.seed, chunk)
+  claim if @games.get(id) is some(game) { not game.needs_work_on(chunk) }
+  claim @has_same_games_but(id, old self)
 
   waiting = @games.get(id) else return
-  is_cancel = outcome is :canceled
-  is_for_call = if is_cancel {
-    waiting.has_open_call(chunk)
-  } else {
-    waiting.has_unbuilt_call(chunk)
-  }
-
-  is_for_view = not is_cancel and waiting.view.has_unbuilt(chunk)
+  (is_for_call, is_for_view) = (waiting.has_unbuilt_call(chunk), waiting.view.has_unbuilt(chunk))
   if not is_for_call and not is_for_view { return }
   spec before = waiting
   edit game = @games.at_to_edit(id)
 
   // A less urgent chunk may come from another game's work, so it doesn't use up a turn.
-  is_most_urgent = outcome is :built(_) and game.most_urgent() == chunk
-  if is_for_view { game.settle_view(chunk, outcome) }
-  if is_for_call { game.close(chunk, outcome) }
+  is_most_urgent = build is :built(_) and game.most_urgent() == chunk
+  if is_for_view { game.settle_view(chunk, build) }
+  if is_for_call { game.settle_call(chunk, build) }
   prove every other: Chunk {
     if game.needs_work_on(other) { before.needs_work_on(other) }
   }

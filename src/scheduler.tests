@@ -1,7 +1,7 @@
 // These tests are about which jobs run, so their pieces are stand-ins.
 import random
 import ./turns { max_jobs_per_turn }
-import ./view { Radius }
+import ./view { Radius, ShownChunk }
 
 const origin = Chunk { x: 0, y: 0 }
 const far_away = Chunk { x: 100, y: 0 }
@@ -229,7 +229,7 @@ test "spare workers serve the next game" {
 
 // The chunks that a game's view has ready to show.
 fn Scheduler.shown(edit self, id: GameId) -> List<Chunk> {
-  @show(id, 4000).shown.map(answer => answer.chunk)
+  @show(id, 4000).shown.map(shown => shown.chunk)
 }
 
 test "a view ranks below calls of priority 0, and above negative ones" {
@@ -267,7 +267,7 @@ test "a job that fails is shown, and the view goes on" {
   ann = scheduler.join()
   scheduler.stand_at(ann, origin, radius: 1)
   scheduler.fail_job(edit tx, scheduler.start_job() else panic("no job"))
-  expect scheduler.show(ann, 9) == Update { shown: [Answer { chunk: origin, outcome: :failed }] }
+  expect scheduler.show(ann, 9) == Update { shown: [ShownChunk { chunk: origin, build: :failed }] }
   expect not scheduler.run().has(Job.last(origin))
   expect scheduler.show(ann, 9).completed == Sight { center: origin, radius: 1 }
 }

@@ -1,8 +1,8 @@
 // Where a game's student is: the chunks that the game holds, and those that it has yet to be shown.
-import ./game { Answer, Outcome, are_true }
+import ./build_result { BuildResult }
+import ./chunk_map { ChunkMap }
 import ./geometry { Chunk, max_coordinate }
 import ./noise { Seed }
-import ./outcomes { Outcomes }
 import ./stages { Job }
 import ./workshop { Workshop }
 
@@ -78,10 +78,17 @@ fn Sight.missing_from(self, held: Set<Chunk>) -> List<Chunk> {
   chunks
 }
 
-// What to send a game next: a `show` for each answer, and then `complete` if there's a sight.
-pub data Update { shown: List<Answer> = [], completed: Sight? = none }
+pub data ShownChunk { chunk: Chunk, build: BuildResult }
 
-// Each missing chunk is either in `unbuilt` or in `ready`. Its outcome is kept until it's shown,
+// What to send a game next: a `show` for each chunk, and then `complete` if there's a sight.
+pub data Update { shown: List<ShownChunk> = [], completed: Sight? = none }
+
+// Each chunk that it shows has its own tiles.
+pub spec fn Update.is_true_of(self, seed: Seed) -> Bool {
+  every each in @shown { each.build.is_true_of(seed, each.chunk) }
+}
+
+// Each missing chunk is either in `unbuilt` or in `ready`. Its result is kept until it's shown,
 // since the workshop may drop its piece first. The Frozen fields aren't copied when a chunk is
 // built.
 pub type View {
@@ -89,7 +96,7 @@ pub type View {
   held: Frozen<Set<Chunk>> = Frozen.of(Set()),
   pub readonly missing: Frozen<List<Chunk>> = Frozen.of([]),  // the nearest first
   pub readonly unbuilt: List<Chunk> = [],                     // in the same order
-  ready: Outcomes = Outcomes.new(),
+  ready: ChunkMap<BuildResult> = ChunkMap.new(),
 }
   claim every chunk: Chunk { @missing.has(chunk) == @is_missing(chunk) }
   claim every chunk: Chunk {
@@ -115,7 +122,7 @@ pub spec fn View.is_nearer(self, a: Chunk, b: Chunk) -> Bool {
 // Each chunk that's ready has its own tiles.
 pub spec fn View.is_true_of(self, seed: Seed) -> Bool {
   every chunk: Chunk {
-    if @ready.get(chunk) is some(outcome) { outcome.is_true_of(seed, chunk) }
+    if @ready.get(chunk) is some(build) { build.is_true_of(seed, chunk) }
   }
 }
 
@@ -133,10 +140,10 @@ pub spec fn View.follows(self, before: View, sight: Sight?) -> Bool {
 // `before` with just those chunks added.
 pub spec fn View.has_shown(self, before: View, update: Update) -> Bool {
   @sight == before.sight
-    and (every at, answer in update.shown {
-      before.is_missing(answer.chunk) and every other: Chunk {
+    and (every at, shown in update.shown {
+      before.is_missing(shown.chunk) and every other: Chunk {
         if before.is_missing(other) {
-          before.is_nearer(other, answer.chunk)
+          before.is_nearer(other, shown.chunk)
             == update.shown[..at].any(each => each.chunk == other)
         }
       }
@@ -165,7 +172,7 @@ pub fn View.moved_to(self, sight: Sight, workshop: Workshop) -> View {
   // It never waits for a chunk that's in memory, since no job would bring that.
   claim every chunk in result.unbuilt { workshop.piece(Job.last(chunk)) is none }
 
-  var held = copy @held.value, unbuilt = List<Chunk>(), ready = Outcomes.new()
+  var held = copy @held.value, unbuilt = List<Chunk>(), ready = ChunkMap<BuildResult>.new()
   held.retain(chunk => sight.keeps(chunk))
   missing = sight.missing_from(held)
   for at, chunk in missing {
@@ -174,8 +181,8 @@ pub fn View.moved_to(self, sight: Sight, workshop: Workshop) -> View {
     invariant every later in missing[at..] { ready.get(later) is none }
     invariant sight.is_in_order(unbuilt)
 
-    if @ready.get(chunk) is some(outcome) {
-      ready.put(chunk, outcome)
+    if @ready.get(chunk) is some(build) {
+      ready.put(chunk, build)
     } else if workshop.piece(Job.last(chunk)) is some(piece) {
       ready.put(chunk, :built(piece))
     } else {
@@ -217,20 +224,20 @@ pub fn View.find_job(self, workshop: Workshop, edit blocked: Set<Job>) -> (Chunk
   none
 }
 
-// Records a chunk's outcome, if the view is waiting for it.
-pub fn View.settle(edit self, chunk: Chunk, outcome: Outcome) {
+// Records how a chunk's work ended, if the view is waiting for it.
+pub fn View.settle(edit self, chunk: Chunk, build: BuildResult) {
   claim @sight == old @sight and identical(@held, old @held)
   claim every other: Chunk {
     @has_unbuilt(other) == ((old self).has_unbuilt(other) and other != chunk)
   }
 
   claim every seed: Seed {
-    if (old self).is_true_of(seed) and outcome.is_true_of(seed, chunk) { @is_true_of(seed) }
+    if (old self).is_true_of(seed) and build.is_true_of(seed, chunk) { @is_true_of(seed) }
   }
 
   at = @unbuilt.find(chunk) else return
   _ = @unbuilt.remove(at)
-  @ready.put(chunk, outcome)
+  @ready.put(chunk, build)
 }
 
 pub fn View.can_show(self) -> Bool {
@@ -243,13 +250,13 @@ pub fn View.show(edit self, limit: Size) -> Update {
   claim if result.shown.is_empty() { result.completed is none } else { @is_completed_by(result) }
   claim if (old self).can_show() and limit > 0 { not result.shown.is_empty() }
   claim every seed: Seed {
-    if (old self).is_true_of(seed) { @is_true_of(seed) and are_true(result.shown, seed) }
+    if (old self).is_true_of(seed) { @is_true_of(seed) and result.is_true_of(seed) }
   }
 
-  var shown = List<Answer>()
+  var shown = List<ShownChunk>()
   for chunk in @missing.first_items(limit) {
-    outcome = @ready.get(chunk) else break
-    shown.push(Answer { chunk, outcome })
+    build = @ready.get(chunk) else break
+    shown.push(ShownChunk { chunk, build })
     @ready.remove(chunk)
     @held.edit_value(held => { _ = held.add(chunk) })
   }

@@ -10,7 +10,7 @@ fn View.look(edit self, x: Int, y: Int, radius: Radius) {
 }
 
 fn places_in(update: Update) -> List<Place> {
-  update.shown.map(answer => (answer.chunk.x, answer.chunk.y))
+  update.shown.map(shown => (shown.chunk.x, shown.chunk.y))
 }
 
 // Moves the view, and returns all that it then shows.
@@ -72,5 +72,5 @@ test "a chunk that's ready outlasts its piece in memory, even if the view moves"
   view = view.moved_to(sight_at(0, 0, 1), workshop)
   workshop.finish(Job.last(Chunk { x: 50, y: 0 }), piece)
   view = view.moved_to(sight_at(1, 0, 1), workshop)
-  expect view.show(9) == Update { shown: [Answer { chunk, outcome: :built(piece) }] }
+  expect view.show(9) == Update { shown: [ShownChunk { chunk, build: :built(piece) }] }
 }
