@@ -6,8 +6,8 @@ import tasks
 import server/listener
 import ./member { Member }
 import ./noise { Seed }
-import ./protocol { Command }
-import ./scheduler { Scheduler, Shared }
+import ./protocol
+import ./scheduler { Shared }
 
 pub const options: listener.Options = listener.Options {
   shutdown_timeout: 4s,
@@ -44,31 +44,11 @@ pub fn handle_connection(edit connection: listener.Connection, seed: Seed) {
 
     // A bad line closes the connection, since the client may be speaking some other protocol.
     command = protocol.parse_command(line) else break
-    run_command(edit connection, edit member, command)
+    member.carry_out(edit connection, command)
   }
 
   member.send(edit connection, "bye bad-command\n")
   member.flush(edit connection)
-}
-
-fn run_command(edit connection: listener.Connection, edit member: Member, command: Command) {
-  id = member.id
-  member.note_command()
-  match command {
-    :get(call) => shared_state.change(Shared, (state, tx) => state.request(edit tx, id, call))
-    :priority(call) => shared_state.change(Shared, (state, _) => state.reprioritize(id, call))
-    :cancel(chunk) => shared_state.change(Shared, (state, tx) => state.cancel(edit tx, id, chunk))
-    :view(sight) => member.look(edit connection, sight)
-    :lead_on => member.ask_for_lead(edit connection)
-    :lead_off => {
-      shared_state.change(Shared, (state, _) => state.give_up_lead(id))
-      member.send(edit connection, protocol.lead_off_line)
-    }
-    :status => {
-      status = shared_state.read(Shared, Scheduler.status)
-      member.send(edit connection, protocol.status_line(status))
-    }
-  }
 }
 
 // The listener calls this whenever a connection ends, unless handle_connection returned normally.
