@@ -75,7 +75,8 @@ fn has_stop_between(from: Point, to: Point, wells: [Point]) -> Bool {
 
 fn squared_distance(a: Point, b: Point) -> Int { (a.x - b.x).pow(2) + (a.y - b.y).pow(2) }
 
-const lane_cost = 4
+// What it costs a road to follow a village's lane or square.
+const paved_cost = 4
 
 fn road_costs(seed: Seed, ground: Grid<Terrain>, villages: [Village]) -> Grid<Cost?> {
   claim every village in villages {
@@ -90,7 +91,7 @@ fn road_costs(seed: Seed, ground: Grid<Terrain>, villages: [Village]) -> Grid<Co
   )
 
   for point in villages.flat_map(Village.paved_points) {
-    if ground.area.has(point) { costs.set(point, lane_cost) }
+    if ground.area.has(point) { costs.set(point, paved_cost) }
   }
 
   close_off(edit costs, villages.flat_map(village => village.houses))

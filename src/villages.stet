@@ -115,21 +115,16 @@ pub fn found(seed: Seed, chunk: Chunk, ground: Grid<Terrain>) -> Village? {
     every house in made.houses { is_dry(house.area, ground) }
   }
 
-  // Only the chunk's eight neighbors have to draw its houses.
-  claim if result is some(made) {
-    every house in made.houses { chunk.surroundings().contains(house.area) }
-  }
-
-  // With `plots_never_overlap`, no house can collide with another village.
-  claim if result is some(made) {
-    well_site(seed, chunk) == made.well
-      and every house in made.houses { plot(made.well).contains(house.yard()) }
-  }
-
-  // Its lanes keep to its plot too, and no house is built on one, or on another house.
+  // It's on the site that the chunk won, and keeps to its plot, so by `villages_never_meet` it
+  // can't collide with another. No house is built on a lane, or on another house.
   claim if result is some(made) { made.belongs_to(seed, chunk) and made.is_tidy() }
 
-  // Only the chunk's eight neighbors have to draw its lanes and its square.
+  // The yards are inside the plot too, so there's a way round each house.
+  claim if result is some(made) {
+    every house in made.houses { plot(made.well).contains(house.yard()) }
+  }
+
+  // Only the chunk's eight neighbors have to draw its houses, its lanes and its square.
   claim if result is some(made) {
     every point: Point {
       if made.reaches(point) { chunk.is_near(point) }
@@ -189,13 +184,13 @@ fn Village.lane_from(self, house: House, ground: Grid<Terrain>) -> Route? {
     }
   }
 
-  var costs = Grid<Cost?>.filled_by(plot(@well), point => lane_cost(ground.at(point)))
+  var costs = Grid<Cost?>.filled_by(plot(@well), point => new_lane_cost(ground.at(point)))
   for point in @paved_points() { costs.set(point, 1) }
   close_off(edit costs, @houses + [house])
   if costs.at(house.doorstep()) is none { return none }
   routes.find(costs.area, house.doorstep(), @well, point => costs.at(point))
 }
 
-fn lane_cost(terrain: Terrain) -> Cost? {
+fn new_lane_cost(terrain: Terrain) -> Cost? {
   if terrain.is_water { none } else { 3 }
 }
