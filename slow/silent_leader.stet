@@ -1,9 +1,8 @@
 // Runs the built server with a leader that hangs or goes quiet. It takes two minutes.
 import net
 import tasks
-import /test/laptop {
-  Laptop, expect_line, expect_shown, lead, nearest_first, read_to_complete, with_server,
-}
+import /test/laptop { Laptop, expect_line, expect_shown, lead, nearest_first, read_to_complete }
+import /test/server { with_server }
 
 fn expect_lead_to_be_taken(edit game: Laptop) {
   game.send("lead on\n")

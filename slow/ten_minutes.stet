@@ -2,7 +2,8 @@
 // only real sockets show in what steps TCP reports a game's reading.
 import net
 import tasks
-import /test/laptop { Laptop, count_in, place_in, square, with_server }
+import /test/laptop { Laptop, count_in, place_in, square }
+import /test/server { with_server }
 
 // Reads a chunk after each `pause` for five minutes, and then the rest at full speed.
 fn a_slow_reader_stays(port: net.Port, side: Int, pause: Duration) {

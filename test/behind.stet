@@ -2,7 +2,8 @@
 // TCP holds before the server has to wait.
 import net
 import tasks
-import ./laptop { Laptop, Place, count_in, place_in, square, with_server }
+import ./laptop { Laptop, Place, count_in, place_in, square }
+import ./server { with_server }
 
 const near: List<Place> = square(0, 32)
 const far: List<Place> = List.filled_by(300, i => (1000 * (i + 1), 5000))

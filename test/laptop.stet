@@ -1,6 +1,4 @@
-// For the scripts about slow laptops. It starts the built server, and plays a game over TCP.
-import error
-import exec
+// One game that talks to the built server over TCP, for the scripts in test/ and slow/.
 import net
 import tasks
 
@@ -10,25 +8,12 @@ pub fn square(left: Int, side: Int) -> List<Place> {
   List.filled_by(side * side, i => (left + i % side, i / side))
 }
 
-// Runs `play` against a fresh server with seed 7.
-pub fn with_server(play: fn(net.Port) fails error.Error, flags: List<Text> = []) {
-  program = Env.get("PROGRAM") else panic("PROGRAM isn't set")
-  command = exec.any_program(program, ["--listen", "127.0.0.1:0", "--seed", "7"] + flags)
-  :started(server) = exec.start(command, exec.Start { output: :pipe, error: :inherit })
-    else panic("the server didn't start")
-  listening = Exec.stream(server, :output)?.next() else panic("the server didn't start")
-  number = listening.trim().cut_last(':').1?.to_int() else panic("the server named no port")
-
-  play(net.Port.of(number) else panic("no such port"))
-  if exec.stop(server, :term, 10s) is not :exited(0) { panic("the server didn't stop cleanly") }
-}
-
 // It reads a line at a time, and never ahead, so the server sees how slowly it reads.
 pub type Laptop { pub readonly socket: net.Conn, input: List<u8> = [] }
 
-pub fn Laptop.new(port: net.Port) -> Laptop {
+pub fn Laptop.new(port: net.Port, seed: u64 = 7) -> Laptop {
   var laptop = Laptop { socket: net.connect("127.0.0.1", port) }
-  if laptop.read_line() != "world seed=7 size=32" { panic("no greeting") }
+  if laptop.read_line() != "world seed={seed} size=32" { panic("no greeting") }
   laptop
 }
 

@@ -3,8 +3,9 @@ import net
 import tasks
 import ./laptop {
   Laptop, count_in, expect_all_done, expect_chunk, expect_line, expect_shown, jobs_started, lead,
-  lone_calls, nearest_first, read_to_complete, see_all, start_class, while_reading, with_server,
+  lone_calls, nearest_first, read_to_complete, see_all, start_class, while_reading,
 }
+import ./server { with_server }
 
 fn the_lead_ends_with_its_connection(port: net.Port) {
   var ann = Laptop(port), bob = Laptop(port)

@@ -1,68 +1,49 @@
 // Runs the built server on real sockets and threads, with a whole class and the largest request.
-import exec
 import net
 import settings
 import tasks
-import server/listener
+import ./laptop { Laptop, Place, square }
+import ./server { Server }
 
 const max_open_calls = 4096
 
-type Place = (Int, Int)
+// This server is given no seed.
+fn join(port: net.Port) -> Laptop { Laptop(port, seed: 1) }
 
-fn square(left: Int, side: Int) -> List<Place> {
-  List.filled_by(side * side, i => (left + i % side, i / side))
-}
-
-fn read_words(edit game: listener.Connection) -> List<Text> {
-  game.read_line(2000).utf8_lossy().words().map(word => copy word)
-}
-
-fn join(socket: net.Conn) -> listener.Connection {
-  var game = listener.wrap_outgoing(socket.id(), 120s)
-  if read_words(edit game) != ["world", "seed=1", "size=32"] { panic("no greeting") }
-  game
-}
+fn is_chunk(line: Str) -> Bool { line.starts_with("chunk ") }
 
 // Asks for all the places at once, shuffled but roughly from north to south, and returns their
-// tiles.
+// lines.
 fn fetch(port: net.Port, places: [Place]) -> Map<Place, Text> {
-  socket = net.connect("127.0.0.1", port)
-  var game = join(socket), chunks = Map<Place, Text>()
+  var game = join(port)
   game.send(places.map(((x, y)) => "get {x} {y} {Random.below(4) - y}\n").join(""))
-  for _ in places {
-    ["chunk", x, y, tiles] = read_words(edit game) else panic("not a chunk")
-    chunks[(x.to_int() else panic("bad x"), y.to_int() else panic("bad y"))] = tiles
+  answers = game.read_answers(places.size)
+  for place in places {
+    ["chunk", _, _, tiles] = answers[place].words().list() else panic("not a chunk")
+    if tiles.size != 1024 { panic("a chunk isn't whole") }
   }
 
-  if not places.all(place => chunks.get(place)?.size == 1024) { panic("a chunk is missing") }
-  chunks
+  answers
 }
 
-fn status(edit game: listener.Connection) -> List<Text> {
-  game.send("status\n")
-  read_words(edit game)
-}
-
-fn ask_for_a_minute_of_work(edit game: listener.Connection) {
-  game.send(List.filled_by(max_open_calls, i => "get {100 * i} 5000\n").join(""))
-  if read_words(edit game).first() != "chunk" { panic("not a chunk") }
+fn ask_for_a_minute_of_work(edit game: Laptop) {
+  game.ask(List.filled_by(max_open_calls, i => (100 * i, 5000)))
+  if not is_chunk(game.read_line()) { panic("not a chunk") }
 }
 
 fn walk_away(port: net.Port) {
-  socket = net.connect("127.0.0.1", port)
-  var game = join(socket)
+  var game = join(port)
   ask_for_a_minute_of_work(edit game)
 }
 
 // Asks for far more than can be built meanwhile, and hangs up at the first refusal.
 fn ask_for_too_much(port: net.Port) {
-  socket = net.connect("127.0.0.1", port)
-  var game = join(socket)
-  game.send(List.filled_by(max_open_calls + 1000, i => "get {i} {100 * i}\n").join(""))
+  var game = join(port)
+  game.ask(List.filled_by(max_open_calls + 1000, i => (i, 100 * i)))
   for received in 0..1000 {
-    words = read_words(edit game)
-    if words.first() == "chunk" { continue }
-    ["refused", x, _, "too-many-calls"] = words else panic("not a refusal")
+    line = game.read_line()
+    if is_chunk(line) { continue }
+    ["refused", x, _, "too-many-calls"] = line.words().list() else panic("not a refusal")
     if x != "{max_open_calls + received}" { panic("the wrong call was refused") }
     return
   }
@@ -71,47 +52,45 @@ fn ask_for_too_much(port: net.Port) {
 }
 
 // Returns the status, once it has stopped changing.
-fn wait_for_work_to_stop(port: net.Port) -> List<Text> {
-  socket = net.connect("127.0.0.1", port)
-  var game = join(socket), last = status(edit game)
+fn wait_for_work_to_stop(port: net.Port) -> Text {
+  var game = join(port), last = game.status()
   for _ in 0..20 {
     _ = tasks.sleep(250ms)
-    now = status(edit game)
-    if now == last and now[1..4] == ["games=1", "calls=0", "running=0"] { return now }
+    now = game.status()
+    if now == last and now.starts_with("status games=1 calls=0 running=0 ") { return now }
     last = now
   }
 
   panic("the work didn't stop")
 }
 
+fn a_shutdown_doesnt_wait_for_open_calls(server: Server) {
+  var game = join(server.port)
+  ask_for_a_minute_of_work(edit game)
+  game.send("status\n")  // Its answer shows that all the calls have been read.
+  while is_chunk(game.read_line()) {}
+  server.stop()
+
+  var last = game.read_line()
+  while is_chunk(last) { last = game.read_line() }
+  if last != "bye shutting-down" { panic("the server didn't say goodbye") }
+}
+
 fn main() {
-  program = Env.get("PROGRAM") else panic("PROGRAM isn't set")
   port = settings.port("PORT") else panic("PORT isn't set")
 
   // It keeps so few pieces that the class's chunks have to be built again, in another order.
-  command = exec.any_program(program, ["--listen", "127.0.0.1:{port}", "--max-pieces", "10000"])
-  :started(server) = exec.start(command, exec.Start { output: :pipe, error: :inherit })
-    else panic("the server didn't start")
-  if Exec.stream(server, :output)?.next() is none { panic("the server didn't start") }
-
+  server = Server.start(["--listen", "127.0.0.1:{port}", "--max-pieces", "10000"])
   world = fetch(port, square(0, max_open_calls.isqrt()))
   walk_away(port)
   ask_for_too_much(port)
-  if wait_for_work_to_stop(port).last() != "pieces=10000" { panic("--max-pieces was ignored") }
-
-  for view in tasks.map_index(30, student => fetch(port, square(student, 12))) {
-    if not view.all((place, tiles) => world.get(place) == tiles) { panic("the tiles differ") }
+  if not wait_for_work_to_stop(port).ends_with(" pieces=10000") {
+    panic("--max-pieces was ignored")
   }
 
-  // A shutdown doesn't wait for open calls.
-  socket = net.connect("127.0.0.1", port)
-  var game = join(socket)
-  ask_for_a_minute_of_work(edit game)
-  game.send("status\n")  // Its answer shows that all the calls have been read.
-  while read_words(edit game).first() == "chunk" {}
-  if exec.stop(server, :term, 10s) is not :exited(0) { panic("the server didn't stop cleanly") }
+  for view in tasks.map_index(30, student => fetch(port, square(student, 12))) {
+    if not view.all((place, line) => world.get(place) == line) { panic("the tiles differ") }
+  }
 
-  var last = read_words(edit game)
-  while last.first() == "chunk" { last = read_words(edit game) }
-  if last != ["bye", "shutting-down"] { panic("the server didn't say goodbye") }
+  a_shutdown_doesnt_wait_for_open_calls(server)
 }

@@ -3,8 +3,9 @@ import net
 import tasks
 import ./laptop {
   Laptop, expect_chunk, expect_line, expect_shown, jobs_started, lead, lone_calls, nearest_first,
-  read_to_complete, see_all, start_class, while_reading, with_server,
+  read_to_complete, see_all, start_class, while_reading,
 }
+import ./server { with_server }
 
 // Runs `action` beside a game that has asked for 4,096 far-apart chunks.
 fn beside_lone_calls<E>(port: net.Port, leads: Bool, action: fn() fails E) {

@@ -5,8 +5,9 @@ import net
 import tasks
 import ./laptop {
   Laptop, Place, count_in, expect_line, expect_shown, is_show, lead, lone_calls, nearest_first,
-  place_in, see_all, square, while_reading, with_server,
+  place_in, see_all, square, while_reading,
 }
+import ./server { with_server }
 
 const the_square: List<Place> = square(0, 63).map(((x, y)) => (x - 31, y - 31))
 

@@ -3,8 +3,9 @@ import net
 import tasks
 import ./laptop {
   Laptop, Place, count_in, expect_all_done, expect_line, expect_shown, is_show, nearest_first,
-  place_in, read_to_complete, see_all, with_server,
+  place_in, read_to_complete, see_all,
 }
+import ./server { with_server }
 
 fn calls_rank_around_the_view(port: net.Port) {
   var ann = Laptop(port), shown = List<Text>(), shown_before = Map<Place, Int>()
