@@ -1,13 +1,10 @@
 // Runs the built server with a leader that hangs or goes quiet. It takes two minutes.
 import net
 import tasks
-import /test/laptop { Laptop, expect_line, expect_shown, lead, nearest_first, read_to_complete }
-import /test/server { with_server }
-
-fn expect_lead_to_be_taken(edit game: Laptop) {
-  game.send("lead on\n")
-  expect_line(edit game, "leading taken")
+import /test/laptop {
+  Laptop, expect_lead_to_be_taken, expect_line, expect_shown, lead, nearest_first, read_to_complete,
 }
+import /test/server { with_server }
 
 fn a_hung_leader_loses_the_lead(port: net.Port) {
   var ann = Laptop(port), bob = Laptop(port)

@@ -25,7 +25,10 @@ pub fn Laptop.ask(self, places: [Place], priority: Int = 0) {
   @send(places.map(((x, y)) => "get {x} {y} {priority}\n").join(""))
 }
 
-pub fn Laptop.read_line(edit self) -> Text {
+pub fn Laptop.read_line(edit self) -> Text { @next_line() else panic("the connection closed") }
+
+// It's none if the server has closed the connection, after a whole line.
+pub fn Laptop.next_line(edit self) -> Text? {
   loop {
     if @input.find('\n') is some(end) {
       line = @input[..end].utf8_lossy()
@@ -33,8 +36,10 @@ pub fn Laptop.read_line(edit self) -> Text {
       return line
     }
 
-    if tasks.limit_waits(120s, () => Net.read(@socket, edit @input, 1024)) is not :ok(_) {
-      panic("no line came")
+    match tasks.limit_waits(120s, () => Net.read(@socket, edit @input, 1024)) {
+      :ok(_) => {}
+      :closed if @input.is_empty() => return none
+      else => panic("no line came")
     }
   }
 }
@@ -129,31 +134,17 @@ pub fn lead(edit game: Laptop) {
   expect_line(edit game, "leading on")
 }
 
-pub fn jobs_started(status: Str) -> Int { count_in(status, "started") }
-
-// Runs `action` while the games read all that they're sent.
-pub fn while_reading<E>(games: [Laptop], action: fn() fails E) {
-  sockets = games.map(game => game.socket.id())
-  tasks.cancel_when(action, () => {
-    _ = tasks.map(sockets, socket => {
-      var input = List<u8>()
-      while Net.read(socket, edit input, 64 << 10) is :ok(_) { input.clear() }
-    })
-  })
+pub fn expect_lead_to_be_taken(edit game: Laptop) {
+  game.send("lead on\n")
+  expect_line(edit game, "leading taken")
 }
 
-// Thirty games, which have each sent their commands and then read that many lines.
-pub fn start_class(port: net.Port, lines: Size, commands: fn(Int) -> Text) -> List<Laptop> {
-  var class = List<Laptop>()
-  for _ in 0..30 { class.push(Laptop(port)) }
-  for at, game in class { game.send(commands(1000 * (at + 1))) }
-  tasks.each(edit class, (_, game) => for _ in 0..lines { _ = game.read_line() })
-  class
-}
-
-// Calls for chunks that are too far apart to share any work.
-pub fn lone_calls(x: Int, count: Size) -> Text {
-  List.filled_by(count, i => "get {x} {100 * (i + 1)}\n").join("")
+// How many jobs the whole server starts from when it reads `commands` until `action` has ended.
+pub fn count_jobs<E>(edit game: Laptop, commands: Str, action: fn(edit Laptop) fails E) -> Int {
+  game.send("status\n{commands}")
+  before = count_in(game.read_line(), "started")
+  action(edit game)
+  count_in(game.status(), "started") - before
 }
 
 pub fn expect_chunk(edit game: Laptop, place: Str) {

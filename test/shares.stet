@@ -1,27 +1,16 @@
 // Runs the built server with games whose chunks cost very different numbers of jobs.
 import net
 import tasks
+import ./crowd { beside_lone_calls, start_class, while_reading }
 import ./laptop {
-  Laptop, expect_chunk, expect_line, expect_shown, jobs_started, lead, lone_calls, nearest_first,
-  read_to_complete, see_all, start_class, while_reading,
+  Laptop, count_jobs, expect_line, expect_shown, nearest_first, read_to_complete, see_all,
 }
 import ./server { with_server }
-
-// Runs `action` beside a game that has asked for 4,096 far-apart chunks.
-fn beside_lone_calls<E>(port: net.Port, leads: Bool, action: fn() fails E) {
-  var cy = Laptop(port)
-  if leads { lead(edit cy) }
-  cy.send(lone_calls(-1000, 4096))
-  expect_chunk(edit cy, "-1000 100")
-  while_reading([take cy], action)
-}
 
 // Fewer than `limit` jobs may start during `action`.
 fn expect_jobs_under<E>(port: net.Port, limit: Int, action: fn() fails E) {
   var observer = Laptop(port)
-  before = jobs_started(observer.status())
-  action()
-  jobs = jobs_started(observer.status()) - before
+  jobs = count_jobs(edit observer, commands: "", _ => action())
   if jobs >= limit { panic("it took {jobs} jobs") }
 }
 

@@ -3,9 +3,10 @@
 import error
 import net
 import tasks
+import ./crowd { lone_calls, while_reading }
 import ./laptop {
-  Laptop, Place, count_in, expect_line, expect_shown, is_show, lead, lone_calls, nearest_first,
-  place_in, see_all, square, while_reading,
+  Laptop, Place, count_in, expect_line, expect_shown, is_show, lead, nearest_first, place_in,
+  see_all, square,
 }
 import ./server { with_server }
 
