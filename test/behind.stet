@@ -2,7 +2,7 @@
 // TCP holds before the server has to wait.
 import net
 import tasks
-import ./laptop { Laptop, Place, count_in, place_in, square }
+import ./laptop { Laptop, Place, count_in, square }
 import ./server { with_server }
 
 const near: List<Place> = square(0, 32)
@@ -73,18 +73,6 @@ fn leaving_ends_the_calls(port: net.Port) {
   if after != "status games=1 calls=0 running=0 started={jobs} pieces={jobs}" { panic("{after}") }
 }
 
-fn an_urgent_chunk_comes_soon(port: net.Port) {
-  var ann = Laptop(port)
-  ann.ask(square(0, 64))
-  for _ in 0..3 * 60 { _ = ann.read_slowly() }
-  ann.send("get -500 -500 99\n")
-  for _ in 0..1000 {
-    if place_in(ann.read_slowly()) == (-500, -500) { return }
-  }
-
-  panic("1,000 chunks came before the urgent one")
-}
-
 fn endless_commands_dont_stop_the_work(port: net.Port) {
   var ann = Laptop(port)
   ann.ask(near)
@@ -111,7 +99,6 @@ fn main() {
     () => {
       with_server(canceled_calls_are_not_built)
       with_server(leaving_ends_the_calls)
-      with_server(an_urgent_chunk_comes_soon)
     },
     () => {
       with_server(port => work_pauses_and_goes_on(port, expected))

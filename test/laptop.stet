@@ -56,12 +56,6 @@ pub fn place_in(answer: Str) -> Place {
   (x.to_int() else panic("bad x"), y.to_int() else panic("bad y"))
 }
 
-// It reads about 60 a second.
-pub fn Laptop.read_slowly(edit self) -> Text {
-  _ = tasks.sleep(16ms)
-  @read_line()
-}
-
 pub fn Laptop.status(edit self) -> Text {
   @send("status\n")
   @read_line()

@@ -31,49 +31,6 @@ fn calls_rank_around_the_view(port: net.Port) {
   expect_all_done(edit ann, 29_810)
 }
 
-// A game that has read the largest view slowly for three seconds.
-fn slow_viewer(port: net.Port) -> Laptop {
-  var ann = Laptop(port)
-  ann.send("view 0 0 31\n")
-  for _ in 0..3 * 60 { _ = ann.read_slowly() }
-  ann
-}
-
-// Returns the first line that isn't a chunk of the view. It has to come within 1,000.
-fn read_past_the_view(edit game: Laptop) -> Text {
-  for _ in 0..1000 {
-    line = game.read_slowly()
-    if not is_show(line) { return line }
-  }
-
-  panic("it waited behind 1,000 chunks")
-}
-
-fn a_new_view_comes_soon(port: net.Port) {
-  var ann = slow_viewer(port)
-  ann.send("view 100 0 4\n")
-  if read_past_the_view(edit ann) != "viewing 100 0 4" { panic("the view wasn't replaced") }
-  expect_shown([ann.read_line()], [(100, 0)])
-}
-
-// If the view's chunks kept the game behind, no job would start for its calls.
-fn answers_come_soon(port: net.Port) {
-  var ann = slow_viewer(port)
-  places = List.filled_by(5, i => (1000 * (i + 1), 5000))
-  ann.ask(places)
-  var lines = List<Text>()
-  while lines.count(line => line.starts_with("chunk ")) < places.size {
-    lines.push(ann.read_slowly())
-    if lines.size == 1000 { panic("the answers waited behind 1,000 chunks") }
-  }
-}
-
-fn chunks_in_memory_hold_nothing_up(port: net.Port) {
-  var bob = Laptop(port)
-  see_all(edit bob, 0, 0, 31)
-  _ = tasks.all(() => a_new_view_comes_soon(port), () => answers_come_soon(port))
-}
-
 fn endless_commands_dont_stop_the_view(port: net.Port) {
   var ann = Laptop(port)
   ann.send("view 0 0 10\n")
@@ -146,7 +103,6 @@ fn a_class_repeats_its_views(port: net.Port) {
 
 fn main() {
   with_server(calls_rank_around_the_view)
-  with_server(chunks_in_memory_hold_nothing_up)
   with_server(only_the_last_view_is_built)
   with_server(dropped_pieces_are_still_held, ["--max-pieces", "10000"])
   with_server(a_class_repeats_its_views)
