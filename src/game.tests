@@ -1,3 +1,5 @@
+import ./stand_ins { any_piece }
+
 fn chunk(x: Int) -> Chunk { Chunk { x, y: 0 } }
 
 test "a call is answered once, and a second one for the same chunk is refused" {
@@ -37,9 +39,6 @@ test "a call that's given the priority it already has keeps its place" {
   game.reprioritize(Call { chunk: chunk(0), priority: 1 })
   expect game.calls.map(call => call.chunk.x) == [0, 1, 2]
 }
-
-// A game never looks inside a piece.
-fn any_piece() -> Frozen<Piece> { Frozen.of(Piece.lakes(none)) }
 
 fn Game.ask_for_built(edit self, x: Int, priority: Int) {
   @request(Call { chunk: chunk(x), priority }, any_piece())

@@ -3,6 +3,7 @@ import tasks
 import server/scenarios { checkpoint, day, run_command, send_sigterm, wait, write_bytes }
 import ./geometry { Chunk }
 import ./reference { World }
+import ./stand_ins { serve_without_workers }
 
 fn with_server(scenario: fn()) {
   scenarios.run(main, settings: ["--listen", "127.0.0.1:8090", "--seed", "7"], scenario)
@@ -17,6 +18,47 @@ fn connect(game: Str) { expect send(game, "") == ["world seed=7 size=32"] }
 
 // The line that a game should get for a chunk.
 fn World.line(edit self, x: Int, y: Int) -> Text { "chunk {x} {y} {@symbols(Chunk { x, y })}" }
+
+// The lines that a game should get for `view SIGHT`, if it's missing those places.
+fn World.view_lines(edit self, sight: Str, missing: [(Int, Int)]) -> List<Text> {
+  shown = missing.map(((x, y)) => "show {x} {y} {@symbols(Chunk { x, y })}")
+  ["viewing {sight}"] + shown + ["complete {sight}"]
+}
+
+const first_nine: List<(Int, Int)> = [
+  (0, 0),
+  (0, -1),
+  (-1, 0),
+  (1, 0),
+  (0, 1),
+  (-1, -1),
+  (1, -1),
+  (-1, 1),
+  (1, 1),
+]
+
+fn count_in(status: Str, name: Str) -> Int {
+  count = status.words().filter_map(word => word.strip_prefix("{name}=")).first()
+  count?.to_int() else panic("not a status")
+}
+
+fn jobs_started(status: Str) -> Int { count_in(status, "started") }
+
+fn game_count(asker: Str) -> Int {
+  [status] = send(asker, "status\n") else panic("no status")
+  count_in(status, "games")
+}
+
+// Some jobs start while a call is open, but not even all of the 169 pieces of land that it needs.
+// Returns how many did.
+fn expect_work_has_stopped(game: Str) -> Int {
+  wait(5s)
+  [status] = send(game, "status\n") else panic("no status")
+  started = jobs_started(status)
+  expect status == "status games=1 calls=0 running=0 started={started} pieces={started}"
+  expect started < 169
+  started
+}
 
 test "a game may have many calls open, and gets each chunk's tiles" with scenarios {
   var world = World.new(7)
@@ -46,24 +88,6 @@ test "the most urgent chunk comes first" with scenarios {
     connect("ann")
     expect send("ann", "get 0 0 1\nget 50 0 2\nget 100 0\npriority 100 0 3\n") == expected
   })
-}
-
-fn count_in(status: Str, name: Str) -> Int {
-  count = status.words().filter_map(word => word.strip_prefix("{name}=")).first()
-  count?.to_int() else panic("not a status")
-}
-
-fn jobs_started(status: Str) -> Int { count_in(status, "started") }
-
-// Some jobs start while a call is open, but not even all of the 169 pieces of land that it needs.
-// Returns how many did.
-fn expect_work_has_stopped(game: Str) -> Int {
-  wait(5s)
-  [status] = send(game, "status\n") else panic("no status")
-  started = jobs_started(status)
-  expect status == "status games=1 calls=0 running=0 started={started} pieces={started}"
-  expect started < 169
-  started
 }
 
 test "a canceled call is answered once, and no job starts after that" with scenarios {
@@ -128,24 +152,6 @@ test "games that ask, cancel and leave at once leave no calls behind" with scena
     expect status == "status games=1 calls=0 running=0 started={started} pieces={started}"
   })
 }
-
-// The lines that a game should get for `view SIGHT`, if it's missing those places.
-fn World.view_lines(edit self, sight: Str, missing: [(Int, Int)]) -> List<Text> {
-  shown = missing.map(((x, y)) => "show {x} {y} {@symbols(Chunk { x, y })}")
-  ["viewing {sight}"] + shown + ["complete {sight}"]
-}
-
-const first_nine: List<(Int, Int)> = [
-  (0, 0),
-  (0, -1),
-  (-1, 0),
-  (1, 0),
-  (0, 1),
-  (-1, -1),
-  (1, -1),
-  (-1, 1),
-  (1, 1),
-]
 
 test "a view is shown what it's missing, nearest first, as its student walks" with scenarios {
   var world = World.new(7)
@@ -292,52 +298,6 @@ test "the work for a view stops when it's turned off, or its connection ends" wi
   })
 }
 
-test "one game leads at a time, and only it can give up the lead" with scenarios {
-  with_server(() => {
-    for game in ["ann", "bob", "cy"] { connect(game) }
-    expect send("ann", "lead on\nlead on\n") == ["leading on", "leading on"]
-    expect send("bob", "lead on\nlead off\nlead on\n")
-      == ["leading taken", "leading off", "leading taken"]
-    expect send("ann", "lead off\n") == ["leading off"]
-    expect send("cy", "lead on\n") == ["leading on"]
-  })
-}
-
-test "of the games that ask for the lead at once, just one gets it" with scenarios {
-  with_server(() => {
-    for i in 0..3 { connect("game-{i}") }
-    replies = simulate(only: [], () => tasks.map_index(3, i => send("game-{i}", "lead on\n")))
-    expect replies.sorted() == [["leading on"], ["leading taken"], ["leading taken"]]
-  })
-}
-
-test "the lead ends with its connection, and passes to nobody" with scenarios {
-  with_server(() => {
-    connect("ann")
-    connect("bob")
-    expect send("ann", "lead on\n") == ["leading on"]
-    expect send("bob", "lead on\n") == ["leading taken"]
-    expect send("ann", "quit\n") == ["bye bad-command"]
-    expect game_count("bob") == 1
-
-    connect("cy")
-    expect send("cy", "lead on\n") == ["leading on"]
-  })
-}
-
-test "taking and giving up the lead leave a game's view and calls as they were" with scenarios {
-  var world = World.new(7)
-  with_server(() => {
-    connect("ann")
-    expect send("ann", "lead on\nview 0 0 1\n")
-      == ["leading on"] + world.view_lines("0 0 1", first_nine)
-    expect send("ann", "lead off\nview 0 0 1\n") == ["leading off"] + world.view_lines("0 0 1", [])
-    expect send("ann", "status\n") == ["status games=1 calls=0 running=0 started=630 pieces=630"]
-    expect send("ann", "get 50 0\nlead on\nlead off\n")
-      == ["leading on", "leading off", world.line(50, 0)]
-  })
-}
-
 test "a bad or overlong line closes the connection" with scenarios {
   line = each(
     "dig 0 0",
@@ -382,11 +342,6 @@ test "a line may have 256 bytes, and no more" with scenarios {
     expect send("ann", "{"cancel 0 0".pad_end(256)}\n") == []
     expect send("ann", "{"cancel 0 0".pad_end(257)}\n") == ["bye bad-command"]
   })
-}
-
-fn game_count(asker: Str) -> Int {
-  [status] = send(asker, "status\n") else panic("no status")
-  count_in(status, "games")
 }
 
 test "a student who stands still stays connected" with scenarios {
@@ -440,17 +395,8 @@ test "a shutdown doesn't wait for an idle game" with scenarios {
 // The real limit depends on the machine's memory.
 fn serve_one_game() -> u8 {
   with Shared = scheduler.new(Seed(7), 10_000) {
-    _ = listener.serve(
-      "127.0.0.1",
-      8090,
-      listener.Options { ..talk.options, max_connections: 1 },
-      _ => {},
-      connection => talk.handle_connection(edit connection, Seed(7)),
-      talk.send_goodbye,
-    )
+    serve_without_workers(listener.Options { ..talk.options, max_connections: 1 })
   }
-
-  0
 }
 
 test "a full server turns a newcomer away, and keeps a game that has said nothing" with scenarios {
@@ -465,6 +411,52 @@ test "a full server turns a newcomer away, and keeps a game that has said nothin
 test "too few pieces to finish a turn are refused" with scenarios {
   scenarios.run(main, autostart: false, () => {
     expect run_command("--listen 127.0.0.1:8090 --max-pieces 9999").exit_code == 2
+  })
+}
+
+test "one game leads at a time, and only it can give up the lead" with scenarios {
+  with_server(() => {
+    for game in ["ann", "bob", "cy"] { connect(game) }
+    expect send("ann", "lead on\nlead on\n") == ["leading on", "leading on"]
+    expect send("bob", "lead on\nlead off\nlead on\n")
+      == ["leading taken", "leading off", "leading taken"]
+    expect send("ann", "lead off\n") == ["leading off"]
+    expect send("cy", "lead on\n") == ["leading on"]
+  })
+}
+
+test "of the games that ask for the lead at once, just one gets it" with scenarios {
+  with_server(() => {
+    for i in 0..3 { connect("game-{i}") }
+    replies = simulate(only: [], () => tasks.map_index(3, i => send("game-{i}", "lead on\n")))
+    expect replies.sorted() == [["leading on"], ["leading taken"], ["leading taken"]]
+  })
+}
+
+test "the lead ends with its connection, and passes to nobody" with scenarios {
+  with_server(() => {
+    connect("ann")
+    connect("bob")
+    expect send("ann", "lead on\n") == ["leading on"]
+    expect send("bob", "lead on\n") == ["leading taken"]
+    expect send("ann", "quit\n") == ["bye bad-command"]
+    expect game_count("bob") == 1
+
+    connect("cy")
+    expect send("cy", "lead on\n") == ["leading on"]
+  })
+}
+
+test "taking and giving up the lead leave a game's view and calls as they were" with scenarios {
+  var world = World.new(7)
+  with_server(() => {
+    connect("ann")
+    expect send("ann", "lead on\nview 0 0 1\n")
+      == ["leading on"] + world.view_lines("0 0 1", first_nine)
+    expect send("ann", "lead off\nview 0 0 1\n") == ["leading off"] + world.view_lines("0 0 1", [])
+    expect send("ann", "status\n") == ["status games=1 calls=0 running=0 started=630 pieces=630"]
+    expect send("ann", "get 50 0\nlead on\nlead off\n")
+      == ["leading on", "leading off", world.line(50, 0)]
   })
 }
 

@@ -1,5 +1,6 @@
 // These tests are about which jobs run, so their pieces are stand-ins.
 import random
+import ./stand_ins { any_piece }
 import ./turns { max_jobs_per_turn }
 import ./view { Radius, ShownChunk }
 
@@ -35,7 +36,7 @@ fn Scheduler.ask_for_lead(edit self, id: GameId) -> Bool {
 
 fn Scheduler.finish(edit self, assignment: Assignment) {
   var tx = Tx.for_test()
-  @finish_job(edit tx, assignment, Frozen.of(Piece.lakes(none)))
+  @finish_job(edit tx, assignment, any_piece())
 }
 
 // Runs up to `limit` jobs, one at a time, and returns them.

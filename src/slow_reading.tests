@@ -3,7 +3,6 @@
 import net
 import shared_state
 import tasks
-import server/listener
 import server/scenarios
 import ./game { GameId }
 import ./geometry { Chunk }
@@ -11,23 +10,10 @@ import ./grid { Grid }
 import ./noise { Seed }
 import ./scheduler { Assignment, Shared }
 import ./stages { Job, Piece }
-import ./talk
+import ./stand_ins { any_piece, serve_without_workers }
 import ./tiles { Tile }
 
 with Shared = scheduler.new(Seed(7), 10_000)
-
-fn serve_without_workers() -> u8 {
-  _ = listener.serve(
-    "127.0.0.1",
-    8090,
-    talk.options,
-    _ => {},
-    connection => talk.handle_connection(edit connection, Seed(7)),
-    talk.send_goodbye,
-  )
-
-  0
-}
 
 const job_time = 1ms
 
@@ -46,7 +32,7 @@ fn work(edit done: List<Assignment>) {
 }
 
 fn stand_in(job: Job) -> Frozen<Piece> {
-  if job.stage != :tiles { return Frozen.of(Piece.lakes(none)) }
+  if job.stage != :tiles { return any_piece() }
   Frozen.of(Piece.tiles(Grid.filled(job.chunk.area(), Tile.path)))
 }
 
@@ -186,13 +172,16 @@ fn Laptop.expect_every_answer(edit self) {
 }
 
 fn with_laptops(play: fn(edit List<Laptop>)) {
-  scenarios.run(serve_without_workers, () => {
-    scenarios.wait(1s)  // The scene has just connected, to see whether the server is up.
-    var laptops = List.filled_by(2, _ => Laptop())
-    laptops[0].ask(home)
-    laptops[0].expect_every_answer()
-    play(edit laptops)
-  })
+  scenarios.run(
+    () => serve_without_workers(),
+    () => {
+      scenarios.wait(1s)  // The scene has just connected, to see whether the server is up.
+      var laptops = List.filled_by(2, _ => Laptop())
+      laptops[0].ask(home)
+      laptops[0].expect_every_answer()
+      play(edit laptops)
+    },
+  )
 }
 
 // The simulated connection holds 64 KB, and the answers to either of these are more than that.

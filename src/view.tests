@@ -1,5 +1,5 @@
 import ./noise { Seed }
-import ./stages { Piece }
+import ./stand_ins { any_piece }
 
 type Place = (Int, Int)
 
@@ -67,7 +67,7 @@ test "a chunk that's ready waits for the nearer ones, and the last brings `compl
 
 test "a chunk that's ready outlasts its piece in memory, even if the view moves" {
   var view = View.off(), workshop = Workshop.new(Seed(7), 1)
-  (chunk, piece) = (Chunk { x: 1, y: 0 }, Frozen.of(Piece.lakes(none)))
+  (chunk, piece) = (Chunk { x: 1, y: 0 }, any_piece())
   workshop.finish(Job.last(chunk), piece)
   view = view.moved_to(sight_at(0, 0, 1), workshop)
   workshop.finish(Job.last(Chunk { x: 50, y: 0 }), piece)

@@ -1,10 +1,8 @@
 import ./geometry { Chunk }
+import ./stand_ins { any_piece }
 
 const origin = Chunk { x: 0, y: 0 }
 const lake = Job { stage: :lakes, chunk: origin }
-
-// The workshop never looks inside a piece.
-fn any_piece() -> Frozen<Piece> { Frozen.of(Piece.lakes(none)) }
 
 // Starts all that can start for `goal`.
 fn Workshop.start_all(edit self, goal: Job) -> List<Job> {
