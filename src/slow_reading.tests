@@ -12,6 +12,7 @@ import ./scheduler { Assignment, Shared }
 import ./stages { Job, Piece }
 import ./stand_ins { any_piece, serve_without_workers }
 import ./tiles { Tile }
+import ./view { Radius, Sight }
 
 with Shared = scheduler.new(Seed(7), 10_000)
 
@@ -51,49 +52,61 @@ type Place = Int where 0 <= it < place_count
 fn chunk_at(place: Place) -> Chunk { Chunk { x: 100 * place, y: 0 } }
 
 // Each test begins by building it, so it's sent at once.
-const home: Place = 0
+const home = chunk_at(0)
 
-// What a game knows of its view, from the lines that it has read. Each view has a radius of 1.
+// What a game knows of its view, from the lines that it has read.
 type Screen {
-  unconfirmed: List<Chunk?> = [],  // the views that it has sent, and read no `viewing` for
-  center: Chunk? = none,
+  unconfirmed: List<Sight?> = [],  // the views that it has sent, and read no `viewing` for
+  views_begun: Int = 0,
+  sight: Sight? = none,
   held: List<Chunk> = [],
   is_complete: Bool = true,
 }
 
+fn Screen.views_sent(self) -> Int { @views_begun + @unconfirmed.size }
+
+// How many views are complete or have been replaced.
+fn Screen.views_ended(self) -> Int { @views_begun - Int(not @is_complete) }
+
 fn Screen.nearest_missing(self) -> Chunk? {
-  center = try @center
-  missing = center.within(1).filter(chunk => not @held.has(chunk))
+  Sight { center, radius } = try @sight
+  missing = center.within(radius).filter(chunk => not @held.has(chunk))
   missing.min_by(chunk => ((chunk.x - center.x).pow(2) + chunk.y.pow(2), chunk.y, chunk.x))
 }
 
-fn view_words(center: Chunk?) -> Text {
-  if center is some(chunk) { "{chunk.x} 0 1" } else { "off" }
+fn view_words(sight: Sight?) -> Text {
+  if sight is some(next) { "{next.center.x} 0 {next.radius}" } else { "off" }
 }
 
 fn Screen.read(edit self, line: Str) {
   if line.starts_with("viewing ") {
-    center = @unconfirmed.remove(0)
-    expect line == "viewing {view_words(center)}"
-    @center = center
-    @held.retain(chunk => center is some(new) and new.within(2).has(chunk))
-    @is_complete = center is none
+    sight = @unconfirmed.remove(0)
+    expect line == "viewing {view_words(sight)}"
+    @views_begun += 1
+    @sight = sight
+    @held.retain(chunk => sight is some(new) and new.center.within(new.radius + 1).has(chunk))
+    @is_complete = sight is none
   } else if @nearest_missing() is some(chunk) {
     expect line.starts_with("show {chunk.x} {chunk.y} +")
     @held.push(chunk)
   } else {
-    expect line == "complete {view_words(@center)}" and not @is_complete
+    expect line == "complete {view_words(@sight)}" and not @is_complete
     @is_complete = true
   }
 }
 
+// A `get` whose answer hasn't been read. It was sent after that many views.
+data OwedCall { chunk: Chunk, priority: Int, views_before: Int }
+
+// A game that checks each line as it reads it.
 type Laptop {
   id: GameId,
   socket: net.Conn,
   input: List<u8> = [],
   wanted: Set<Chunk> = Set(),  // what it has asked for, and not canceled since
-  owed: List<Text> = [],       // the place of each `get` whose answer it hasn't read
-  standing_at: Chunk? = none,  // the last view that it sent
+  owed: List<OwedCall> = [],   // the oldest first
+  statuses_owed: Int = 0,
+  last_view: Sight? = none,  // the last that it sent
   screen: Screen = Screen {},
 }
 
@@ -113,28 +126,30 @@ fn Laptop.new() -> Laptop {
 
 fn Laptop.send(self, text: Str) { expect Net.write(@socket, text) is :sent }
 
-fn Laptop.ask(edit self, place: Place, times: Size = 1) { @ask_for(chunk_at(place), times) }
-
-fn Laptop.ask_for(edit self, chunk: Chunk, times: Size = 1) {
+fn Laptop.ask(edit self, chunk: Chunk, priority: Int = 0, times: Size = 1) {
   @wanted.add(chunk)
-  @owed.grow_by(times, "{chunk.x}")
-  @send("get {chunk.x} 0\n".repeat(times))
+  @owed.grow_by(times, OwedCall { chunk, priority, views_before: @screen.views_sent() })
+  @send("get {chunk.x} 0 {priority}\n".repeat(times))
 }
 
-fn Laptop.cancel(edit self, place: Place) {
-  chunk = chunk_at(place)
+fn Laptop.cancel(edit self, chunk: Chunk) {
   @wanted.swap_remove(chunk)
   @send("cancel {chunk.x} 0\n")
 }
 
-fn Laptop.look(edit self, center: Chunk?) {
-  @standing_at = center
-  @screen.unconfirmed.push(center)
-  @send("view {view_words(center)}\n")
+fn Laptop.look(edit self, center: Chunk?, radius: Radius = 1) {
+  @last_view = center.map(chunk => Sight { center: chunk, radius })
+  @screen.unconfirmed.push(@last_view)
+  @send("view {view_words(@last_view)}\n")
+}
+
+fn Laptop.ask_for_status(edit self, times: Size) {
+  @statuses_owed += times
+  @send("status\n".repeat(times))
 }
 
 fn Laptop.wants(self, chunk: Chunk) -> Bool {
-  @wanted.has(chunk) or (@standing_at is some(center) and center.within(1).has(chunk))
+  @wanted.has(chunk) or (@last_view is some(sight) and sight.center.within(sight.radius).has(chunk))
 }
 
 // Reads until it has `count` lines, or the server has been silent for `patience`.
@@ -142,13 +157,40 @@ fn Laptop.read(edit self, count: Int, patience: Duration) {
   for _ in 0..count {
     line = @read_line(patience) else return
     match line.words().list() {
-      ["status", ..] => {}
-      ["viewing" | "show" | "complete", ..] => @screen.read(line)
-      ["chunk" | "canceled" | "refused", x, "0", ..] =>
-        _ = @owed.remove(@owed.find_where(each => each == x) else panic("an answer too many"))
+      ["status", ..] if @statuses_owed > 0 => @statuses_owed -= 1
+      ["viewing" | "complete", ..] => @screen.read(line)
+      ["show", ..] => {
+        @expect_view_to_pass_nothing()
+        @screen.read(line)
+      }
+      ["chunk", x, "0", ..] => {
+        at = @find_owed(x)
+        @expect_call_to_pass_nothing(at)
+        _ = @owed.remove(at)
+      }
+      ["canceled", x, "0"] => _ = @owed.remove(@find_owed(x))
+      ["refused", x, "0", "already-open"] => {
+        refused = @owed.remove(@find_owed(x))
+        expect @owed.any(call => call.chunk == refused.chunk)
+      }
       else => panic("not an answer")
     }
   }
+}
+
+fn Laptop.find_owed(self, x: Str) -> Size {
+  @owed.find_where(call => "{call.chunk.x}" == x) else panic("an answer too many")
+}
+
+// A chunk may not pass a more urgent call or view that was sent before its own.
+fn Laptop.expect_call_to_pass_nothing(self, at: Size) {
+  call = @owed[at]
+  expect @owed[..at].filter(earlier => earlier.priority > call.priority) == []
+  expect call.priority >= 0 or @screen.views_ended() >= call.views_before
+}
+
+fn Laptop.expect_view_to_pass_nothing(self) {
+  expect @owed.filter(call => call.priority >= 0 and call.views_before < @screen.views_begun) == []
 }
 
 fn Laptop.read_line(edit self, patience: Duration) -> Text? {
@@ -206,12 +248,12 @@ type Move =
 fn Laptop.play(edit self, move: Move, pause: Duration) -> List<Assignment> {
   var lines = 0
   match move {
-    :ask(place) => @ask(place)
-    :cancel(place) => @cancel(place)
+    :ask(place) => @ask(chunk_at(place))
+    :cancel(place) => @cancel(chunk_at(place))
     :view(place, steps_east) => @look(Chunk { x: chunk_at(place).x + steps_east, y: 0 })
     :view_off => @look(none)
-    :ask_for_home_many_times => @ask(home, many_gets)
-    :ask_for_status_many_times => @send("status\n".repeat(many_statuses))
+    :ask_for_home_many_times => @ask(home, times: many_gets)
+    :ask_for_status_many_times => @ask_for_status(many_statuses)
     :read(count) => lines = count
     :read_all => lines = Int.max_value()
   }
@@ -232,7 +274,7 @@ test "no job is done for a canceled call, and each call is answered once, howeve
 ) with scenarios {
   with_laptops(laptops => {
     for edit laptop in laptops {
-      for place in 1..place_count { laptop.ask(place) }
+      for place in 1..place_count { laptop.ask(chunk_at(place)) }
     }
 
     for (student, move, pause) in moves {
@@ -249,8 +291,8 @@ test "no job is done for a canceled call, and each call is answered once, howeve
 
 // Leaves the server waiting to send, with a call open.
 fn Laptop.fall_behind(edit self) {
-  @ask(1)
-  @ask(home, many_gets)
+  @ask(chunk_at(1))
+  @ask(home, times: many_gets)
   scenarios.wait(1s)
 }
 
@@ -260,8 +302,8 @@ test "the commands that a game sent while it was behind are carried out before i
     edit ann = laptops[0]
     ann.fall_behind()
     ann.send("priority 100 0 1\n".repeat(3000))  // This takes the server several reads.
-    ann.cancel(1)
-    ann.ask(2)
+    ann.cancel(chunk_at(1))
+    ann.ask(chunk_at(2))
     scenarios.wait(100ms)  // They all arrive before she reads on.
     jobs = jobs_during(() => ann.read(Int.max_value(), 1s))
     expect jobs.map(job => job.chunk) == List.filled(430, chunk_at(2))
@@ -273,9 +315,9 @@ test "a game that catches up is only shown, and only has work done for, the last
     with scenarios {
   with_laptops(laptops => {
     edit ann = laptops[0]
-    ann.ask(home, many_gets)
+    ann.ask(home, times: many_gets)
     scenarios.wait(1s)
-    ann.look(chunk_at(home))
+    ann.look(home)
     ann.send("priority 100 0 1\n".repeat(3000))
     ann.look(chunk_at(1))
     ann.look(chunk_at(2))
@@ -312,7 +354,7 @@ test "a game that never stops reading for ten minutes stays, and loses nothing" 
 ) with scenarios {
   with_laptops(laptops => {
     edit ann = laptops[0]
-    for x in 1..=100 { ann.ask_for(Chunk { x, y: 0 }) }
+    for x in 1..=100 { ann.ask(Chunk { x, y: 0 }) }
 
     // The server has part of a line when it starts to wait, and the rest arrives during the wait.
     ann.send(last_command[..cut])
@@ -340,74 +382,20 @@ type Wish =
   | view_a_built_place
   | read(lines: u8)
 
-// A call, named by its X, or a view. A view ranks between the calls of priority 0 and -1.
-data Want { name: Text, rank: Int }
-
-// A game that checks the order in which its chunks come.
-type Wisher {
-  laptop: Laptop,
-  wants: List<Want> = [],  // what it's still waiting for, the oldest first
-  views_sent: Int = 0,
-  views_begun: Int = 0,
+fn Laptop.ask_unless_owed(edit self, chunk: Chunk, priority: Priority) {
+  if not @owed.any(call => call.chunk == chunk) { @ask(chunk, priority) }
 }
 
-fn Wisher.ask(edit self, chunk: Chunk, priority: Priority) {
-  if @wants.any(want => want.name == "{chunk.x}") { return }
-  @wants.push(Want { name: "{chunk.x}", rank: 2 * priority })
-  @laptop.send("get {chunk.x} 0 {priority}\n")
-}
-
-fn Wisher.look(edit self, center: Chunk) {
-  @views_sent += 1
-  @wants.push(Want { name: "view {@views_sent}", rank: -1 })
-  @laptop.send("view {center.x} 0 0\n")
-}
-
-fn Wisher.forget(edit self, name: Str) { @wants.retain(want => want.name != name) }
-
-fn Wisher.expect_nothing_kept_waiting_by(self, name: Str) {
-  at = @wants.find_where(want => want.name == name) else panic("it wasn't asked for")
-  expect @wants[..at].filter(earlier => earlier.rank > @wants[at].rank) == []
-}
-
-fn Wisher.read(edit self, count: Int, patience: Duration) {
-  for _ in 0..count {
-    line = @laptop.read_line(patience) else return
-    view = "view {@views_begun}"
-    match line.words().list() {
-      ["chunk", x, ..] => {
-        @expect_nothing_kept_waiting_by(x)
-        @forget(x)
-      }
-      ["canceled", x, ..] => @forget(x)
-      ["show", ..] => @expect_nothing_kept_waiting_by(view)
-      ["complete", ..] => @forget(view)
-      ["viewing", ..] => {
-        @forget(view)
-        @views_begun += 1
-      }
-      else => panic("not an answer")
-    }
-  }
-}
-
-fn Wisher.play(edit self, step: Size, wish: Wish) {
+fn Laptop.wish(edit self, step: Size, wish: Wish) {
   new_chunk = Chunk { x: 100 * (step + 1), y: 0 }
   match wish {
     :ask_for_a_new_chunk(priority) => @ask(new_chunk, priority)
-    :ask_for_the_built_row(priority) => for chunk in built_row { @ask(chunk, priority) }
-    :cancel_the_oldest => if @wants.first_where(want => want.rank != -1) is some(call) {
-      @laptop.send("cancel {call.name} 0\n")
-    }
-    :view_a_new_place => @look(new_chunk)
-    :view_a_built_place => @look(built_row[2 * step])
+    :ask_for_the_built_row(priority) => for chunk in built_row { @ask_unless_owed(chunk, priority) }
+    :cancel_the_oldest => if @owed.first() is some(call) { @cancel(call.chunk) }
+    :view_a_new_place => @look(new_chunk, radius: 0)
+    :view_a_built_place => @look(built_row[2 * step], radius: 0)
     :read(lines) => @read(lines, 10ms)
   }
-}
-
-fn Wisher.expect_all_to_come(edit self) {
-  _ = jobs_during(() => @read(Int.max_value(), 2000 * job_time))
-  expect @wants == []
 }
 
 // Each wish is followed by time for that many jobs.
@@ -417,16 +405,16 @@ test "no chunk is sent while a more urgent one that was asked for earlier is wai
   wishes: Wishes,
 ) with scenarios {
   with_laptops(laptops => {
-    var ann = Wisher { laptop: laptops.remove(0) }
-    ann.play(0, :ask_for_the_built_row(0))
-    ann.expect_all_to_come()
+    edit ann = laptops[0]
+    ann.wish(0, :ask_for_the_built_row(0))
+    ann.expect_every_answer()
     for step, (wish, pause) in wishes {
       _ = jobs_during(() => {
-        ann.play(step, wish)
+        ann.wish(step, wish)
         scenarios.wait(pause * job_time)
       })
     }
 
-    ann.expect_all_to_come()
+    ann.expect_every_answer()
   })
 }
