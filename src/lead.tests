@@ -1,12 +1,16 @@
 // What the lead gets a game, and what it leaves the others.
-import arrays
 import ./geometry { Chunk }
 import ./rig { Rig, jobs_for, origin }
 import ./scheduler { Assignment }
 
 // Four games with calls that share no work. The last in line leads.
 fn join_class_with_leader(edit rig: Rig) -> [GameId; 4] {
-  ids = arrays.map([0, 100, 200, 300], y => rig.join_with_calls(y))
+  ids = [
+    rig.join_with_calls(0),
+    rig.join_with_calls(100),
+    rig.join_with_calls(200),
+    rig.join_with_calls(300),
+  ]
   expect rig.ask_for_lead(ids[3])
   ids
 }
